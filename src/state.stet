@@ -1,0 +1,28 @@
+// The stored data, and the rules that every change to it has to follow.
+import server/saved_state { Tx }
+import server/store
+import ./method { Method }
+import ./roles { Role }
+
+pub type State {
+  pub countries: store.Table<Text, Method> = store.Table(),  // by country code
+}
+
+pub State is store.Tables
+
+pub const database = saved_state.Database<State>.new()
+
+pub State is saved_state.Stored {
+  keeps_members = true
+
+  fn rules(before: State, after: State, edit tx: Tx) {
+    // A new table won't compile until it's listed here.
+    State { countries } = after
+    is_senior = tx.role >= Role.senior_adviser.rank
+
+    tx.guard_rule(
+      "only senior advisers change the reference data",
+      countries.all_changes(before.countries, (_, _, _) => is_senior),
+    )
+  }
+}
