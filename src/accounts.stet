@@ -1,14 +1,26 @@
-// Logging in and out.
-import server/http { Anyone, NoLimit, Request, Response, SignedIn }
+// Logging in and out, and the administrator's routes for members. Nobody joins by themselves, since
+// everything that's stored here is confidential to the firm.
+import error
+import json { Json }
+import server/account
+import server/http { Anyone, NoLimit, Request, Response, SignedIn, Staff }
 import server/members
 import server/verbs { Verbs }
+import ./paging { Page, Wanted }
+import ./roles { Role }
 import ./state { database }
 
 pub fn add_routes(edit router: http.Router<Text>) {
   router.write("POST /logout", log_out)
+  router.read("GET /members", list)
+  router.write("PATCH /members/:id", change)
 
-  // These hash a password, so they get a longer time limit.
-  router.with(members.slow, group => { group.write("POST /login", log_in) })
+  // These hash a password, so they get a longer time limit, and nothing of their requests is kept.
+  router.with(http.Options { ..members.slow, sensitive: true }, group => {
+    group.write("POST /login", log_in)
+    group.write("POST /password", change_password)
+    group.write("POST /members", add)
+  })
 }
 
 // server/members limits the rate of logins itself.
@@ -18,4 +30,59 @@ fn log_in(_: Anyone<NoLimit>, request: Request) -> Response {
 
 fn log_out(caller: SignedIn<Text>, request: Request) -> Response {
   members.log_out(request, caller, database)
+}
+
+data MemberView is Json { id: Text, name: Text, role: Role, disabled: Bool }
+
+fn view(member: members.Member) -> MemberView {
+  role = Role.all.first_where(role => role.rank == member.role) else panic("ranks come from Role")
+  MemberView { id: member.id, name: member.name, role, disabled: member.disabled }
+}
+
+data NewPassword is Json { old_password: account.Password, new_password: account.Password }
+
+fn change_password(caller: SignedIn<Text>, request: Request, sent: NewPassword) -> Response {
+  members.new_password(
+    request,
+    caller,
+    sent.old_password,
+    sent.new_password,
+    database,
+    (_, member) => http.json(200, json.encode(view(member))),
+  )
+}
+
+data NewMember is Json { name: Text, password: Text, role: Role }
+
+fn add(admin: Staff<Text>, request: Request, new: NewMember) -> Response {
+  password = members.hash_password(new.password, database)
+  database.write(request, admin, (_, tx) => {
+    id = members.add_account(edit tx, new.name, password, database).id
+    members.set_role(edit tx, id, new.role.rank, members.as_staff(admin), database)
+    http.json_of(201, view(error.found(tx.members.get(id))))
+  })
+}
+
+fn list(_: Staff<Text>, wanted: Wanted) -> Page<MemberView> {
+  page = database.members().list(wanted.from, wanted.limit)
+  Page { items: page.items.map(member => view(member)), next: page.next }
+}
+
+data MemberChange is Json { role: Role?, disabled: Bool? }
+
+fn change(admin: Staff<Text>, request: Request, id: Str, sent: MemberChange) -> Response {
+  database.write(request, admin, (_, tx) => {
+    permission = members.as_staff(admin)
+    match sent.disabled {
+      some(true) => members.disable(edit tx, id, permission, database)
+      some(false) => members.enable(edit tx, id, permission, database)
+      none => {}
+    }
+
+    if sent.role is some(role) {
+      members.set_role(edit tx, id, role.rank, permission, database)
+    }
+
+    http.json_of(200, view(error.found(tx.members.get(id))))
+  })
 }

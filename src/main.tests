@@ -1,4 +1,5 @@
 // These tests run the real server on a simulated network, disk and clock.
+import json
 import server/scenarios { TestClient, anonymous, as_user, kill, start }
 
 const server_settings: List<Text> = ["ADMIN_NAME=root", "ADMIN_PASSWORD=root password"]
@@ -8,6 +9,54 @@ fn with_server(scenario: fn()) { scenarios.run(main, settings: server_settings, 
 fn log_in(name: Str) -> TestClient {
   as_user(name)
     .with_login(anonymous().post("/login", "name={name}&password={name}+password", :form))
+}
+
+// Has the administrator add a member, and returns their id.
+fn add_member(name: Str, role: Str) -> Text {
+  body = json.object().put("name", name).put("password", "{name} password").put("role", role)
+  log_in("root").post("/members", body.finish()).text_at("id")
+}
+
+fn hire(name: Str, role: Str) -> TestClient {
+  _ = add_member(name, role)
+  log_in(name)
+}
+
+test "only the administrator manages members" with scenarios {
+  with_server(() => {
+    id = add_member("ann", each("analyst", "senior_adviser"))
+    ann = log_in("ann")
+    new = `{"name":"bo","password":"bo password","role":"analyst"}`
+    expect anonymous().post("/members", new).status() == 401
+    expect ann.post("/members", new).status() == 403
+    expect ann.patch("/members/{id}", `{"role":"administrator"}`).status() == 403
+    expect ann.get("/members").status() == 403
+    expect log_in("root").get("/members").text_at("items.1.name") == "ann"
+    expect log_in("root").patch("/members/nobody", `{"disabled":true}`).status() == 404
+  })
+}
+
+test "a new role or a dismissal applies at once" with scenarios {
+  with_server(() => {
+    id = add_member("ann", "analyst")
+    (root, ann) = (log_in("root"), log_in("ann"))
+    expect ann.put("/countries/US", `{"quartiles":"irs"}`).status() == 403
+    expect root.patch("/members/{id}", `{"role":"senior_adviser"}`).status() == 200
+    expect ann.put("/countries/US", `{"quartiles":"irs"}`).status() == 201
+    expect root.patch("/members/{id}", `{"disabled":true}`).status() == 200
+    expect ann.put("/countries/US", `{"quartiles":"irs"}`).status() == 401
+    expect root.patch("/members/{id}", `{"disabled":false}`).status() == 200
+    expect log_in("ann").put("/countries/US", `{"quartiles":"irs"}`).status() == 200
+  })
+}
+
+test "a member can replace the password that they were given" with scenarios {
+  with_server(() => {
+    sent = `{"old_password":"ann password","new_password":"only mine now"}`
+    expect hire("ann", "analyst").post("/password", sent).status() == 200
+    expect anonymous().post("/login", `{"name":"ann","password":"ann password"}`).status() == 401
+    expect anonymous().post("/login", `{"name":"ann","password":"only mine now"}`).status() == 200
+  })
 }
 
 test "a country's method survives a crash" with scenarios {
