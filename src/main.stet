@@ -13,13 +13,13 @@ import server/http
 import server/members
 import server/saved_state
 import ./accounts
-import ./countries
+import ./reference
 import ./roles { Role }
 import ./state { database }
 
 fn add_routes(edit router: http.Router<Text>) {
   accounts.add_routes(edit router)
-  countries.add_routes(edit router)
+  reference.add_routes(edit router)
   router.health("/healthz", () => true)
 }
 
@@ -34,7 +34,7 @@ fn main() {
   http_config = http.Config {
     max_body: 65_536,
     staff_role: Role.administrator.rank,
-    logged_params: ["id", "code"],
+    logged_params: ["id"],
   }
 
   // Check the settings first, since opening the data may upgrade it, and that can't be undone.

@@ -69,6 +69,51 @@ test "a country's method survives a crash" with scenarios {
 
     kill()
     start([])
+    expect root.get("/countries/US").body == `{"quartiles":"irs","years":1}`
     expect root.put("/countries/US", `{"quartiles":"irs","years":3}`).status() == 200
+  })
+}
+
+// A German distributor with that margin in 2026.
+fn distributor(name: Str, margin: Int) -> Text {
+  `{"name":"NAME","country":"DE","activity":"distribution","largest_holding":10,"accounts":[{"year":2026,"revenue":100,"costs":COSTS}]}`
+    .replace("NAME", name)
+    .replace("COSTS", "{100 - margin}")
+}
+
+test "senior advisers keep the comparables, and analysts read them" with scenarios {
+  with_server(() => {
+    (sue, ann) = (hire("sue", "senior_adviser"), hire("ann", "analyst"))
+    expect ann.put("/comparables/a", distributor("Alt", 2)).status() == 403
+    expect sue.put("/comparables/a", distributor("Alt", 2)).status() == 201
+    expect sue.put("/comparables/a", distributor("Alt", 3)).status() == 200
+    expect sue.put("/comparables/b", distributor("Berg", 4)).status() == 201
+    expect ann.get("/comparables/a").json_at("accounts.0.costs") == "97.00"
+    expect anonymous().get("/comparables/a").status() == 401
+
+    first = ann.get("/comparables?limit=1")
+    expect first.text_at("items.0.id") == "a" and first.int_at("items.size") == 1
+    expect ann.get("/comparables?from={first.text_at("next")}").text_at("items.0.name") == "Berg"
+
+    expect ann.delete("/comparables/a").status() == 403
+    expect sue.delete("/comparables/a").status() == 204
+    expect sue.delete("/comparables/a").status() == 404
+    expect ann.get("/comparables/a").status() == 404
+  })
+}
+
+test "a comparable with impossible figures is refused" with scenarios {
+  with_server(() => {
+    root = log_in("root")
+    for (good, bad) in [
+      (`"costs":98`, `"costs":-1`),
+      (`"costs":98`, `"costs":98.001`),
+      (`"costs":98`, `"costs":10000000000000`),
+      (`"largest_holding":10`, `"largest_holding":101`),
+      (`"DE"`, `"de"`),
+      (`}]`, `},{"year":2026,"revenue":1,"costs":1}]`),
+    ] {
+      expect root.put("/comparables/a", distributor("Alt", 2).replace(good, bad)).status() == 400
+    }
   })
 }

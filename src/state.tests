@@ -15,3 +15,28 @@ test "only senior advisers change a country's method" {
     is_allowed(State {}, role, state => state.countries.put("US", Method { quartiles: :irs }))
   expect allowed == (role is not :analyst)
 }
+
+fn add_firms(edit state: State, count: Int) {
+  firm = Comparable {
+    name: "A",
+    country: "DE",
+    activity: "retail",
+    largest_holding: 0,
+    accounts: [],
+  }
+
+  for i in 0..count { state.comparables.put("{i}", firm) }
+}
+
+test "only senior advisers add or remove a comparable" {
+  role = each(Role.all)
+  var before = State {}
+  add_firms(edit before, 1)
+  expect is_allowed(before, role, state => add_firms(edit state, 2)) == (role is not :analyst)
+  expect is_allowed(before, role, state => state.comparables.remove("0")) == (role is not :analyst)
+}
+
+test "there are at most 10,000 comparables" {
+  expect is_allowed(State {}, :senior_adviser, state => add_firms(edit state, 10_000))
+  expect not is_allowed(State {}, :senior_adviser, state => add_firms(edit state, 10_001))
+}

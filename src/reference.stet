@@ -1,0 +1,87 @@
+// The routes for the reference data, which every member may read and senior advisers keep.
+import error
+import format
+import json { Json }
+import server/http { Request, Response, SignedIn }
+import server/store { Table }
+import server/verbs { Verbs }
+import ./comparable { Comparable }
+import ./method { Method }
+import ./paging { Page, Wanted }
+import ./roles { Senior }
+import ./state { database }
+import ./values { Code, CountryCode }
+
+pub fn add_routes(edit router: http.Router<Text>) {
+  router.read("GET /countries", list_countries)
+  router.read("GET /countries/:id", show_country)
+
+  // allow(mass-assignment): a senior adviser sets the whole of a method.
+  router.write("PUT /countries/:id", save_country)
+  router.write("DELETE /countries/:id", delete_country)
+
+  router.read("GET /comparables", list_comparables)
+  router.read("GET /comparables/:id", show_comparable)
+
+  // allow(mass-assignment): a senior adviser sets the whole of a comparable.
+  router.write("PUT /comparables/:id", save_comparable)
+  router.write("DELETE /comparables/:id", delete_comparable)
+}
+
+// A row's fields, with its id beside them.
+data Entry<T> { id: Text, row: format.Flat<T> }
+Entry<T: Json> is Json
+
+fn page_of<T: Copy + Owned>(rows: Table<Text, T>, wanted: Wanted) -> Page<Entry<T>> {
+  page =
+    rows.all().page(wanted.from, wanted.limit, (id, row) => Entry { id, row: format.Flat(row) })
+  Page { items: page.items, next: page.next }
+}
+
+fn save<T: Json + Copy + Owned>(edit rows: Table<Text, T>, id: Str, row: T) -> Response {
+  status: http.Success = if rows.has(id) { 200 } else { 201 }
+  rows.put(id, row)
+  http.json_of(status, row)
+}
+
+fn delete<T: Copy + Owned>(edit rows: Table<Text, T>, id: Str) -> Response {
+  if not rows.has(id) { fail error.not_found() }
+  rows.remove(id)
+  http.empty(204)
+}
+
+fn list_countries(_: SignedIn<Text>, request: Request, wanted: Wanted) -> Page<Entry<Method>> {
+  database.read(request, state => page_of(state.countries, wanted))
+}
+
+fn show_country(_: SignedIn<Text>, id: CountryCode) -> Method {
+  error.found(database.state().countries.get(id))
+}
+
+fn save_country(senior: Senior, request: Request, id: CountryCode, method: Method) -> Response {
+  database.write(request, senior.caller, (state, _) => save(edit state.countries, id, method))
+}
+
+fn delete_country(senior: Senior, request: Request, id: CountryCode) -> Response {
+  database.write(request, senior.caller, (state, _) => delete(edit state.countries, id))
+}
+
+fn list_comparables(
+  _: SignedIn<Text>,
+  request: Request,
+  wanted: Wanted,
+) -> Page<Entry<Comparable>> {
+  database.read(request, state => page_of(state.comparables, wanted))
+}
+
+fn show_comparable(_: SignedIn<Text>, id: Code) -> Comparable {
+  error.found(database.state().comparables.get(id))
+}
+
+fn save_comparable(senior: Senior, request: Request, id: Code, firm: Comparable) -> Response {
+  database.write(request, senior.caller, (state, _) => save(edit state.comparables, id, firm))
+}
+
+fn delete_comparable(senior: Senior, request: Request, id: Code) -> Response {
+  database.write(request, senior.caller, (state, _) => delete(edit state.comparables, id))
+}
