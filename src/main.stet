@@ -13,6 +13,7 @@ import server/http
 import server/members
 import server/saved_state
 import ./accounts
+import ./benchmarks
 import ./reference
 import ./roles { Role }
 import ./state { database }
@@ -20,6 +21,7 @@ import ./state { database }
 fn add_routes(edit router: http.Router<Text>) {
   accounts.add_routes(edit router)
   reference.add_routes(edit router)
+  benchmarks.add_routes(edit router)
   router.health("/healthz", () => true)
 }
 

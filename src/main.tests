@@ -117,3 +117,47 @@ test "a comparable with impossible figures is refused" with scenarios {
     }
   })
 }
+
+// Stores Germany's method, and a rule set that leaves margins of 1% to 5%. That's a range of 2% to
+// 4%, with a median of 3%.
+fn store_reference_data(senior: TestClient) {
+  rules = `{"screens":[{"screen":"activity","allowed":["distribution"]},{"screen":"losses","max_years":0}]}`
+  expect senior.put("/rule-sets/distributors", rules).status() < 300
+  expect senior.put("/countries/DE", `{"quartiles":"inclusive"}`).status() < 300
+  for margin in 1..=5 {
+    expect senior.put("/comparables/firm-{margin}", distributor("Firm {margin}", margin)).status()
+      < 300
+  }
+
+  expect senior.put("/comparables/loser", distributor("Loser", -9)).status() < 300
+}
+
+test "a benchmark has the range by its country's method, and lists what was rejected"
+    with scenarios {
+  with_server(() => {
+    (sue, ann) = (hire("sue", "senior_adviser"), hire("ann", "analyst"))
+    store_reference_data(sue)
+    german = ann.get("/benchmark?rule_set=distributors&country=DE&year=2026")
+    expect german.json_at("range") == `{"lower":2.0000,"median":3.0000,"upper":4.0000}`
+    expect german.int_at("accepted.size") == 5
+    expect german.json_at("rejected") == `[{"id":"loser","screen":"losses","step":1}]`
+
+    expect sue.put("/countries/FR", `{"quartiles":"exclusive","years":3}`).status() == 201
+    french = ann.get("/benchmark?rule_set=distributors&country=FR&year=2028")
+    expect french.json_at("range") == `{"lower":1.5000,"median":3.0000,"upper":4.5000}`
+
+    too_late = ann.get("/benchmark?rule_set=distributors&country=FR&year=2029")
+    expect too_late.json_at("range") == "null" and too_late.int_at("rejected.size") == 6
+  })
+}
+
+test "a benchmark needs a stored country and rule set" with scenarios {
+  with_server(() => {
+    root = log_in("root")
+    store_reference_data(root)
+    path = "/benchmark?rule_set=distributors&year=2026&country="
+    expect root.get("{path}JP").text_at("error") == "unknown_country"
+    expect root.delete("/rule-sets/distributors").status() == 204
+    expect root.get("{path}DE").text_at("error") == "unknown_rule_set"
+  })
+}

@@ -9,6 +9,7 @@ import ./comparable { Comparable }
 import ./method { Method }
 import ./paging { Page, Wanted }
 import ./roles { Senior }
+import ./screens { RuleSet }
 import ./state { database }
 import ./values { Code, CountryCode }
 
@@ -26,6 +27,13 @@ pub fn add_routes(edit router: http.Router<Text>) {
   // allow(mass-assignment): a senior adviser sets the whole of a comparable.
   router.write("PUT /comparables/:id", save_comparable)
   router.write("DELETE /comparables/:id", delete_comparable)
+
+  router.read("GET /rule-sets", list_rule_sets)
+  router.read("GET /rule-sets/:id", show_rule_set)
+
+  // allow(mass-assignment): a senior adviser sets the whole of a rule set.
+  router.write("PUT /rule-sets/:id", save_rule_set)
+  router.write("DELETE /rule-sets/:id", delete_rule_set)
 }
 
 // A row's fields, with its id beside them.
@@ -84,4 +92,20 @@ fn save_comparable(senior: Senior, request: Request, id: Code, firm: Comparable)
 
 fn delete_comparable(senior: Senior, request: Request, id: Code) -> Response {
   database.write(request, senior.caller, (state, _) => delete(edit state.comparables, id))
+}
+
+fn list_rule_sets(_: SignedIn<Text>, request: Request, wanted: Wanted) -> Page<Entry<RuleSet>> {
+  database.read(request, state => page_of(state.rule_sets, wanted))
+}
+
+fn show_rule_set(_: SignedIn<Text>, id: Code) -> RuleSet {
+  error.found(database.state().rule_sets.get(id))
+}
+
+fn save_rule_set(senior: Senior, request: Request, id: Code, rules: RuleSet) -> Response {
+  database.write(request, senior.caller, (state, _) => save(edit state.rule_sets, id, rules))
+}
+
+fn delete_rule_set(senior: Senior, request: Request, id: Code) -> Response {
+  database.write(request, senior.caller, (state, _) => delete(edit state.rule_sets, id))
 }

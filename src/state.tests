@@ -40,3 +40,9 @@ test "there are at most 10,000 comparables" {
   expect is_allowed(State {}, :senior_adviser, state => add_firms(edit state, 10_000))
   expect not is_allowed(State {}, :senior_adviser, state => add_firms(edit state, 10_001))
 }
+
+test "only senior advisers change a rule set" {
+  role = each(Role.all)
+  allowed = is_allowed(State {}, role, state => state.rule_sets.put("all", RuleSet { screens: [] }))
+  expect allowed == (role is not :analyst)
+}
