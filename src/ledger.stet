@@ -1,0 +1,140 @@
+// A group's books, and the only way to adjust them. The claims on Ledger hold whatever order the
+// adjustments are tried in, so src/plan.stet needs no proof of its own.
+//
+// A company is known by its position in the lists.
+import ./money { Amount, Books, Money, whole }
+import ./range { Range }
+
+// All that one company sold to another in the year.
+pub data Trade { seller: Size, buyer: Size, amount: Amount } where seller != buyer
+
+pub fn Trade.has(self, company: Int) -> Bool { company == @seller or company == @buyer }
+
+pub fn Trade.partner_of(self, company: Int) -> Size {
+  if company == @seller { @buyer } else { @seller }
+}
+
+// `change` is added to the trade's price, and so to the seller's revenue and the buyer's costs.
+// `company` triggered it, and `before` is what its books were then.
+pub data Adjustment { company: Size, trade: Trade, change: Money, before: Books }
+
+spec fn Adjustment.added_revenue(self, company: Int) -> Int {
+  if company == @trade.seller { @change.units } else { 0 }
+}
+
+spec fn Adjustment.added_costs(self, company: Int) -> Int {
+  if company == @trade.buyer { @change.units } else { 0 }
+}
+
+spec fn total_profit(books: [Books]) -> Int { books.sum(it => it.revenue.units - it.costs.units) }
+
+// The adjustment is all that separates its company's `books` from books that were out of range, and
+// it leaves them at the median.
+spec fn is_justified(adjustment: Adjustment, range: Range?, books: Books) -> Bool {
+  Adjustment { company, before, .. } = adjustment
+  range is some(target)
+    and not target.accepts(before)
+    and target.is_at_median(books)
+    and books.revenue.units == before.revenue.units + adjustment.added_revenue(company)
+    and books.costs.units == before.costs.units + adjustment.added_costs(company)
+}
+
+// A principal has no range. A company is settled once it has triggered an adjustment, and its books
+// don't change after that.
+pub type Ledger {
+  pub readonly ranges: List<Range?>,
+  pub readonly opening: List<Books>,
+  pub readonly books: List<Books>,
+  pub readonly adjustments: List<Adjustment>,
+  is_settled: List<Bool>,
+}
+  claim @ranges.size == @books.size == @opening.size == @is_settled.size
+  claim total_profit(@books) == total_profit(@opening)
+
+  // The listed adjustments account for every change to the books.
+  claim every company in 0..@books.size {
+    @books[company].revenue.units
+      == @opening[company].revenue.units + @adjustments.sum(it => it.added_revenue(company))
+  }
+  claim every company in 0..@books.size {
+    @books[company].costs.units
+      == @opening[company].costs.units + @adjustments.sum(it => it.added_costs(company))
+  }
+
+  claim every it in @adjustments {
+    it.company < @books.size
+      and @is_settled[it.company]
+      and is_justified(it, @ranges[it.company], @books[it.company])
+  }
+
+  // No price is adjusted twice, and none falls to zero.
+  claim every i in 0..@adjustments.size {
+    every j in 0..i { not @adjustments[i].trade.has(@adjustments[j].company) }
+  }
+  claim every it in @adjustments { it.trade.has(it.company) and it.trade.amount + it.change > 0 }
+
+pub fn Ledger.new(opening: [Books], ranges: [Range?]) -> Ledger {
+  require opening.size == ranges.size
+  claim result.opening == opening and result.ranges == ranges and result.adjustments.is_empty()
+
+  Ledger {
+    ranges: copy ranges,
+    opening: copy opening,
+    books: copy opening,
+    adjustments: [],
+    is_settled: List.filled(opening.size, false),
+  }
+}
+
+pub fn Ledger.is_outlier(self, company: Size) -> Bool {
+  @ranges[company] is some(range) and not range.accepts(@books[company])
+}
+
+// A change of price, and the books that it would leave each side with.
+pub data Quote { change: Money, seller: Books, buyer: Books }
+
+// The change of price, to the nearest cent, that gives one side of a trade the median margin. A
+// seller's revenue moves with the price, so its target is worked out from its costs.
+fn change_to_median(range: Range, books: Books, is_seller: Bool) -> Money? {
+  cost_share = whole - range.median.units
+  if is_seller {
+    Money.units(try books.costs.units.mul_div(whole, cost_share, :half_up)) - books.revenue
+  } else {
+    Money.units(try books.revenue.units.mul_div(cost_share, whole, :half_up)) - books.costs
+  }
+}
+
+fn plus(amount: Amount, change: Money) -> Amount? { Amount.of(try change.checked_add(amount)) }
+
+// What it would take to bring the company to its median by this trade. Returns none if no price
+// above zero does that, within the limit on an amount.
+pub fn Ledger.quote(self, company: Size, trade: Trade) -> Quote? {
+  require trade.has(company)
+
+  range = try @ranges[company]
+  is_seller = company == trade.seller
+  change = try change_to_median(range, @books[company], is_seller)
+  price = try plus(trade.amount, change)
+  seller = Books { ..@books[trade.seller], revenue: try plus(@books[trade.seller].revenue, change) }
+  buyer = Books { ..@books[trade.buyer], costs: try plus(@books[trade.buyer].costs, change) }
+  if price == 0 or not range.is_at_median(if is_seller { seller } else { buyer }) { return none }
+  Quote { change, seller, buyer }
+}
+
+// Brings an outlier to its median by changing the price of one of its trades. Returns false, and
+// changes nothing, if it isn't an outlier, its partner is settled or there's no such price.
+pub fn Ledger.adjust(edit self, company: Size, trade: Trade) -> Bool {
+  require trade.has(company)
+  claim @opening == old @opening and @ranges == old @ranges
+
+  if not @is_outlier(company) or @is_settled[trade.seller] or @is_settled[trade.buyer] {
+    return false
+  }
+
+  quote = @quote(company, trade) else return false
+  @adjustments.push(Adjustment { company, trade, change: quote.change, before: @books[company] })
+  @books[trade.seller] = quote.seller
+  @books[trade.buyer] = quote.buyer
+  @is_settled[company] = true
+  true
+}
