@@ -1,9 +1,10 @@
-// Chooses which prices to adjust, and in what order.
+// Chooses which prices to adjust, and in what order, and says why a company is left out of range.
 //
 // Companies are lined up outward from the principals, along the largest trades. They're then tested
 // from the far end inward, and an outlier adjusts a trade with a company whose turn is still to
 // come. So each is tested after the effects of those beyond it have arrived, and the work ends
 // even if the trades go round in a circle.
+import json { Json }
 import ./ledger { Ledger, Trade }
 import ./money { Books }
 import ./range { Range }
@@ -55,12 +56,104 @@ fn Network.adjust_inward(self, edit ledger: Ledger, order: [Size]) {
   }
 }
 
-pub fn settle(opening: [Books], ranges: [Range?], trades: [Trade]) -> Ledger {
-  claim result.opening == opening and result.ranges == ranges
+// For connected companies that have no principal, so that one of them has to take what's left. Each
+// is tried in that role, from the largest down. Returns the first order that leaves the fewest out
+// of range.
+fn Network.best_order(self, ledger: Ledger, members: [Size]) -> List<Size> {
+  var best = List<Size>(), fewest = members.size + 1
+  for last in members.sorted_by(it => (-ledger.opening[it].revenue.units, it)) {
+    order = @outward_from([last])
+    var trial = copy ledger
+    @adjust_inward(edit trial, order)
+    left_out = members.count(it => trial.is_outlier(it))
+    if left_out < fewest { (best, fewest) = (order, left_out) }
+    if left_out == 0 { break }
+  }
+
+  best
+}
+
+fn partner_has_room(ledger: Ledger, company: Size, trade: Trade) -> Bool {
+  quote = ledger.quote(company, trade) else return false
+  range = ledger.ranges[trade.partner_of(company)] else return true
+  range.accepts(if company == trade.seller { quote.buyer } else { quote.seller })
+}
+
+// Lets the outliers that remain use any partner who would be in range afterward. That can give
+// another outlier room, so it goes on until nothing changes.
+fn Network.use_spare_room(self, edit ledger: Ledger) {
+  claim ledger.opening == old ledger.opening and ledger.ranges == old ledger.ranges
+
+  loop {
+    made = ledger.adjustments.size
+    for company, trades in @trades {
+      if not ledger.is_outlier(company) { continue }
+      for trade in trades {
+        if partner_has_room(ledger, company, trade) and ledger.adjust(company, trade) { break }
+      }
+    }
+
+    if ledger.adjustments.size == made { return }
+  }
+}
+
+pub type Obstacle =
+  | opposing_targets   // Its median would leave a partner out of range, or move one off its median.
+  | no_workable_price  // No price above zero, on any one trade, gives it the median.
+  | no_internal_sales
+
+pub Obstacle is Json
+
+// A company that's left out of range. `partners` are those whose targets oppose its own.
+pub data Conflict { company: Size, obstacle: Obstacle, partners: List<Size> }
+
+fn Network.conflict_of(self, ledger: Ledger, company: Size) -> Conflict {
+  claim result.company == company
+
+  var partners = List<Size>()
+  for trade in @trades[company] {
+    if ledger.quote(company, trade) is not none { partners.push_unique(trade.partner_of(company)) }
+  }
+
+  obstacle: Obstacle = if @trades[company].is_empty() {
+    :no_internal_sales
+  } else if partners.is_empty() {
+    :no_workable_price
+  } else {
+    :opposing_targets
+  }
+
+  Conflict { company, obstacle, partners }
+}
+
+pub data Outcome { ledger: Ledger, conflicts: List<Conflict> }
+
+pub fn settle(opening: [Books], ranges: [Range?], trades: [Trade]) -> Outcome {
+  claim result.ledger.opening == opening and result.ledger.ranges == ranges
+  claim every company in 0..opening.size {
+    result.ledger.is_outlier(company) == result.conflicts.any(it => it.company == company)
+  }
 
   var ledger = Ledger(opening, ranges)
   network = Network(opening.size, trades)
-  principals = List.filled_by(opening.size, i => Size(i)).filter(it => ranges[it] is none)
-  network.adjust_inward(edit ledger, network.outward_from(principals))
-  ledger
+  companies = List.filled_by(opening.size, i => Size(i))
+  near_principals = network.outward_from(companies.filter(it => ranges[it] is none))
+  network.adjust_inward(edit ledger, near_principals)
+
+  var done = Set.of(near_principals)
+  for company in companies {
+    if done.has(company) { continue }
+    members = network.outward_from([company])
+    order = network.best_order(ledger, members)
+    network.adjust_inward(edit ledger, order)
+    done.extend(members)
+  }
+
+  network.use_spare_room(edit ledger)
+  var conflicts = List<Conflict>()
+  for company in 0..opening.size {
+    if ledger.is_outlier(company) { conflicts.push(network.conflict_of(ledger, company)) }
+  }
+
+  Outcome { ledger, conflicts }
 }
