@@ -1,11 +1,11 @@
 // Turns the stored reference data into ranges, and has the route that shows one.
-import error
 import format
 import json { Json }
 import server/http { Request, SignedIn }
 import server/verbs { Verbs }
 import ./method { Method, Quartiles }
 import ./range { Range }
+import ./refusals { misfit }
 import ./screens { Period, RuleSet, Screening }
 import ./state { database, State }
 import ./values { Code, CountryCode, Year }
@@ -32,16 +32,12 @@ pub fn Search.range(self, quartiles: Quartiles) -> Range? {
 
 // `field` is where the request named the country.
 pub fn find_method(state: State, country: Str, field: Str) -> Method {
-  state.countries.get(country) else fail error.with_field(
-    error.new(422, "has no stored method", code: "unknown_country"),
-    field,
-  )
+  state.countries.get(country) else fail misfit(field, "has no stored method", "unknown_country")
 }
 
 // `field` is where the request named the rule set.
 pub fn find_rules(state: State, rule_set: Str, field: Str) -> RuleSet {
-  state.rule_sets.get(rule_set)
-    else fail error.with_field(error.new(422, "isn't stored", code: "unknown_rule_set"), field)
+  state.rule_sets.get(rule_set) else fail misfit(field, "isn't stored", "unknown_rule_set")
 }
 
 data Wanted is http.Query { rule_set: Code, country: CountryCode, year: Year }
