@@ -2,7 +2,13 @@
 // year-end price adjustments.
 //
 // What must never happen, and what stops it:
-// - An analyst changes the reference data. `State.rules` refuses that, whichever route tries.
+// - Adjustments change the group's total profit, or a company that's in range triggers one. The
+//   claims on `Ledger` rule those out.
+// - A company is left out of range and nobody is told. See the claim on `plan.settle`.
+// - A comparable is dropped without a reason. See the claims on `RuleSet.apply`.
+// - An analyst changes the reference data, or anyone edits a saved report. `State.rules` refuses
+//   those, whichever route tries.
+// - An analyst sees another's report. See the claim below.
 
 import cores
 import settings
@@ -11,17 +17,26 @@ import server/auth
 import server/config
 import server/http
 import server/members
+import server/private_rows
 import server/saved_state
+import server/saved_state_disk
+import ./access
 import ./accounts
+import ./analyses
 import ./benchmarks
 import ./reference
 import ./roles { Role }
 import ./state { database }
 
+// With the claim on `access.open`, no route can look inside an analysis for anyone but its author
+// or a senior adviser. That trusts sign-in, and doesn't follow what has already been read.
+claim never uses private_rows.read_as except [access.open]
+
 fn add_routes(edit router: http.Router<Text>) {
   accounts.add_routes(edit router)
   reference.add_routes(edit router)
   benchmarks.add_routes(edit router)
+  analyses.add_routes(edit router)
   router.health("/healthz", () => true)
 }
 
@@ -41,7 +56,7 @@ fn main() {
 
   // Check the settings first, since opening the data may upgrade it, and that can't be undone.
   http_config.validate(host)
-  with saved_state.Store = database.open() {
+  with saved_state.Store = saved_state_disk.open(database) {
     members.add_admin_from_env("ADMIN_NAME", "ADMIN_PASSWORD", database, Role.administrator.rank)
     cores.each(config.core_count(port), _ => {
       http.serve(

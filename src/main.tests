@@ -161,3 +161,44 @@ test "a benchmark needs a stored country and rule set" with scenarios {
     expect root.get("{path}DE").text_at("error") == "unknown_rule_set"
   })
 }
+
+// The shop's margin is 1%, so it needs 20 more to reach the median of 3%.
+const acme = `{"name":"Acme","year":2026,"companies":[{"id":"hq","country":"CH","revenue":900,"costs":700,"principal":true},{"id":"shop","country":"DE","revenue":1000,"costs":990,"rule_set":"distributors"}],"sales":[{"seller":"hq","buyer":"shop","amount":800}]}`
+
+test "a report outlasts a crash, and later changes to the reference data" with scenarios {
+  with_server(() => {
+    (sue, ann) = (hire("sue", "senior_adviser"), hire("ann", "analyst"))
+    store_reference_data(sue)
+    made = ann.with_header("idempotency-key", "k").post("/analyses", acme)
+    expect made.status() == 201
+    expect made.json_at("report.adjustments.0.price_after") == "780.00"
+    expect made.text_at("report.searches.0.rejected.0.screen") == "losses"
+    expect made.text_at("report.comparable_names.loser") == "Loser"
+
+    expect sue.delete("/comparables/firm-1").status() == 204
+    expect sue.delete("/countries/DE").status() == 204
+    kill()
+    start([])
+    expect ann.get("/analyses/{made.text_at("id")}").body == made.body
+    expect ann.with_header("idempotency-key", "k").post("/analyses", acme).body == made.body
+
+    refused = ann.post("/analyses", acme)
+    expect refused.status() == 422 and refused.text_at("field") == "companies[1].country"
+    expect ann.get("/analyses").int_at("items.size") == 1
+  })
+}
+
+test "an analysis is for its author and senior advisers" with scenarios {
+  with_server(() => {
+    (sue, ann, bo) = (hire("sue", "senior_adviser"), hire("ann", "analyst"), hire("bo", "analyst"))
+    store_reference_data(sue)
+    path = "/analyses/{ann.post("/analyses", acme).text_at("id")}"
+    newest = bo.post("/analyses", acme).text_at("id")
+    expect bo.get(path).status() == 404 and bo.delete(path).status() == 404
+    expect bo.get("/analyses").int_at("items.size") == 1
+    expect sue.get("/analyses").int_at("items.size") == 2
+    expect sue.get("/analyses").text_at("items.0.id") == newest
+    expect sue.get(path).status() == 200 and sue.delete(path).status() == 204
+    expect ann.get(path).status() == 404
+  })
+}

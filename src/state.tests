@@ -46,3 +46,31 @@ test "only senior advisers change a rule set" {
   allowed = is_allowed(State {}, role, state => state.rule_sets.put("all", RuleSet { screens: [] }))
   expect allowed == (role is not :analyst)
 }
+
+fn put_summary(edit state: State, author: Str, name: Str) {
+  state.analyses.put("1", Private(author, Summary { name, year: 2026, created_at: Moment.epoch() }))
+}
+
+fn put_report(edit state: State, author: Str, text: Str) {
+  state.reports.put("1", Private(author, Text(text)))
+}
+
+test "nobody edits an analysis, or saves one in another's name" {
+  role = each(Role.all)
+  var before = State {}
+  put_summary(edit before, "ann", "first")
+  put_report(edit before, "ann", "first")
+  expect is_allowed(State {}, role, state => state = copy before)
+  expect not is_allowed(before, role, state => put_summary(edit state, "ann", "second"))
+  expect not is_allowed(before, role, state => put_report(edit state, "ann", "second"))
+  expect not is_allowed(State {}, role, state => put_summary(edit state, "bo", "first"))
+  expect not is_allowed(State {}, role, state => put_report(edit state, "bo", "first"))
+}
+
+test "only its author or a senior adviser removes an analysis" {
+  (role, author) = (each(Role.all), each("ann", "bo"))
+  var before = State {}
+  put_summary(edit before, author, "first")
+  expect is_allowed(before, role, state => state.analyses.remove("1"))
+    == (author == "ann" or role is not :analyst)
+}
