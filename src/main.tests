@@ -1,6 +1,10 @@
 // These tests run the real server on a simulated network, disk and clock.
 import json
-import server/scenarios { TestClient, anonymous, as_user, kill, start }
+import tasks
+import server/access_test { Customer }
+import server/request_search
+import server/scenarios { Reply, TestClient, anonymous, as_user, kill, start }
+import server/two_worlds
 
 const server_settings: List<Text> = ["ADMIN_NAME=root", "ADMIN_PASSWORD=root password"]
 
@@ -200,5 +204,105 @@ test "an analysis is for its author and senior advisers" with scenarios {
     expect sue.get("/analyses").text_at("items.0.id") == newest
     expect sue.get(path).status() == 200 and sue.delete(path).status() == 204
     expect ann.get(path).status() == 404
+  })
+}
+
+fn submit(client: TestClient, i: Int) -> Reply {
+  client.with_header("idempotency-key", "key-{i}").post("/analyses", acme)
+}
+
+// Each run has a different fault: a crash, a power loss, a full disk or a failed sync.
+test "whatever fails, an acknowledged report is kept and a retry doesn't save it twice"
+    with scenarios {
+  set_time_limit(120s)
+  with_server(() => {
+    root = log_in("root")
+    store_reference_data(root)
+    replies = simulate(() => tasks.map_index(2, i => submit(root, i)))
+    for reply in replies {
+      if reply.end is :status(201) {
+        expect root.get("/analyses/{reply.text_at("id")}").body == reply.body
+      }
+    }
+
+    expect tasks.map_index(2, i => submit(root, i)).all(reply => reply.status() == 201)
+    expect root.get("/analyses").int_at("items.size") == 2
+  })
+}
+
+test "a report matches the comparables that it lists, while one is being changed" with scenarios {
+  with_server(() => {
+    (sue, ann) = (hire("sue", "senior_adviser"), hire("ann", "analyst"))
+    store_reference_data(sue)
+    replies = simulate(only: [], () => tasks.map_index(2, i => {
+      if i == 0 { submit(ann, i) } else { sue.delete("/comparables/firm-1") }
+    }))
+
+    used = replies[0].int_at("report.searches.0.accepted.size")
+    profit = replies[0].json_at("report.companies.1.after.profit")
+    expect (used == 5 and profit == "30.00") or (used == 4 and profit == "35.00")
+    expect replies[0].contains("Firm 1") == (used == 5)
+  })
+}
+
+test "when two people delete the same analysis, only one succeeds" with scenarios {
+  with_server(() => {
+    people = [hire("sue", "senior_adviser"), hire("ann", "analyst")]
+    store_reference_data(people[0])
+    path = "/analyses/{submit(people[1], 0).text_at("id")}"
+    statuses = simulate(only: [], () => tasks.map_index(2, i => people[i].delete(path).status()))
+    expect statuses.has(204) and statuses.has(404)
+  })
+}
+
+fn with_stocked_server(scenario: fn()) {
+  with_server(() => {
+    store_reference_data(hire("sue", "senior_adviser"))
+    scenario()
+  })
+}
+
+// What's kept apart here is each analyst's work.
+fn set_up_analyst(name: Str) -> Customer {
+  (analyst, spare) = (hire(name, "analyst"), log_in(name))
+  expect analyst.post("/analyses", acme.replace("Acme", name)).status() == 201
+  Customer {
+    people: [analyst],
+    staff: [log_in("root"), log_in("sue")],
+    staff_only: [
+      "/members/*",
+      "PUT DELETE /countries/*",
+      "PUT DELETE /comparables/*",
+      "PUT DELETE /rule-sets/*",
+    ],
+    leavers: [(spare, spare.new_request("POST", "/logout", ""))],
+  }
+}
+
+test "each route keeps analysts apart" with scenarios {
+  set_time_limit(5m)
+  access_test.run(with_stocked_server, set_up_analyst, [
+    :shared_reply("GET /benchmark"),
+    :shared_reply("GET /rule-sets"),
+    :shared_reply("GET /rule-sets/:id"),
+  ])
+}
+
+test "no sequence of requests breaks a rule" (seed: request_search.Seed) with scenarios {
+  request_search.run(with_stocked_server, seed, set_up_analyst)
+}
+
+// Every word of the scene is tried in every input of every route, so this has no reference data,
+// and a group that needs none.
+test "another analyst can't tell that Ann has made an analysis" with scenarios {
+  set_time_limit(120s)
+  group = `{"name":"Acme","year":2026,"companies":[{"id":"hq","country":"CH","revenue":1,"costs":1,"principal":true}],"sales":[]}`
+  two_worlds.run(with_server, worlds => {
+    (ann, bo) = (hire("ann", "analyst"), hire("bo", "analyst"))
+    _ = worlds.secretly(
+      owner: ann,
+      outsiders: [bo, anonymous()],
+      () => ann.post("/analyses", group),
+    )
   })
 }
