@@ -122,6 +122,22 @@ test "a comparable with impossible figures is refused" with scenarios {
   })
 }
 
+fn batch(ids: [Str]) -> Text {
+  items = ids.map(id => "\{\"id\":\"{id}\",{distributor(id, 2)[1..]}")
+  "\{\"items\":[{items.join(",")}]}"
+}
+
+test "an import saves all of its comparables or none" with scenarios {
+  with_server(() => {
+    root = log_in("root")
+    expect root.post("/comparables", batch(["a", "b", "a"])).text_at("field") == "items[2].id"
+    expect root.post("/comparables", batch(["a", ".."])).status() == 400
+    expect root.get("/comparables").int_at("items.size") == 0
+    expect root.post("/comparables", batch(["a", "b"])).status() == 204
+    expect root.get("/comparables").int_at("items.size") == 2
+  })
+}
+
 // Stores Germany's method, and a rule set that leaves margins of 1% to 5%. That's a range of 2% to
 // 4%, with a median of 3%.
 fn store_reference_data(senior: TestClient) {
@@ -272,7 +288,7 @@ fn set_up_analyst(name: Str) -> Customer {
     staff_only: [
       "/members/*",
       "PUT DELETE /countries/*",
-      "PUT DELETE /comparables/*",
+      "POST PUT DELETE /comparables/*",
       "PUT DELETE /rule-sets/*",
     ],
     leavers: [(spare, spare.new_request("POST", "/logout", ""))],

@@ -8,6 +8,7 @@ import server/verbs { Verbs }
 import ./comparable { Comparable }
 import ./method { Method }
 import ./paging { Page, Wanted }
+import ./refusals { misfit }
 import ./roles { Senior }
 import ./screens { RuleSet }
 import ./state { database }
@@ -27,6 +28,10 @@ pub fn add_routes(edit router: http.Router<Text>) {
   // allow(mass-assignment): a senior adviser sets the whole of a comparable.
   router.write("PUT /comparables/:id", save_comparable)
   router.write("DELETE /comparables/:id", delete_comparable)
+  router.with(http.Options { max_body: 4 << 20, cpu: 2s }, large => {
+    // allow(mass-assignment): a senior adviser sets the whole of each comparable.
+    large.write("POST /comparables", import_comparables)
+  })
 
   router.read("GET /rule-sets", list_rule_sets)
   router.read("GET /rule-sets/:id", show_rule_set)
@@ -88,6 +93,27 @@ fn show_comparable(_: SignedIn<Text>, id: Code) -> Comparable {
 
 fn save_comparable(senior: Senior, request: Request, id: Code, firm: Comparable) -> Response {
   database.write(request, senior.caller, (state, _) => save(edit state.comparables, id, firm))
+}
+
+data NewComparable { id: Code, firm: format.Flat<Comparable> }
+type Batch = List<NewComparable> where it.size <= 1_000, "must have at most 1,000 comparables"
+data Import is Json { items: Batch }
+
+// Adds or replaces each comparable, or else none of them.
+fn import_comparables(senior: Senior, request: Request, sent: Import) -> Response {
+  database.write(request, senior.caller, (state, _) => {
+    var seen = Set<Text>()
+    for at, item in sent.items {
+      if seen.has(item.id) {
+        fail misfit("items[{at}].id", "is used twice", "duplicate_comparable")
+      }
+
+      seen.add(item.id)
+      state.comparables.put(item.id, item.firm.value)
+    }
+
+    http.empty(204)
+  })
 }
 
 fn delete_comparable(senior: Senior, request: Request, id: Code) -> Response {
