@@ -14,7 +14,7 @@ import ./state { database, State, Summary }
 pub fn add_routes(edit router: http.Router<Text>) {
   router.read("GET /analyses", list)
   router.write("DELETE /analyses/:id", delete)
-  router.with(http.Options { max_body: 4 << 20, cpu: 10s }, large => {
+  router.with(http.Options { max_body: 4 << 20, cpu: 10s, memory: 512 << 20 }, large => {
     large.write("POST /analyses", submit)
     large.read("GET /analyses/:id", show)
   })
@@ -32,10 +32,22 @@ fn find(state: State, caller: SignedIn<Text>, id: Str) -> Heading {
   error.found(heading(caller, id, error.found(state.analyses.get(id))))
 }
 
+// A report has to fit in one change to the store, and is copied a few times on its way there.
+const max_report_bytes = 40_000_000
+
+fn write_report(state: State, group: Group) -> RawJson {
+  written = json.encode_raw(report.analyze(state, group))
+  if written.text().size > max_report_bytes {
+    fail error.new(422, "the report would be over 40 MB", code: "report_too_large")
+  }
+
+  written
+}
+
 fn submit(caller: SignedIn<Text>, request: Request, group: Group) -> Response {
   // The work is done in a read, so that it sees the reference data at one moment and holds up no
   // other writer.
-  written = database.read(request, state => json.encode_raw(report.analyze(state, group))) catch e {
+  written = database.read(request, state => write_report(state, group)) catch e {
     if e.status != 422 { fail e }
 
     // This may be a retry of a request that was saved before the reference data changed. Failing

@@ -47,7 +47,7 @@ pub data Target { range: Range, quartiles: Quartiles, search: Size }
 // There's a target for each company, which is none for a principal.
 pub data GroupTargets { targets: List<Target?>, searches: List<Search> }
 
-// Each search lists every comparable, and a report has to fit in one change to the store.
+// Each search lists every comparable, so this stops the work on a report that would be too large.
 const max_listed_comparables = 300_000
 
 pub fn for_group(state: State, group: Group) -> GroupTargets {

@@ -43,7 +43,7 @@ pub data Report {
   comparable_names: Map<Text, Text>,
 }
 
-pub Report is Json { writes_null = true }
+pub Report is Json
 
 fn figures(books: Books, range: Range?) -> Figures {
   Figures {

@@ -102,6 +102,12 @@ try:
     group["companies"][-1]["rule_set"] = f"r{SEARCHES}"
     assert call("POST", "/analyses", 422, group)["error"] == "too_many_searches"
 
+    # Each byte of these names takes six in JSON.
+    for first in range(0, 5_000, 500):
+        items = [dict(comparable(number), name="\x01" * 300) for number in range(first, first + 500)]
+        call("POST", "/comparables", 204, {"items": items})
+    assert call("POST", "/analyses", 422, largest_group())["error"] == "report_too_large"
+
     server.kill()
     server.wait()
     server = start()
