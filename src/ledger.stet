@@ -33,7 +33,7 @@ spec fn total_profit(books: [Books]) -> Int { books.sum(it => it.revenue.units -
 spec fn is_justified(adjustment: Adjustment, range: Range?, books: Books) -> Bool {
   Adjustment { company, before, .. } = adjustment
   range is some(target)
-    and not target.accepts(before)
+    and target.standing(before) is not :within
     and target.is_at_median(books)
     and books.revenue.units == before.revenue.units + adjustment.added_revenue(company)
     and books.costs.units == before.costs.units + adjustment.added_costs(company)

@@ -131,7 +131,9 @@ pub data Outcome { ledger: Ledger, conflicts: List<Conflict> }
 pub fn settle(opening: [Books], ranges: [Range?], trades: [Trade]) -> Outcome {
   claim result.ledger.opening == opening and result.ledger.ranges == ranges
   claim every company in 0..opening.size {
-    result.ledger.is_outlier(company) == result.conflicts.any(it => it.company == company)
+    result.conflicts.any(it => it.company == company)
+      == (ranges[company] is some(range)
+        and range.standing(result.ledger.books[company]) is not :within)
   }
 
   var ledger = Ledger(opening, ranges)

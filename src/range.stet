@@ -9,6 +9,12 @@ pub type Standing = below | within | above
 
 // Whether the profit is less than a cent from what the median margin would give.
 pub fn Range.is_at_median(self, books: Books) -> Bool {
+  // A margin's unit is a millionth of revenue, so both sides are in millionths of a cent.
+  claim result
+    == ((
+      (books.revenue.units - books.costs.units) * 1_000_000 - @median.units * books.revenue.units
+    ).abs() < 1_000_000)
+
   gap = i128(books.profit().units) * whole - i128(@median.units) * books.revenue.units
   -whole < gap < whole
 }
