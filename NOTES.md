@@ -6,6 +6,8 @@
   toward the principals, along the largest sales.
 - **Who is left out of range when targets conflict?** Here it's the largest of the companies
   involved, even if it began inside its range. The owner may prefer to make no adjustment at all.
+- **May one adjustment be spread over several trades?** Here it isn't. A company that would need
+  that gets a conflict, and a small trade that's its only way out can rise by any amount.
 - **Which margin?** Only the operating margin, which is profit over revenue.
 - **Which currency?** All amounts are taken to be in one. Nothing is converted.
 
@@ -18,3 +20,29 @@
 5. Every comparable is either used or listed as rejected, with the screen that removed it.
 6. Only senior advisers change the comparables, the screening rules and the countries' methods.
 7. A report never changes once it's saved, and only its author and senior advisers can see it.
+
+## Other rules
+- Both ends of a range are inside it, and margins are compared after rounding to four places. A
+  profit that's less than a cent from the median is always in range.
+- A comparable's margin is its total profit over its total revenue for the pooled years. It has none
+  without revenue, or if it lost over a million times its revenue.
+- One comparable is enough for a range, except by the `exclusive` method, which needs three. A group
+  is refused if a tested company has no range or no revenue.
+- A company is tested after the effects of those farther along the chain have reached it. One that
+  they push out of range is adjusted in turn, and one that they bring into range isn't.
+- An outlier changes the price of its largest trade that leads toward a principal, or of the next
+  largest if that can't work. Failing those, it uses any partner that would be in range afterward.
+- A company that has been brought to its median isn't moved again.
+- Where connected companies have no principal, each is tried as the one that takes what's left,
+  largest revenue first, and the first plan with the fewest conflicts is kept. Other combinations
+  aren't searched, so an adviser may still find prices that clear a conflict.
+- Where two companies or trades tie, the order in which they were submitted decides.
+- Sales from one seller to one buyer are added up, and adjusted as one price.
+- All internal purchases count as costs of the same year, so a company's costs can't be less than
+  they are. Nor can its revenue be less than its internal sales.
+- The server holds one firm's work, and all of its members read the same reference data. Each role
+  may do what the lower ones may. Nobody can sign up, and no administrator can change another.
+- An analysis that a member may not see gets 404. A disabled member's analyses are kept.
+- Limits: 10,000 comparables with 30 years each, 50 screens in a rule set, 500 companies and 5,000
+  sales in a group, and amounts below ten trillion. A report may take 40 MB, and list 300,000
+  comparables, counting each once for every rule set and period that it uses.
