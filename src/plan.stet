@@ -126,14 +126,34 @@ fn Network.conflict_of(self, ledger: Ledger, company: Size) -> Conflict {
   Conflict { company, obstacle, partners }
 }
 
+spec fn is_out_of_range(ledger: Ledger, company: Int) -> Bool {
+  ledger.ranges[company] is some(range) and range.standing(ledger.books[company]) is not :within
+}
+
+fn Network.conflicts(self, ledger: Ledger) -> List<Conflict> {
+  claim every company in 0..ledger.books.size {
+    result.any(it => it.company == company) == is_out_of_range(ledger, company)
+  }
+
+  var conflicts = List<Conflict>()
+  for company in 0..ledger.books.size {
+    invariant every it in conflicts { it.company < company and is_out_of_range(ledger, it.company) }
+    invariant every done in 0..company {
+      if is_out_of_range(ledger, done) { conflicts.any(it => it.company == done) }
+    }
+
+    if ledger.is_outlier(company) { conflicts.push(@conflict_of(ledger, company)) }
+  }
+
+  conflicts
+}
+
 pub data Outcome { ledger: Ledger, conflicts: List<Conflict> }
 
 pub fn settle(opening: [Books], ranges: [Range?], trades: [Trade]) -> Outcome {
   claim result.ledger.opening == opening and result.ledger.ranges == ranges
   claim every company in 0..opening.size {
-    result.conflicts.any(it => it.company == company)
-      == (ranges[company] is some(range)
-        and range.standing(result.ledger.books[company]) is not :within)
+    result.conflicts.any(it => it.company == company) == is_out_of_range(result.ledger, company)
   }
 
   var ledger = Ledger(opening, ranges)
@@ -152,10 +172,5 @@ pub fn settle(opening: [Books], ranges: [Range?], trades: [Trade]) -> Outcome {
   }
 
   network.use_spare_room(edit ledger)
-  var conflicts = List<Conflict>()
-  for company in 0..opening.size {
-    if ledger.is_outlier(company) { conflicts.push(network.conflict_of(ledger, company)) }
-  }
-
-  Outcome { ledger, conflicts }
+  Outcome { conflicts: network.conflicts(ledger), ledger }
 }
