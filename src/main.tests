@@ -305,6 +305,7 @@ test "each route keeps analysts apart" with scenarios {
 }
 
 test "no sequence of requests breaks a rule" (seed: request_search.Seed) with scenarios {
+  set_time_limit(120s)
   request_search.run(with_stocked_server, seed, set_up_analyst)
 }
 
