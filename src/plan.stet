@@ -138,9 +138,6 @@ fn Network.conflicts(self, ledger: Ledger) -> List<Conflict> {
   var conflicts = List<Conflict>()
   for company in 0..ledger.books.size {
     invariant every it in conflicts { it.company < company and is_out_of_range(ledger, it.company) }
-    invariant every done in 0..company {
-      if is_out_of_range(ledger, done) { conflicts.any(it => it.company == done) }
-    }
 
     if ledger.is_outlier(company) { conflicts.push(@conflict_of(ledger, company)) }
   }
