@@ -92,7 +92,8 @@ Proved, for the calculation on any accounts, ranges and trades:
   side of their mark.
 - Only its author or a senior adviser can have a saved analysis opened, given that sign-in is right.
 
-Checked on every write: only senior advisers change the reference data, and no saved report is edited.
+Proved for every route, and checked again on every write: only senior advisers change the reference
+data, and no saved report is edited.
 
 Only tested:
 - That an outlier is adjusted when it can be, which price is chosen, and a conflict's obstacle.

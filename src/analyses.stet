@@ -90,8 +90,8 @@ fn list(caller: SignedIn<Text>, request: Request, wanted: Wanted) -> Page<Headin
 }
 
 fn delete(caller: SignedIn<Text>, request: Request, id: Str) -> Response {
-  database.write(request, caller, (state, _) => {
-    _ = find(state, caller, id)
+  database.write(request, caller, (state, tx) => {
+    if not access.may_remove(tx, error.found(state.analyses.get(id))) { fail error.not_found() }
     state.analyses.remove(id)
     state.reports.remove(id)
     http.empty(204)

@@ -6,8 +6,8 @@
 //   claims on `Ledger` rule those out.
 // - A company is left out of range and nobody is told. See the claim on `plan.settle`.
 // - A comparable is dropped without a reason. See the claims on `RuleSet.apply`.
-// - An analyst changes the reference data, or anyone edits a saved report. `State.rules` refuses
-//   those, whichever route tries.
+// - An analyst changes the reference data, or anyone edits a saved report. `State.rules` is proved
+//   for every route, and is checked again at each write.
 // - An analyst sees another's report. See the claim below.
 
 import cores

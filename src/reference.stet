@@ -5,13 +5,14 @@ import json { Json }
 import server/http { Request, Response, SignedIn }
 import server/store { Table }
 import server/verbs { Verbs }
+import ./access
 import ./comparable { Comparable }
 import ./method { Method }
 import ./paging { Page, Wanted }
 import ./refusals { misfit }
 import ./roles { Senior }
 import ./screens { RuleSet }
-import ./state { database }
+import ./state { database, State }
 import ./values { Code, CountryCode }
 
 pub fn add_routes(edit router: http.Router<Text>) {
@@ -51,6 +52,17 @@ fn page_of<T: Copy + Owned>(rows: Table<Text, T>, wanted: Wanted) -> Page<Entry<
   Page { items: page.items, next: page.next }
 }
 
+fn change(
+  senior: Senior,
+  request: Request,
+  make_edit: fn(edit State) -> Response fails error.Error,
+) -> Response {
+  database.write(request, senior.caller, (state, tx) => {
+    access.permit_changing_reference_data(tx)
+    make_edit(edit state)
+  })
+}
+
 fn save<T: Json + Copy + Owned>(edit rows: Table<Text, T>, id: Str, row: T) -> Response {
   status: http.Success = if rows.has(id) { 200 } else { 201 }
   rows.put(id, row)
@@ -72,11 +84,11 @@ fn show_country(_: SignedIn<Text>, id: CountryCode) -> Method {
 }
 
 fn save_country(senior: Senior, request: Request, id: CountryCode, method: Method) -> Response {
-  database.write(request, senior.caller, (state, _) => save(edit state.countries, id, method))
+  change(senior, request, state => save(edit state.countries, id, method))
 }
 
 fn delete_country(senior: Senior, request: Request, id: CountryCode) -> Response {
-  database.write(request, senior.caller, (state, _) => delete(edit state.countries, id))
+  change(senior, request, state => delete(edit state.countries, id))
 }
 
 fn list_comparables(
@@ -92,7 +104,7 @@ fn show_comparable(_: SignedIn<Text>, id: Code) -> Comparable {
 }
 
 fn save_comparable(senior: Senior, request: Request, id: Code, firm: Comparable) -> Response {
-  database.write(request, senior.caller, (state, _) => save(edit state.comparables, id, firm))
+  change(senior, request, state => save(edit state.comparables, id, firm))
 }
 
 data NewComparable { id: Code, firm: format.Flat<Comparable> }
@@ -101,7 +113,7 @@ data Import is Json { items: Batch }
 
 // Adds or replaces each comparable, or else none of them.
 fn import_comparables(senior: Senior, request: Request, sent: Import) -> Response {
-  database.write(request, senior.caller, (state, _) => {
+  change(senior, request, state => {
     var seen = Set<Text>()
     for at, item in sent.items {
       if seen.has(item.id) {
@@ -117,7 +129,7 @@ fn import_comparables(senior: Senior, request: Request, sent: Import) -> Respons
 }
 
 fn delete_comparable(senior: Senior, request: Request, id: Code) -> Response {
-  database.write(request, senior.caller, (state, _) => delete(edit state.comparables, id))
+  change(senior, request, state => delete(edit state.comparables, id))
 }
 
 fn list_rule_sets(_: SignedIn<Text>, request: Request, wanted: Wanted) -> Page<Entry<RuleSet>> {
@@ -129,9 +141,9 @@ fn show_rule_set(_: SignedIn<Text>, id: Code) -> RuleSet {
 }
 
 fn save_rule_set(senior: Senior, request: Request, id: Code, rules: RuleSet) -> Response {
-  database.write(request, senior.caller, (state, _) => save(edit state.rule_sets, id, rules))
+  change(senior, request, state => save(edit state.rule_sets, id, rules))
 }
 
 fn delete_rule_set(senior: Senior, request: Request, id: Code) -> Response {
-  database.write(request, senior.caller, (state, _) => delete(edit state.rule_sets, id))
+  change(senior, request, state => delete(edit state.rule_sets, id))
 }

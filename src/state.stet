@@ -41,12 +41,13 @@ pub State is saved_state.Stored {
     State { countries, comparables, rule_sets, analyses, reports } = after
     is_senior = tx.role >= Role.senior_adviser.rank
 
-    tx.guard_rule(
+    only_seniors = tx.keeps_rule(
       "only senior advisers change the reference data",
       countries.all_changes(before.countries, (_, _, _) => is_senior)
         and comparables.all_changes(before.comparables, (_, _, _) => is_senior)
         and rule_sets.all_changes(before.rule_sets, (_, _, _) => is_senior),
     )
+    proved require only_seniors
 
     // A report lists every comparable, so this also limits its size.
     tx.guard_rule(
@@ -55,24 +56,29 @@ pub State is saved_state.Stored {
       message: "At most 10,000 comparables can be stored.",
     )
 
-    tx.guard_rule(
-      "an analysis is added by its author, is never edited, and is removed by them or a senior",
-      analyses.all_changes(
-        before.analyses,
-        (_, was, now) => is_fair(was, now, tx.user_id, is_senior),
-      )
+    never_edited = tx.keeps_rule(
+      "a saved analysis is never edited",
+      analyses.all_changes(before.analyses, (_, was, now) => was is none or now is none)
+        and reports.all_changes(before.reports, (_, was, now) => was is none or now is none),
+    )
+    proved require never_edited
+
+    by_author = tx.keeps_rule(
+      "an analysis is added by its author, and is removed by them or a senior",
+      analyses.all_new_values(before.analyses, it => it.owner, author => author == tx.user_id)
+        and reports.all_new_values(before.reports, it => it.owner, author => author == tx.user_id)
+        and analyses.all_old_rows(before.analyses, it => it.owner == tx.user_id or is_senior),
+    )
+    proved require by_author
+
+    are_paired = tx.keeps_rule(
+      "a report is added and removed with its analysis",
+      analyses.all_changes(before.analyses, (id, _, now) => reports.has(id) == (now is not none))
         and reports.all_changes(
           before.reports,
-          (_, was, now) => is_fair(was, now, tx.user_id, is_senior),
+          (id, _, _) => analyses.has(id) != before.analyses.has(id),
         ),
     )
-  }
-}
-
-fn is_fair<T>(was: Private<T>?, now: Private<T>?, user_id: Str, is_senior: Bool) -> Bool {
-  match (was?.owner, now?.owner) {
-    (none, some(author)) => author == user_id
-    (some(author), none) => author == user_id or is_senior
-    else => false
+    proved require are_paired
   }
 }

@@ -55,22 +55,43 @@ fn put_report(edit state: State, author: Str, text: Str) {
   state.reports.put("1", Private(author, Text(text)))
 }
 
+fn put_analysis(edit state: State, author: Str) {
+  put_summary(edit state, author, "first")
+  put_report(edit state, author, "first")
+}
+
 test "nobody edits an analysis, or saves one in another's name" {
   role = each(Role.all)
   var before = State {}
-  put_summary(edit before, "ann", "first")
-  put_report(edit before, "ann", "first")
+  put_analysis(edit before, "ann")
   expect is_allowed(State {}, role, state => state = copy before)
   expect not is_allowed(before, role, state => put_summary(edit state, "ann", "second"))
   expect not is_allowed(before, role, state => put_report(edit state, "ann", "second"))
-  expect not is_allowed(State {}, role, state => put_summary(edit state, "bo", "first"))
-  expect not is_allowed(State {}, role, state => put_report(edit state, "bo", "first"))
+  (summary_by, report_by) = each(("bo", "ann"), ("ann", "bo"), ("bo", "bo"))
+  expect not is_allowed(State {}, role, state => {
+    put_summary(edit state, summary_by, "first")
+    put_report(edit state, report_by, "first")
+  })
 }
 
 test "only its author or a senior adviser removes an analysis" {
   (role, author) = (each(Role.all), each("ann", "bo"))
   var before = State {}
-  put_summary(edit before, author, "first")
-  expect is_allowed(before, role, state => state.analyses.remove("1"))
-    == (author == "ann" or role is not :analyst)
+  put_analysis(edit before, author)
+  allowed = is_allowed(before, role, state => {
+    state.analyses.remove("1")
+    state.reports.remove("1")
+  })
+
+  expect allowed == (author == "ann" or role is not :analyst)
+}
+
+test "an analysis and its report are never parted" {
+  role = each(Role.all)
+  var before = State {}
+  put_analysis(edit before, "ann")
+  expect not is_allowed(State {}, role, state => put_summary(edit state, "ann", "first"))
+  expect not is_allowed(State {}, role, state => put_report(edit state, "ann", "first"))
+  expect not is_allowed(before, role, state => state.analyses.remove("1"))
+  expect not is_allowed(before, role, state => state.reports.remove("1"))
 }
