@@ -24,11 +24,12 @@ pub fn Books.profit(self) -> Money { @revenue - @costs }
 pub fn margin_of(revenue: Money, costs: Money) -> Margin? {
   require revenue >= 0 and costs >= 0
   claim if result is some(margin) {
-    2 * (margin.units * revenue.units - (revenue.units - costs.units) * whole).abs()
+    2 * (margin.units * revenue.units - (revenue.units - costs.units) * 1_000_000).abs()
       <= revenue.units
   }
 
-  claim if revenue > 0 and costs.units <= whole * revenue.units { result is not none }
+  claim if revenue > 0 and costs.units <= 1_000_000 * revenue.units { result is not none }
+  claim if revenue == 0 { result is none }
 
   units = try (revenue - costs).units.mul_div(whole, revenue.units, :half_up)
   Margin.of(Percent.units(units))

@@ -7,13 +7,15 @@ pub Range is Json
 
 pub type Standing = below | within | above
 
+// How much more profit the books show than that margin would give. A margin's unit is a millionth
+// of revenue, so this is in millionths of a cent.
+pub spec fn profit_over(margin: Margin, books: Books) -> Int {
+  (books.revenue.units - books.costs.units) * 1_000_000 - margin.units * books.revenue.units
+}
+
 // Whether the profit is less than a cent from what the median margin would give.
 pub fn Range.is_at_median(self, books: Books) -> Bool {
-  // A margin's unit is a millionth of revenue, so both sides are in millionths of a cent.
-  claim result
-    == ((
-      (books.revenue.units - books.costs.units) * 1_000_000 - @median.units * books.revenue.units
-    ).abs() < 1_000_000)
+  claim result == (profit_over(@median, books).abs() < 1_000_000)
 
   gap = i128(books.profit().units) * whole - i128(@median.units) * books.revenue.units
   -whole < gap < whole
@@ -24,6 +26,12 @@ pub fn Range.is_at_median(self, books: Books) -> Bool {
 pub fn Range.standing(self, books: Books) -> Standing {
   claim (result is :within)
     == (@is_at_median(books) or (books.margin() is some(margin) and @lower <= margin <= @upper))
+  claim (result is :above)
+    == (not @is_at_median(books) and books.margin() is some(margin) and margin > @upper)
+
+  // Whatever the rounding, a company is only called low or high if its exact margin is.
+  claim if result is :below { profit_over(@lower, books) < 0 }
+  claim if result is :above { profit_over(@upper, books) > 0 }
 
   if @is_at_median(books) { return :within }
 
