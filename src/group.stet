@@ -28,9 +28,67 @@ pub type Sales = List<Sale> where it.size <= 5_000, "must have at most 5,000 sal
 pub data Group { name: Title, year: Year, companies: Companies, sales: Sales }
 pub Group is Json
 
+// The total of the submitted sales from one company to another, in cents.
+pub spec fn total_sold(sales: [Sale], seller: Str, buyer: Str) -> Int {
+  sales.sum(it => if it.seller == seller and it.buyer == buyer { it.amount.units } else { 0 })
+}
+
+spec fn internal_sales(sales: [Sale], id: Str) -> Int {
+  sales.sum(it => if it.seller == id { it.amount.units } else { 0 })
+}
+
+spec fn internal_purchases(sales: [Sale], id: Str) -> Int {
+  sales.sum(it => if it.buyer == id { it.amount.units } else { 0 })
+}
+
+pub spec fn Group.has_distinct_ids(self) -> Bool {
+  every i in 0..@companies.size {
+    every j in 0..i { @companies[i].id != @companies[j].id }
+  }
+}
+
+spec fn Group.has_company(self, id: Str) -> Bool {
+  any it in @companies { it.id == id }
+}
+
+// What it takes for a group's figures to agree.
+pub spec fn Group.is_consistent(self) -> Bool {
+  @has_distinct_ids()
+    and every it in @companies { it.principal or it.revenue > 0 }
+    and every it in @sales {
+      @has_company(it.seller) and @has_company(it.buyer) and it.seller != it.buyer
+    }
+    and every it in @companies {
+      internal_sales(@sales, it.id) <= it.revenue.units
+        and internal_purchases(@sales, it.id) <= it.costs.units
+    }
+}
+
+// The trade is all that its seller sold to its buyer, which is something.
+pub spec fn Group.is_trade(self, trade: Trade) -> Bool {
+  trade.seller < @companies.size
+    and trade.buyer < @companies.size
+    and trade.amount > 0
+    and trade.amount.units
+      == total_sold(@sales, @companies[trade.seller].id, @companies[trade.buyer].id)
+}
+
 fn Group.positions(self) -> Map<Text, Size> {
+  claim succeeds
+    == (@has_distinct_ids() and every it in @companies { it.principal or it.revenue > 0 })
+  claim if succeeds {
+    every at, it in @companies { result.get(it.id) == at }
+  }
+
+  claim if succeeds {
+    every id, at in result { at < @companies.size and @companies[at].id == id }
+  }
+
   var positions = Map<Text, Size>()
   for at, company in @companies {
+    invariant every i in 0..at { positions.get(@companies[i].id) == i }
+    invariant every id, i in positions { i < at and @companies[i].id == id }
+
     if positions.has(company.id) {
       fail misfit("companies[{at}].id", "is used twice", "duplicate_company")
     }
@@ -52,12 +110,50 @@ fn find(positions: Map<Text, Size>, id: Str, field: Str) -> Size {
 // Adds up the sales into one trade for each seller and buyer. Fails with 422 if they don't fit the
 // accounts.
 pub fn Group.trades(self) -> List<Trade> {
+  claim succeeds == @is_consistent()
+  claim if succeeds {
+    every trade in result { @is_trade(trade) }
+  }
+
+  // No sale is left out.
+  claim if succeeds {
+    every sale in @sales {
+      any trade in result {
+        @companies[trade.seller].id == sale.seller and @companies[trade.buyer].id == sale.buyer
+      }
+    }
+  }
+
   positions = @positions()
   var totals = Map<(Size, Size), Money>()
 
   // What's left of each company's accounts once the sales so far are taken out.
   var external = @companies.map(it => it.books())
   for at, sale in @sales {
+    invariant external.size == @companies.size
+    invariant every i, it in @companies {
+      external[i].revenue.units == it.revenue.units - internal_sales(@sales[..at], it.id)
+        and external[i].costs.units == it.costs.units - internal_purchases(@sales[..at], it.id)
+    }
+
+    invariant every pair, amount in totals {
+      pair.0 < @companies.size and pair.1 < @companies.size and amount > 0
+    }
+
+    invariant every i in 0..@companies.size {
+      every j in 0..@companies.size {
+        (totals.get((i, j))?.units else 0)
+          == total_sold(@sales[..at], @companies[i].id, @companies[j].id)
+      }
+    }
+
+    invariant every it in @sales[..at] {
+      positions.get(it.seller) is some(i)
+        and positions.get(it.buyer) is some(j)
+        and i != j
+        and totals.has((i, j))
+    }
+
     seller = find(positions, sale.seller, "sales[{at}].seller")
     buyer = find(positions, sale.buyer, "sales[{at}].buyer")
     if seller == buyer {
