@@ -19,17 +19,22 @@ pub Books is Json
 
 pub fn Books.profit(self) -> Money { @revenue - @costs }
 
+// These take cents. A margin's unit is a millionth of revenue, and a loss may round to a million
+// times the revenue.
+pub spec fn has_margin(revenue: Int, costs: Int) -> Bool {
+  revenue > 0 and 2 * ((costs - revenue) * 1_000_000 - 1_000_000_000_000 * revenue) < revenue
+}
+
+pub spec fn is_margin_of(margin: Margin, revenue: Int, costs: Int) -> Bool {
+  2 * (margin.units * revenue - (revenue - costs) * 1_000_000).abs() <= revenue
+}
+
 // Returns the margin to four places. There's none without revenue, or if the loss is over a million
 // times the revenue.
 pub fn margin_of(revenue: Money, costs: Money) -> Margin? {
   require revenue >= 0 and costs >= 0
-  claim if result is some(margin) {
-    2 * (margin.units * revenue.units - (revenue.units - costs.units) * 1_000_000).abs()
-      <= revenue.units
-  }
-
-  claim if revenue > 0 and costs.units <= 1_000_000 * revenue.units { result is not none }
-  claim if revenue == 0 { result is none }
+  claim if result is some(margin) { is_margin_of(margin, revenue.units, costs.units) }
+  claim (result is not none) == has_margin(revenue.units, costs.units)
 
   units = try (revenue - costs).units.mul_div(whole, revenue.units, :half_up)
   Margin.of(Percent.units(units))

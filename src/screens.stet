@@ -1,7 +1,7 @@
 // The screens that decide which firms are comparable, and the record of what each one removed.
 import json { Json }
 import ./comparable { Comparable, Share, YearAccounts }
-import ./money { Amount, Margin, Money, margin_of }
+import ./money { Amount, Margin, Money, has_margin, is_margin_of, margin_of }
 import ./values { Code, CountryCode, Title }
 
 // The years whose accounts are pooled. Both ends are included.
@@ -65,6 +65,8 @@ fn Candidate.margin(self) -> Margin? {
 }
 
 fn Screen.keeps(self, firm: Candidate) -> Bool {
+  claim result == passes(firm, self)
+
   years = firm.accounts.size
   match self {
     :activity(rule) => rule.allowed.has(firm.activity)
@@ -103,11 +105,7 @@ pub Screening is Json
 
 // Puts each firm through the screens in order. The first one that it fails removes it.
 pub fn RuleSet.apply(self, firms: [Candidate]) -> Screening {
-  claim result.screens == @screens + [:has_margin]
-  claim result.accepted.size + result.rejected.size == firms.size
-  claim every firm in firms {
-    is_listed(firm, result.screens, result.accepted, result.rejected)
-  }
+  claim result.is_screening_of(self, firms)
 
   screens: List<Screen> = @screens + [:has_margin]
   var accepted = List<Accepted>(), rejected = List<Rejected>()
@@ -123,16 +121,52 @@ pub fn RuleSet.apply(self, firms: [Candidate]) -> Screening {
   Screening { screens, accepted, rejected }
 }
 
-spec fn is_listed(
-  firm: Candidate,
-  screens: [Screen],
-  accepted: [Accepted],
-  rejected: [Rejected],
-) -> Bool {
-  match screens.find_where(screen => not screen.keeps(firm)) {
-    some(step) => any entry in rejected {
-      entry.id == firm.id and entry.step == step and entry.screen == screens[step].label()
-    }
-    none => any entry in accepted { entry.id == firm.id and firm.margin() == entry.margin }
+// The rest is what the claims mean. It's written apart from the code above, so that a slip there
+// can't change it.
+spec fn total_revenue(firm: Candidate) -> Int { firm.accounts.sum(it => it.revenue.units) }
+spec fn total_costs(firm: Candidate) -> Int { firm.accounts.sum(it => it.costs.units) }
+
+spec fn passes(firm: Candidate, screen: Screen) -> Bool {
+  years = firm.accounts.size
+  match screen {
+    :activity(rule) => rule.allowed.has(firm.activity)
+    :country(rule) => rule.allowed.has(firm.country)
+    :independence(rule) => firm.largest_holding <= rule.max_holding
+    :revenue(rule) => rule.min.units * years <= total_revenue(firm)
+      and if rule.max is some(most) { total_revenue(firm) <= most.units * years }
+    :coverage(rule) => rule.min_years <= years
+    :losses(rule) => firm.accounts.count(it => it.revenue < it.costs) <= rule.max_years
+    :manual(rule) => not rule.ids.has(firm.id)
+    :has_margin => has_margin(total_revenue(firm), total_costs(firm))
   }
+}
+
+spec fn Accepted.is_entry_for(self, firm: Candidate, screens: [Screen]) -> Bool {
+  @id == firm.id
+    and every screen in screens { passes(firm, screen) }
+    and is_margin_of(@margin, total_revenue(firm), total_costs(firm))
+}
+
+spec fn Rejected.is_entry_for(self, firm: Candidate, screens: [Screen]) -> Bool {
+  @id == firm.id
+    and @step < screens.size
+    and every step in 0..@step { passes(firm, screens[step]) }
+    and not passes(firm, screens[@step])
+    and @screen == screens[@step].label()
+}
+
+// Each firm has one entry, which is true, and there are no others.
+pub spec fn Screening.is_screening_of(self, rules: RuleSet, firms: [Candidate]) -> Bool {
+  @screens == rules.screens + [:has_margin]
+    and @accepted.size + @rejected.size == firms.size
+    and every firm in firms {
+      any it in @accepted { it.is_entry_for(firm, @screens) }
+        or any it in @rejected { it.is_entry_for(firm, @screens) }
+    }
+    and every it in @accepted {
+      any firm in firms { it.is_entry_for(firm, @screens) }
+    }
+    and every it in @rejected {
+      any firm in firms { it.is_entry_for(firm, @screens) }
+    }
 }
