@@ -33,6 +33,7 @@ fn Quartiles.lower_position(self, count: Size) -> Int {
 
 fn margin_at(sorted: [Margin], position: Int) -> Margin {
   require sorted.is_sorted(), 0 <= position <= 4 * (sorted.size - 1)
+  claim is_at_rank(result, sorted, position + 4)
   claim sorted[position / 4] <= result <= sorted[(position + 3) / 4]
 
   (left, right) = (sorted[position / 4], sorted[(position + 3) / 4])
@@ -48,9 +49,46 @@ spec fn is_middle_half(range: Range, sorted: [Margin]) -> Bool {
     and sorted[last - inner] <= range.upper <= sorted[last - outer]
 }
 
+// Each way's usual definition of the first, second or third quartile, as a rank among `count`
+// sorted margins. Ranks begin at 1, and this is four times the rank.
+spec fn Quartiles.rank(self, quartile: Int, count: Int) -> Int {
+  half = (count + 1) / 2
+  match self {
+    :inclusive => (count - 1) * quartile + 4
+    :exclusive => (count + 1) * quartile
+    :hinges => if quartile == 2 {
+      2 * (count + 1)
+    } else {
+      2 * (half + 1) + if quartile == 3 { 4 * (count - half) } else { 0 }
+    }
+
+    // The lowest margin that has that share at or below it. If that's exactly the share, it's
+    // averaged with the next.
+    :irs => if count * quartile % 4 == 0 {
+      count * quartile + 2
+    } else {
+      (count * quartile / 4 + 1) * 4
+    }
+  }
+}
+
+// A rank that isn't whole is that far along the line between two margins, to the nearest unit.
+spec fn is_at_rank(value: Margin, sorted: [Margin], rank: Int) -> Bool {
+  sorted.get(rank / 4 - 1) is some(left)
+    and sorted.get((rank + 3) / 4 - 1) is some(right)
+    and (4 * (value.units - left.units) - (right.units - left.units) * (rank % 4)).abs() <= 2
+}
+
+pub spec fn Quartiles.gives(self, range: Range, margins: [Margin]) -> Bool {
+  is_at_rank(range.lower, margins.sorted(), @rank(1, margins.size))
+    and is_at_rank(range.median, margins.sorted(), @rank(2, margins.size))
+    and is_at_rank(range.upper, margins.sorted(), @rank(3, margins.size))
+}
+
 // Returns none if there are too few margins. A value between two margins is rounded to four places.
 pub fn Quartiles.range_of(self, margins: [Margin]) -> Range? {
   claim (result is none) == (margins.size < @fewest)
+  claim if result is some(range) { @gives(range, margins) }
   claim if result is some(range) { is_middle_half(range, margins.sorted()) }
 
   if margins.size < @fewest { return none }
