@@ -155,10 +155,15 @@ spec fn Rejected.is_entry_for(self, firm: Candidate, screens: [Screen]) -> Bool 
     and @screen == screens[@step].label()
 }
 
+pub spec fn RuleSet.passing_count(self, firms: [Candidate]) -> Int {
+  firms.count(firm => passes(firm, :has_margin) and @screens.all(screen => passes(firm, screen)))
+}
+
 // Each firm has one entry, which is true, and there are no others.
 pub spec fn Screening.is_screening_of(self, rules: RuleSet, firms: [Candidate]) -> Bool {
   @screens == rules.screens + [:has_margin]
     and @accepted.size + @rejected.size == firms.size
+    and @accepted.size == rules.passing_count(firms)
     and every firm in firms {
       any it in @accepted { it.is_entry_for(firm, @screens) }
         or any it in @rejected { it.is_entry_for(firm, @screens) }
