@@ -3,7 +3,7 @@
 //
 // A company is known by its position in the lists.
 import ./money { Amount, Books, Money, whole }
-import ./range { Range }
+import ./range { Range, profit_over }
 
 // All that one company sold to another in the year.
 pub data Trade { seller: Size, buyer: Size, amount: Amount } where seller != buyer
@@ -27,6 +27,72 @@ spec fn Adjustment.added_costs(self, company: Int) -> Int {
 }
 
 spec fn total_profit(books: [Books]) -> Int { books.sum(it => it.revenue.units - it.costs.units) }
+
+// What a cent more on a price adds to the `profit_over` the median of one of its sides.
+spec fn gain_per_cent(range: Range, is_seller: Bool) -> Int {
+  if is_seller { 1_000_000 - range.median.units } else { -1_000_000 }
+}
+
+// The change of price, in cents, that brings one side of a trade nearest to its median. Of two that
+// are as near, it's the higher.
+spec fn nearest_change(range: Range, books: Books, is_seller: Bool) -> Int {
+  (gap, gain) = (profit_over(range.median, books), gain_per_cent(range, is_seller))
+  if gain > 0 {
+    (gain - 2 * gap).floor_div(2 * gain)
+  } else if gain < 0 {
+    (2 * gap - gain).floor_div(-2 * gain)
+  } else {
+    0
+  }
+}
+
+// How far that change leaves the profit from the median, in millionths of a cent.
+spec fn gap_after_change(range: Range, books: Books, is_seller: Bool) -> Int {
+  profit_over(range.median, books)
+    + nearest_change(range, books, is_seller) * gain_per_cent(range, is_seller)
+}
+
+// So that `nearest_change` isn't just the code's formula again: no other price would come nearer.
+pub proof fn no_price_is_nearer(range: Range, books: Books, other: Books, is_seller: Bool) {
+  require if is_seller { other.costs == books.costs } else { other.revenue == books.revenue }
+  claim gap_after_change(range, books, is_seller).abs() <= profit_over(range.median, other).abs()
+
+  (gap, gain) = (gap_after_change(range, books, is_seller), gain_per_cent(range, is_seller))
+  moved = other.revenue.units - books.revenue.units + other.costs.units - books.costs.units
+  cents_off = moved - nearest_change(range, books, is_seller)
+  prove profit_over(range.median, other) == gap + cents_off * gain
+  prove gain == 0 or 2 * gap.abs() <= gain.abs()
+  prove cents_off == 0 or (cents_off * gain).abs() >= gain.abs()
+}
+
+spec fn is_amount(cents: Int) -> Bool { 0 <= cents <= 999_999_999_999_999 }
+
+// Whether a price above zero on this trade gives the company its median, within the limits on an
+// amount.
+pub spec fn Ledger.has_workable_price(self, company: Int, trade: Trade) -> Bool {
+  some(some(range)) = @ranges.get(company) else return false
+  own = @books.get(company) else return false
+  seller = @books.get(trade.seller) else return false
+  buyer = @books.get(trade.buyer) else return false
+  is_seller = company == trade.seller
+  change = nearest_change(range, own, is_seller)
+  gain_per_cent(range, is_seller) != 0
+    and gap_after_change(range, own, is_seller).abs() < 1_000_000
+    and trade.amount.units + change > 0
+    and is_amount(trade.amount.units + change)
+    and is_amount(seller.revenue.units + change)
+    and is_amount(buyer.costs.units + change)
+}
+
+pub spec fn Ledger.is_out_of_range(self, company: Int) -> Bool {
+  @ranges.get(company) is some(some(range))
+    and @books.get(company) is some(books)
+    and range.standing(books) is not :within
+}
+
+pub spec fn Ledger.has_triggered(self, company: Int) -> Bool {
+  any it in @adjustments { it.company == company }
+}
 
 // The adjustment is all that separates its company's `books` from books that were out of range, and
 // it leaves them at the median.
@@ -67,6 +133,12 @@ pub type Ledger {
       and is_justified(it, @ranges[it.company], @books[it.company])
   }
 
+  claim every company in 0..@books.size {
+    if @is_settled[company] {
+      any it in @adjustments { it.company == company }
+    }
+  }
+
   // No price is adjusted twice, and none falls to zero.
   claim every i in 0..@adjustments.size {
     every j in 0..i { not @adjustments[i].trade.has(@adjustments[j].company) }
@@ -96,6 +168,13 @@ pub data Quote { change: Money, seller: Books, buyer: Books }
 // The change of price, to the nearest cent, that gives one side of a trade the median margin. A
 // seller's revenue moves with the price, so its target is worked out from its costs.
 fn change_to_median(range: Range, books: Books, is_seller: Bool) -> Money? {
+  claim match result {
+    some(change) => gain_per_cent(range, is_seller) != 0
+      and change.units == nearest_change(range, books, is_seller)
+    none => gain_per_cent(range, is_seller) == 0
+      or nearest_change(range, books, is_seller) > 999_999_999_999_999
+  }
+
   cost_share = whole - range.median.units
   if is_seller {
     Money.units(try books.costs.units.mul_div(whole, cost_share, :half_up)) - books.revenue
@@ -110,6 +189,15 @@ fn plus(amount: Amount, change: Money) -> Amount? { Amount.of(try change.checked
 // above zero does that, within the limit on an amount.
 pub fn Ledger.quote(self, company: Size, trade: Trade) -> Quote? {
   require trade.has(company)
+  claim (result is not none) == @has_workable_price(company, trade)
+  claim if result is some(quote) {
+    @ranges[company] is some(range)
+      and nearest_change(range, @books[company], company == trade.seller) == quote.change.units
+      and quote.seller.revenue == @books[trade.seller].revenue + quote.change
+      and quote.seller.costs == @books[trade.seller].costs
+      and quote.buyer.revenue == @books[trade.buyer].revenue
+      and quote.buyer.costs == @books[trade.buyer].costs + quote.change
+  }
 
   range = try @ranges[company]
   is_seller = company == trade.seller
@@ -126,6 +214,18 @@ pub fn Ledger.quote(self, company: Size, trade: Trade) -> Quote? {
 pub fn Ledger.adjust(edit self, company: Size, trade: Trade) -> Bool {
   require trade.has(company)
   claim @opening == old @opening and @ranges == old @ranges
+  claim result
+    == ((old self).is_out_of_range(company)
+      and (old self).has_workable_price(company, trade)
+      and not (old self).has_triggered(trade.partner_of(company)))
+  claim if result {
+    @adjustments.last() is some(made)
+      and made.company == company
+      and made.trade == trade
+      and @adjustments == old @adjustments + [made]
+  } else {
+    identical(self, old self)
+  }
 
   if not @is_outlier(company) or @is_settled[trade.seller] or @is_settled[trade.buyer] {
     return false

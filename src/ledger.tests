@@ -44,3 +44,9 @@ test "no price gives a seller that has costs a margin of 100%" {
     Ledger.new(pair(900, 900).books, [some(Range { lower: 100, median: 100, upper: 100 }), none])
   expect ledger.quote(0, sale) is none
 }
+
+test "a price isn't workable if it would take either side's books past the limit on an amount" {
+  limit: Amount = 9_999_999_999_999.99
+  expect pair(1008, limit - 50).quote(0, sale)?.buyer.costs == limit
+  expect pair(1008, limit - 49.99).quote(0, sale) is none
+}
