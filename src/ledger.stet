@@ -1,5 +1,5 @@
 // A group's books, and the only way to adjust them. The claims on Ledger hold whatever order the
-// adjustments are tried in, so src/plan.stet needs no proof of its own.
+// adjustments are tried in, so src/plan.stet only has to prove that it tries enough of them.
 //
 // A company is known by its position in the lists.
 import ./money { Amount, Books, Money, whole }

@@ -10,16 +10,27 @@ import ./money { Books }
 import ./range { Range }
 
 // Each company's trades, with the largest first.
-type Network { trades: List<List<Trade>> }
+type Network { trades: List<List<Trade>>, all: ProofOnly<List<Trade>> }
+  claim every company, own in @trades {
+    every it in own { it.has(company) and @all.has(it) }
+  }
+  claim every it in @all {
+    it.seller < @trades.size
+      and it.buyer < @trades.size
+      and @trades[it.seller].has(it)
+      and @trades[it.buyer].has(it)
+  }
 
 fn Network.new(company_count: Size, trades: [Trade]) -> Network {
+  claim result.trades.size == company_count and result.all == trades
+
   var by_company = List.filled(company_count, List<Trade>())
   for trade in trades.sorted_by(it => -it.amount.units) {
     by_company[trade.seller].push(trade)
     by_company[trade.buyer].push(trade)
   }
 
-  Network { trades: by_company }
+  Network { trades: by_company, all: proof_only(trades) }
 }
 
 // Lists `starts`, and then everyone whom trades connect to them. The next is always the one who has
@@ -45,6 +56,7 @@ fn Network.outward_from(self, starts: [Size]) -> List<Size> {
 
 fn Network.adjust_inward(self, edit ledger: Ledger, order: [Size]) {
   claim ledger.opening == old ledger.opening and ledger.ranges == old ledger.ranges
+  claim if adjusts_only(old ledger, @all) { adjusts_only(ledger, @all) }
 
   var has_had_turn = List.filled(@trades.size, false)
   for company in reverse order {
@@ -74,6 +86,11 @@ fn Network.best_order(self, ledger: Ledger, members: [Size]) -> List<Size> {
 }
 
 fn partner_has_room(ledger: Ledger, company: Size, trade: Trade) -> Bool {
+  require trade.has(company)
+  claim result
+    == (ledger.has_workable_price(company, trade)
+      and not would_leave_partner_out(ledger, company, trade))
+
   quote = ledger.quote(company, trade) else return false
   range = ledger.ranges[trade.partner_of(company)] else return true
   range.accepts(if company == trade.seller { quote.buyer } else { quote.seller })
@@ -83,12 +100,27 @@ fn partner_has_room(ledger: Ledger, company: Size, trade: Trade) -> Bool {
 // another outlier room, so it goes on until nothing changes.
 fn Network.use_spare_room(self, edit ledger: Ledger) {
   claim ledger.opening == old ledger.opening and ledger.ranges == old ledger.ranges
+  claim if adjusts_only(old ledger, @all) { adjusts_only(ledger, @all) }
+  claim every company, own in @trades {
+    every it in own { is_blocked(ledger, company, it) }
+  }
 
   loop {
     made = ledger.adjustments.size
     for company, trades in @trades {
+      invariant ledger.adjustments.size >= made
+      invariant if ledger.adjustments.size == made {
+        every done in 0..company {
+          every it in @trades[done] { is_blocked(ledger, done, it) }
+        }
+      }
+
       if not ledger.is_outlier(company) { continue }
-      for trade in trades {
+      spec before = ledger
+      for at, trade in trades {
+        invariant identical(ledger, before)
+        invariant every it in trades[..at] { is_blocked(ledger, company, it) }
+
         if partner_has_room(ledger, company, trade) and ledger.adjust(company, trade) { break }
       }
     }
@@ -108,10 +140,20 @@ pub Obstacle is Json
 pub data Conflict { company: Size, obstacle: Obstacle, partners: List<Size> }
 
 fn Network.conflict_of(self, ledger: Ledger, company: Size) -> Conflict {
-  claim result.company == company
+  claim result.company == company and result.is_true_of(ledger, @all)
 
   var partners = List<Size>()
-  for trade in @trades[company] {
+  for at, trade in @trades[company] {
+    invariant every it in @trades[company][..at] {
+      if ledger.has_workable_price(company, it) { partners.has(it.partner_of(company)) }
+    }
+
+    invariant every partner in partners {
+      any it in @trades[company] {
+        it.partner_of(company) == partner and ledger.has_workable_price(company, it)
+      }
+    }
+
     if ledger.quote(company, trade) is not none { partners.push_unique(trade.partner_of(company)) }
   }
 
@@ -126,18 +168,18 @@ fn Network.conflict_of(self, ledger: Ledger, company: Size) -> Conflict {
   Conflict { company, obstacle, partners }
 }
 
-spec fn is_out_of_range(ledger: Ledger, company: Int) -> Bool {
-  ledger.ranges[company] is some(range) and range.standing(ledger.books[company]) is not :within
-}
-
 fn Network.conflicts(self, ledger: Ledger) -> List<Conflict> {
   claim every company in 0..ledger.books.size {
-    result.any(it => it.company == company) == is_out_of_range(ledger, company)
+    result.any(it => it.company == company) == ledger.is_out_of_range(company)
+  }
+
+  claim every it in result {
+    it.company < ledger.books.size and it.is_true_of(ledger, @all)
   }
 
   var conflicts = List<Conflict>()
   for company in 0..ledger.books.size {
-    invariant every it in conflicts { it.company < company and is_out_of_range(ledger, it.company) }
+    invariant every it in conflicts { it.company < company and ledger.is_out_of_range(it.company) }
 
     if ledger.is_outlier(company) { conflicts.push(@conflict_of(ledger, company)) }
   }
@@ -150,7 +192,16 @@ pub data Outcome { ledger: Ledger, conflicts: List<Conflict> }
 pub fn settle(opening: [Books], ranges: [Range?], trades: [Trade]) -> Outcome {
   claim result.ledger.opening == opening and result.ledger.ranges == ranges
   claim every company in 0..opening.size {
-    result.conflicts.any(it => it.company == company) == is_out_of_range(result.ledger, company)
+    result.conflicts.any(it => it.company == company) == result.ledger.is_out_of_range(company)
+  }
+
+  claim adjusts_only(result.ledger, trades)
+  claim every it in result.conflicts {
+    it.company < opening.size and it.is_true_of(result.ledger, trades)
+  }
+
+  claim every trade in trades {
+    is_blocked(result.ledger, trade.seller, trade) and is_blocked(result.ledger, trade.buyer, trade)
   }
 
   var ledger = Ledger(opening, ranges)
@@ -170,4 +221,44 @@ pub fn settle(opening: [Books], ranges: [Range?], trades: [Trade]) -> Outcome {
 
   network.use_spare_room(edit ledger)
   Outcome { conflicts: network.conflicts(ledger), ledger }
+}
+
+// The rest is what the claims mean.
+pub spec fn adjusts_only(ledger: Ledger, trades: [Trade]) -> Bool {
+  every it in ledger.adjustments { trades.has(it.trade) }
+}
+
+// The partners are those with whom there's a workable price, and the obstacle follows from that.
+pub spec fn Conflict.is_true_of(self, ledger: Ledger, trades: [Trade]) -> Bool {
+  every it in trades {
+    if it.has(@company) and ledger.has_workable_price(@company, it) {
+      @partners.has(it.partner_of(@company))
+    }
+  }
+    and every partner in @partners {
+      any it in trades {
+        it.has(@company)
+          and it.partner_of(@company) == partner
+          and ledger.has_workable_price(@company, it)
+      }
+    }
+    and (@obstacle is :no_internal_sales) == (every it in trades { not it.has(@company) })
+    and (@obstacle is :opposing_targets) == (@partners.size > 0)
+}
+
+spec fn would_leave_partner_out(ledger: Ledger, company: Size, trade: Trade) -> Bool {
+  trade.has(company)
+    and ledger.has_workable_price(company, trade)
+    and ledger.quote(company, trade) is some(quote)
+    and ledger.ranges.get(trade.partner_of(company)) is some(some(range))
+    and range.standing(if company == trade.seller { quote.buyer } else { quote.seller })
+      is not :within
+}
+
+// If the company is out of range, there's a reason why this trade can't bring it to its median.
+pub spec fn is_blocked(ledger: Ledger, company: Size, trade: Trade) -> Bool {
+  if ledger.is_out_of_range(company) and ledger.has_workable_price(company, trade) {
+    ledger.has_triggered(trade.partner_of(company))
+      or would_leave_partner_out(ledger, company, trade)
+  }
 }
