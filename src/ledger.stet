@@ -188,7 +188,8 @@ fn plus(amount: Amount, change: Money) -> Amount? { Amount.of(try change.checked
 // What it would take to bring the company to its median by this trade. Returns none if no price
 // above zero does that, within the limit on an amount.
 pub fn Ledger.quote(self, company: Size, trade: Trade) -> Quote? {
-  require trade.has(company)
+  require trade.has(company), trade.seller < @books.size, trade.buyer < @books.size
+  claim never panics
   claim (result is not none) == @has_workable_price(company, trade)
   claim if result is some(quote) {
     @ranges[company] is some(range)

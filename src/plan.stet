@@ -191,18 +191,7 @@ pub data Outcome { ledger: Ledger, conflicts: List<Conflict> }
 
 pub fn settle(opening: [Books], ranges: [Range?], trades: [Trade]) -> Outcome {
   claim result.ledger.opening == opening and result.ledger.ranges == ranges
-  claim every company in 0..opening.size {
-    result.conflicts.any(it => it.company == company) == result.ledger.is_out_of_range(company)
-  }
-
-  claim adjusts_only(result.ledger, trades)
-  claim every it in result.conflicts {
-    it.company < opening.size and it.is_true_of(result.ledger, trades)
-  }
-
-  claim every trade in trades {
-    is_blocked(result.ledger, trade.seller, trade) and is_blocked(result.ledger, trade.buyer, trade)
-  }
+  claim result.settles(trades)
 
   var ledger = Ledger(opening, ranges)
   network = Network(opening.size, trades)
@@ -223,13 +212,26 @@ pub fn settle(opening: [Books], ranges: [Range?], trades: [Trade]) -> Outcome {
   Outcome { conflicts: network.conflicts(ledger), ledger }
 }
 
-// The rest is what the claims mean.
-pub spec fn adjusts_only(ledger: Ledger, trades: [Trade]) -> Bool {
+// The rest is what the claims mean. The claims on Ledger hold too.
+pub spec fn Outcome.settles(self, trades: [Trade]) -> Bool {
+  adjusts_only(@ledger, trades)
+    and every company in 0..@ledger.books.size {
+      @conflicts.any(it => it.company == company) == @ledger.is_out_of_range(company)
+    }
+    and every it in @conflicts {
+      it.company < @ledger.books.size and it.is_true_of(@ledger, trades)
+    }
+    and every it in trades {
+      is_blocked(@ledger, it.seller, it) and is_blocked(@ledger, it.buyer, it)
+    }
+}
+
+spec fn adjusts_only(ledger: Ledger, trades: [Trade]) -> Bool {
   every it in ledger.adjustments { trades.has(it.trade) }
 }
 
 // The partners are those with whom there's a workable price, and the obstacle follows from that.
-pub spec fn Conflict.is_true_of(self, ledger: Ledger, trades: [Trade]) -> Bool {
+spec fn Conflict.is_true_of(self, ledger: Ledger, trades: [Trade]) -> Bool {
   every it in trades {
     if it.has(@company) and ledger.has_workable_price(@company, it) {
       @partners.has(it.partner_of(@company))
@@ -256,7 +258,7 @@ spec fn would_leave_partner_out(ledger: Ledger, company: Size, trade: Trade) -> 
 }
 
 // If the company is out of range, there's a reason why this trade can't bring it to its median.
-pub spec fn is_blocked(ledger: Ledger, company: Size, trade: Trade) -> Bool {
+spec fn is_blocked(ledger: Ledger, company: Size, trade: Trade) -> Bool {
   if ledger.is_out_of_range(company) and ledger.has_workable_price(company, trade) {
     ledger.has_triggered(trade.partner_of(company))
       or would_leave_partner_out(ledger, company, trade)
