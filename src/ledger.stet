@@ -18,11 +18,11 @@ pub fn Trade.partner_of(self, company: Int) -> Size {
 // `company` triggered it, and `before` is what its books were then.
 pub data Adjustment { company: Size, trade: Trade, change: Money, before: Books }
 
-spec fn Adjustment.added_revenue(self, company: Int) -> Int {
+pub spec fn Adjustment.added_revenue(self, company: Int) -> Int {
   if company == @trade.seller { @change.units } else { 0 }
 }
 
-spec fn Adjustment.added_costs(self, company: Int) -> Int {
+pub spec fn Adjustment.added_costs(self, company: Int) -> Int {
   if company == @trade.buyer { @change.units } else { 0 }
 }
 

@@ -1,8 +1,8 @@
 // Analyzes a group against the reference data, and words the result for a reader.
 import json { Json }
 import ./benchmarks { Search, Target, can_benchmark, is_target_for }
-import ./group { Group }
-import ./ledger { Adjustment, Ledger }
+import ./group { Group, total_sold }
+import ./ledger { Adjustment, Ledger, Trade }
 import ./money { Amount, Books, Margin, Money }
 import ./plan { Conflict, Obstacle, Outcome }
 import ./range { Range, Standing }
@@ -89,7 +89,6 @@ fn conflict_result(group: Group, conflict: Conflict) -> ConflictResult {
 pub fn analyze(state: State, group: Group) -> Report {
   claim if group.is_consistent() and can_benchmark(state, group) { succeeds }
   claim if succeeds { group.is_consistent() }
-  claim if succeeds { result.total_profit_after == result.total_profit_before }
   claim if succeeds { result.has_own_benchmarks(state, group) }
 
   // What the reader sees is a ledger that has been settled, so all that's proved of one applies.
@@ -98,6 +97,13 @@ pub fn analyze(state: State, group: Group) -> Report {
       outcome.settles(group.trades()) and result.shows(outcome, group)
     }
   }
+
+  // These say what an auditor would check, with only the submission and the report in hand.
+  claim if succeeds { result.keeps_total_profit(group) }
+  claim if succeeds { result.adjustments_explain_figures() }
+  claim if succeeds { result.adjusts_submitted_sales(group) }
+  claim if succeeds { result.only_outliers_trigger() }
+  claim if succeeds { result.names_every_outlier() }
 
   trades = group.trades()
   found = benchmarks.for_group(state, group)
@@ -123,6 +129,10 @@ pub fn analyze(state: State, group: Group) -> Report {
   }
 
   prove report.shows(outcome, group)
+  proof figures_are_explained(report, outcome, group)
+  proof prices_were_submitted(report, outcome, group, trades)
+  proof triggers_were_outliers(report, outcome, group)
+  proof outliers_are_named(report, outcome, group, trades)
   report
 }
 
@@ -188,4 +198,97 @@ spec fn Report.shows(self, outcome: Outcome, group: Group) -> Bool {
     and every at, it in @adjustments { it.shows(ledger, at, group) }
     and @conflicts.size == conflicts.size
     and every at, it in @conflicts { it.shows(conflicts[at], group) }
+}
+
+spec fn Report.keeps_total_profit(self, group: Group) -> Bool {
+  @total_profit_before.units == group.companies.sum(it => it.revenue.units - it.costs.units)
+    and @total_profit_after.units == @companies.sum(it => it.after.profit.units)
+    and @total_profit_after == @total_profit_before
+}
+
+spec fn Report.adjustments_explain_figures(self) -> Bool {
+  every company in @companies {
+    company.after.revenue.units - company.before.revenue.units
+        == @adjustments.sum(it => if it.seller == company.id { it.change.units } else { 0 })
+      and company.after.costs.units - company.before.costs.units
+        == @adjustments.sum(it => if it.buyer == company.id { it.change.units } else { 0 })
+  }
+}
+
+spec fn Report.adjusts_submitted_sales(self, group: Group) -> Bool {
+  every it in @adjustments {
+    any sale in group.sales { sale.seller == it.seller and sale.buyer == it.buyer }
+      and it.price_before.units == total_sold(group.sales, it.seller, it.buyer)
+      and it.price_after > 0
+      and (it.triggered_by == it.seller or it.triggered_by == it.buyer)
+  }
+}
+
+// A company that no earlier adjustment reached only triggers one if it was submitted out of range.
+spec fn Report.only_outliers_trigger(self) -> Bool {
+  every it in @adjustments {
+    every company in @companies {
+      if company.id == it.triggered_by {
+        company.after.standing is some(:within)
+          and (it.follows.size > 0 or company.before.standing is some(:below | :above))
+      }
+    }
+  }
+}
+
+spec fn Report.names_every_outlier(self) -> Bool {
+  every company in @companies {
+    (company.after.standing is some(:below | :above))
+      == any it in @conflicts { it.company == company.id }
+  }
+}
+
+proof fn figures_are_explained(report: Report, outcome: Outcome, group: Group) {
+  require report.shows(outcome, group), group.has_distinct_ids()
+  claim report.adjustments_explain_figures()
+
+  made = outcome.ledger.adjustments
+  prove every at, company in report.companies {
+    report.adjustments.map(it => if it.seller == company.id { it.change.units } else { 0 })
+      == made.map(it => it.added_revenue(at))
+  }
+
+  prove every at, company in report.companies {
+    report.adjustments.map(it => if it.buyer == company.id { it.change.units } else { 0 })
+      == made.map(it => it.added_costs(at))
+  }
+}
+
+proof fn prices_were_submitted(report: Report, outcome: Outcome, group: Group, trades: [Trade]) {
+  require report.shows(outcome, group),
+    outcome.settles(trades),
+    every it in trades { group.is_trade(it) }
+  claim report.adjusts_submitted_sales(group)
+
+  prove every it in outcome.ledger.adjustments { group.is_trade(it.trade) }
+  prove every at, it in report.adjustments {
+    it.shows(outcome.ledger, at, group)
+      and it.price_before.units == total_sold(group.sales, it.seller, it.buyer)
+      and it.price_before > 0
+  }
+}
+
+proof fn triggers_were_outliers(report: Report, outcome: Outcome, group: Group) {
+  require report.shows(outcome, group), group.has_distinct_ids()
+  claim report.only_outliers_trigger()
+}
+
+proof fn outliers_are_named(report: Report, outcome: Outcome, group: Group, trades: [Trade]) {
+  require report.shows(outcome, group), outcome.settles(trades), group.has_distinct_ids()
+  claim report.names_every_outlier()
+
+  prove every at, company in report.companies {
+    (company.after.standing is some(:below | :above)) == outcome.ledger.is_out_of_range(at)
+  }
+
+  prove every at, company in report.companies {
+    every i, it in report.conflicts {
+      (it.company == company.id) == (outcome.conflicts[i].company == at)
+    }
+  }
 }
