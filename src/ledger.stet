@@ -145,6 +145,13 @@ pub type Ledger {
   }
   claim every it in @adjustments { it.trade.has(it.company) and it.trade.amount + it.change > 0 }
 
+// It's the same ledger, with any number of further adjustments.
+pub spec fn Ledger.follows(self, earlier: Ledger) -> Bool {
+  @opening == earlier.opening
+    and @ranges == earlier.ranges
+    and earlier.adjustments.is_prefix_of(@adjustments)
+}
+
 pub fn Ledger.new(opening: [Books], ranges: [Range?]) -> Ledger {
   require opening.size == ranges.size
   claim result.opening == opening and result.ranges == ranges and result.adjustments.is_empty()

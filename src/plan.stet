@@ -37,13 +37,31 @@ fn Network.new(company_count: Size, trades: [Trade]) -> Network {
 // the largest trade with someone already listed, so a small fee doesn't carry a large adjustment
 // when the main supply chain can.
 fn Network.outward_from(self, starts: [Size]) -> List<Size> {
+  claim is_line_up(result, starts, @all)
+
   var order = List<Size>(), is_listed = List.filled(@trades.size, false)
   var waiting = Heap.of(starts.map(start => (Int.min_value(), start)), (a, b) => a < b)
   while waiting.pop((a, b) => a < b) is some((_, company)) {
+    invariant is_listed.size == @trades.size and every it in order { it < @trades.size }
+    invariant every it, listed in is_listed { listed == order.has(it) }
+    invariant grows_from(order, starts, @all)
+    invariant every it in waiting.items() { starts.has(it.1) or trades_with(it.1, order, @all) }
+    invariant every it in starts { is_found(it, order, waiting.items()) }
+    invariant every one in order {
+      every it in @trades[one] { is_found(it.partner_of(one), order, waiting.items()) }
+    }
+
     if is_listed[company] { continue }
     is_listed[company] = true
     order.push(company)
-    for trade in @trades[company] {
+    spec before = waiting.items()
+    for at, trade in @trades[company] {
+      invariant every it in waiting.items() { starts.has(it.1) or trades_with(it.1, order, @all) }
+      invariant every it in before { waiting.items().has(it) }
+      invariant every it in @trades[company][..at] {
+        is_found(it.partner_of(company), order, waiting.items())
+      }
+
       partner = trade.partner_of(company)
       if not is_listed[partner] {
         waiting.push((-trade.amount.units, partner), (a, b) => a < b)
@@ -55,16 +73,89 @@ fn Network.outward_from(self, starts: [Size]) -> List<Size> {
 }
 
 fn Network.adjust_inward(self, edit ledger: Ledger, order: [Size]) {
-  claim ledger.opening == old ledger.opening and ledger.ranges == old ledger.ranges
+  claim ledger.follows(old ledger)
   claim if adjusts_only(old ledger, @all) { adjusts_only(ledger, @all) }
-
-  var has_had_turn = List.filled(@trades.size, false)
-  for company in reverse order {
-    has_had_turn[company] = true
-    if not ledger.is_outlier(company) { continue }
-    for trade in @trades[company] {
-      if not has_had_turn[trade.partner_of(company)] and ledger.adjust(company, trade) { break }
+  claim if has_all_partners(order, @all) {
+    every company, books in ledger.books {
+      order.has(company) or books == (old ledger).books[company]
     }
+  }
+
+  claim if (old ledger).adjustments.is_empty() and is_distinct(order) {
+    has_passed_along(ledger, order, @all)
+  }
+
+  spec is_fresh = ledger.adjustments.is_empty() and is_distinct(order)
+  var has_had_turn = List.filled(@trades.size, false)
+  for at, company in reverse order {
+    invariant ledger.follows(old ledger)
+    invariant has_had_turn.size == @trades.size
+    invariant every it, had in has_had_turn { had == order[at..].has(it) }
+    invariant if has_all_partners(order, @all) {
+      every it, books in ledger.books { order.has(it) or books == (old ledger).books[it] }
+    }
+
+    invariant if is_fresh {
+      every it in ledger.adjustments { order[at..].has(it.company) }
+    }
+
+    invariant if is_fresh {
+      every i in at..order.size { had_its_chance(ledger, order[i], order[..i], @all) }
+    }
+
+    has_had_turn[company] = true
+    spec before = ledger
+    @take_turn(edit ledger, company, has_had_turn)
+    prove if is_fresh { had_its_chance(ledger, company, order[..at], @all) } by {
+      prove every it in order[..at] { not order[at..].has(it) and not before.has_triggered(it) }
+      prove if ledger.is_out_of_range(company) { has_no_price(ledger, company, order[..at], @all) }
+      prove ledger.follows(ledger)
+    }
+
+    prove if is_fresh {
+      every i in at + 1..order.size { had_its_chance(ledger, order[i], order[..i], @all) }
+    } by {
+      prove every i in at + 1..order.size {
+        had_its_chance(ledger, order[i], order[..i], @all)
+      } by {
+        prove order[at..].has(order[i]) and order[i] != company
+        chance_is_kept(before, ledger, order[i], order[..i], @all)
+      }
+    }
+  }
+}
+
+// An outlier adjusts the largest trade that it can, with someone whose turn is still to come.
+fn Network.take_turn(self, edit ledger: Ledger, company: Size, has_had_turn: [Bool]) {
+  claim ledger.follows(old ledger)
+  claim if adjusts_only(old ledger, @all) { adjusts_only(ledger, @all) }
+  claim every it in ledger.adjustments { it.company == company or (old ledger).adjustments.has(it) }
+  claim every other, books in ledger.books {
+    other == company
+      or books == (old ledger).books[other]
+      or (has_had_turn.get(other) == false and any it in @all { it.has(company) and it.has(other) })
+  }
+
+  claim if ledger.is_out_of_range(company) {
+    identical(ledger, old ledger) and every it in @all {
+      if it.has(company) and ledger.has_workable_price(company, it) {
+        has_had_turn.get(it.partner_of(company)) == true
+          or ledger.has_triggered(it.partner_of(company))
+      }
+    }
+  }
+
+  if not ledger.is_outlier(company) { return }
+  for at, trade in @trades[company] {
+    invariant identical(ledger, old ledger)
+    invariant every it in @trades[company][..at] {
+      if ledger.has_workable_price(company, it) {
+        has_had_turn.get(it.partner_of(company)) == true
+          or ledger.has_triggered(it.partner_of(company))
+      }
+    }
+
+    if not has_had_turn[trade.partner_of(company)] and ledger.adjust(company, trade) { return }
   }
 }
 
@@ -72,9 +163,20 @@ fn Network.adjust_inward(self, edit ledger: Ledger, order: [Size]) {
 // is tried in that role, from the largest down. Returns the first order that leaves the fewest out
 // of range.
 fn Network.best_order(self, ledger: Ledger, members: [Size]) -> List<Size> {
+  claim has_all_partners(result, @all)
+  claim if has_all_partners(members, @all) {
+    every it in result { members.has(it) }
+  }
+
   var best = List<Size>(), fewest = members.size + 1
   for last in members.sorted_by(it => (-ledger.opening[it].revenue.units, it)) {
     order = @outward_from([last])
+    prove if has_all_partners(members, @all) {
+      every it in order { members.has(it) }
+    } by {
+      stays_on_one_side(order, [last], members, @all, true)
+    }
+
     var trial = copy ledger
     @adjust_inward(edit trial, order)
     left_out = members.count(it => trial.is_outlier(it))
@@ -83,6 +185,29 @@ fn Network.best_order(self, ledger: Ledger, members: [Size]) -> List<Size> {
   }
 
   best
+}
+
+// Adjusts each part of the group that no trade connects to `near_principals`.
+fn Network.adjust_other_parts(self, edit ledger: Ledger, near_principals: [Size]) {
+  proved require has_all_partners(near_principals, @all)
+  claim ledger.follows(old ledger)
+  claim if adjusts_only(old ledger, @all) { adjusts_only(ledger, @all) }
+  claim every it in near_principals { ledger.books.get(it) == (old ledger).books.get(it) }
+
+  var done = Set.of(near_principals)
+  for company in 0..@trades.size {
+    invariant ledger.follows(old ledger)
+    invariant every it in near_principals {
+      done.has(it) and ledger.books.get(it) == (old ledger).books.get(it)
+    }
+
+    if done.has(company) { continue }
+    members = @outward_from([company])
+    proof stays_on_one_side(members, [company], near_principals, @all, false)
+    order = @best_order(ledger, members)
+    @adjust_inward(edit ledger, order)
+    done.extend(members)
+  }
 }
 
 fn partner_has_room(ledger: Ledger, company: Size, trade: Trade) -> Bool {
@@ -99,8 +224,12 @@ fn partner_has_room(ledger: Ledger, company: Size, trade: Trade) -> Bool {
 // Lets the outliers that remain use any partner who would be in range afterward. That can give
 // another outlier room, so it goes on until nothing changes.
 fn Network.use_spare_room(self, edit ledger: Ledger) {
-  claim ledger.opening == old ledger.opening and ledger.ranges == old ledger.ranges
+  claim ledger.follows(old ledger)
   claim if adjusts_only(old ledger, @all) { adjusts_only(ledger, @all) }
+  claim every company, books in ledger.books {
+    if ledger.is_out_of_range(company) { books == (old ledger).books[company] }
+  }
+
   claim every company, own in @trades {
     every it in own { is_blocked(ledger, company, it) }
   }
@@ -198,23 +327,27 @@ pub fn settle(opening: [Books], ranges: [Range?], trades: [Trade]) -> Outcome {
   companies = List.filled_by(opening.size, i => Size(i))
   near_principals = network.outward_from(companies.filter(it => ranges[it] is none))
   network.adjust_inward(edit ledger, near_principals)
-
-  var done = Set.of(near_principals)
-  for company in companies {
-    if done.has(company) { continue }
-    members = network.outward_from([company])
-    order = network.best_order(ledger, members)
-    network.adjust_inward(edit ledger, order)
-    done.extend(members)
+  spec passed_along = ledger
+  network.adjust_other_parts(edit ledger, near_principals)
+  network.use_spare_room(edit ledger)
+  prove every at, it in near_principals {
+    had_its_chance(ledger, it, near_principals[..at], trades)
+  } by {
+    chance_is_kept(passed_along, ledger, it, near_principals[..at], trades)
   }
 
-  network.use_spare_room(edit ledger)
+  prove is_line_up(near_principals, principals(ledger), trades)
+    and has_passed_along(ledger, near_principals, trades)
+
   Outcome { conflicts: network.conflicts(ledger), ledger }
 }
 
 // The rest is what the claims mean. The claims on Ledger hold too.
 pub spec fn Outcome.settles(self, trades: [Trade]) -> Bool {
   adjusts_only(@ledger, trades)
+    and any order: List<Size> {
+      is_line_up(order, principals(@ledger), trades) and has_passed_along(@ledger, order, trades)
+    }
     and every company in 0..@ledger.books.size {
       @conflicts.any(it => it.company == company) == @ledger.is_out_of_range(company)
     }
@@ -262,5 +395,96 @@ spec fn is_blocked(ledger: Ledger, company: Size, trade: Trade) -> Bool {
   if ledger.is_out_of_range(company) and ledger.has_workable_price(company, trade) {
     ledger.has_triggered(trade.partner_of(company))
       or would_leave_partner_out(ledger, company, trade)
+  }
+}
+
+spec fn trades_with(company: Size, others: [Size], trades: [Trade]) -> Bool {
+  any it in trades { it.has(company) and others.has(it.partner_of(company)) }
+}
+
+// Each is listed once, and is one of `starts` or trades with someone ahead of it.
+spec fn grows_from(order: [Size], starts: [Size], trades: [Trade]) -> Bool {
+  every at, it in order {
+    not order[..at].has(it) and (starts.has(it) or trades_with(it, order[..at], trades))
+  }
+}
+
+spec fn has_all_partners(order: [Size], trades: [Trade]) -> Bool {
+  every it in trades { order.has(it.seller) == order.has(it.buyer) }
+}
+
+// It has `starts`, everyone whom trades connect to them, and nobody else.
+spec fn is_line_up(order: [Size], starts: [Size], trades: [Trade]) -> Bool {
+  every it in starts { order.has(it) }
+    and grows_from(order, starts, trades)
+    and has_all_partners(order, trades)
+}
+
+spec fn is_found(company: Size, order: [Size], waiting: [(Int, Size)]) -> Bool {
+  order.has(company) or any it in waiting { it.1 == company }
+}
+
+spec fn is_distinct(order: [Size]) -> Bool {
+  every at, it in order { not order[..at].has(it) }
+}
+
+spec fn has_no_price(ledger: Ledger, company: Size, partners: [Size], trades: [Trade]) -> Bool {
+  every it in trades {
+    if it.has(company) and partners.has(it.partner_of(company)) {
+      not ledger.has_workable_price(company, it)
+    }
+  }
+}
+
+// If the company is out of range, then at some point it had these same books, and no workable price
+// with anyone ahead of it.
+spec fn had_its_chance(ledger: Ledger, company: Size, ahead: [Size], trades: [Trade]) -> Bool {
+  if ledger.is_out_of_range(company) {
+    any earlier: Ledger {
+      ledger.follows(earlier)
+        and earlier.books.get(company) == ledger.books.get(company)
+        and has_no_price(earlier, company, ahead, trades)
+    }
+  }
+}
+
+spec fn has_passed_along(ledger: Ledger, order: [Size], trades: [Trade]) -> Bool {
+  every at, company in order { had_its_chance(ledger, company, order[..at], trades) }
+}
+
+proof fn chance_is_kept(
+  before: Ledger,
+  after: Ledger,
+  company: Size,
+  ahead: [Size],
+  trades: [Trade],
+) {
+  require after.follows(before), had_its_chance(before, company, ahead, trades)
+  require if after.is_out_of_range(company) {
+    after.books.get(company) == before.books.get(company)
+  }
+
+  claim had_its_chance(after, company, ahead, trades)
+}
+
+spec fn principals(ledger: Ledger) -> [Size] {
+  List.filled_by(ledger.ranges.size, i => Size(i)).filter(it => ledger.ranges.get(it) is some(none))
+}
+
+// A line-up that starts inside a part that trades with nobody else stays there, and so does one
+// that starts outside.
+proof fn stays_on_one_side(
+  order: [Size],
+  starts: [Size],
+  part: [Size],
+  trades: [Trade],
+  is_inside: Bool,
+) {
+  require grows_from(order, starts, trades), has_all_partners(part, trades)
+  require every it in starts { part.has(it) == is_inside }
+  claim every it in order { part.has(it) == is_inside }
+
+  if order.size > 0 {
+    stays_on_one_side(order[..order.size - 1], starts, part, trades, is_inside)
   }
 }
