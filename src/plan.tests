@@ -1,4 +1,5 @@
-import ./money { Amount }
+import random
+import ./money { Amount, Money, Percent }
 
 const target = Range { lower: 2, median: 4, upper: 6 }
 
@@ -134,4 +135,147 @@ test "a principal lets everyone who is connected to it end in range" (
   }
 
   expect settled(costs, sales).conflicts == []
+}
+
+// The rest compares the plan with a slow model of the rules in NOTES.md, for what isn't proved: the
+// order of the companies, which price each one changes, and groups that have no principal. It only
+// shares `Range.accepts` with the code, and that has its own claims.
+data Case { opening: List<Books>, ranges: List<Range?>, trades: List<Trade> }
+
+// Every company has its own size and range. Sales come in a few sizes, so that some of them tie.
+fn draw_case(seed: u64) -> Case {
+  var rng = random.new(seed), case = Case { opening: [], ranges: [], trades: [] }
+  count = 2 + rng.below(6)
+  for _ in 0..rng.below(2 * count) {
+    (seller, buyer) = (rng.below(count), rng.below(count))
+    if seller == buyer or case.trades.any(it => it.seller == seller and it.buyer == buyer) {
+      continue
+    }
+
+    case.trades.push(Trade { seller, buyer, amount: Money([5, 40, 150, 150][rng.below(4)]) })
+  }
+
+  for _ in 0..count {
+    lower = rng.below(150_000) - 30_000
+    median = lower + rng.below(40_000)
+    range = Range {
+      lower: Percent.units(lower),
+      median: Percent.units(median),
+      upper: Percent.units(median + rng.below(40_000)),
+    }
+
+    revenue = [120_000, 120_000, 150_001, 999_999][rng.below(4)]
+    margin = median + rng.below(120_000) - 60_000
+    costs = revenue - revenue * margin / 1_000_000
+    case.opening.push(Books { revenue: Money.units(revenue), costs: Money.units(costs) })
+    case.ranges.push(if rng.below(6) == 0 { none } else { range })
+  }
+
+  case
+}
+
+data Model { case: Case, books: List<Books>, made: List<(Int, Trade, Int)> }
+
+fn Model.is_out(self, company: Int) -> Bool {
+  @case.ranges[company] is some(range) and not range.accepts(@books[company])
+}
+
+fn other_side(trade: Trade, company: Int) -> Int { trade.seller + trade.buyer - company }
+
+// Largest first, and then as they were submitted.
+fn Model.trades_of(self, company: Int) -> List<Trade> {
+  @case.trades
+    .filter(it => it.seller == company or it.buyer == company)
+    .sorted_by(it => -it.amount.units)
+}
+
+// The model as it would be once the company had reached its median by this trade.
+fn Model.adjusted(self, company: Int, trade: Trade) -> Model? {
+  if not @is_out(company) or @made.any(it => it.0 == other_side(trade, company)) { return none }
+  share = 1_000_000 - (try @case.ranges[company]).median.units
+  (revenue, costs) = (@books[company].revenue.units, @books[company].costs.units)
+  change = if company == trade.seller {
+    (2_000_000 * costs + share) / (2 * share) - revenue
+  } else {
+    (2 * revenue * share + 1_000_000) / 2_000_000 - costs
+  }
+
+  if trade.amount.units + change <= 0 { return none }
+  var next = copy self
+  next.books[trade.seller].revenue += Money.units(change)
+  next.books[trade.buyer].costs += Money.units(change)
+  next.made.push((company, trade, change))
+  next
+}
+
+fn Model.line_from(self, starts: [Int]) -> List<Int> {
+  var line = copy starts
+  loop {
+    links =
+      line.flat_map(it => @trades_of(it).map(trade => (-trade.amount.units, other_side(trade, it))))
+    (_, next) = links.filter(it => not line.has(it.1)).min() else return line
+    line.push(next)
+  }
+}
+
+fn Model.passed_along(self, line: [Int]) -> Model {
+  var model = copy self
+  for at, company in reverse line {
+    inward = model.trades_of(company).filter(it => line[..at].has(other_side(it, company)))
+    if inward.filter_map(it => model.adjusted(company, it)).first() is some(next) { model = next }
+  }
+
+  model
+}
+
+fn model_plan(case: Case) -> Model {
+  var model = Model { case, books: case.opening, made: [] }
+  everyone = List.filled_by(case.opening.size, i => Int(i))
+  var done = model.line_from(everyone.filter(it => case.ranges[it] is none))
+  model = model.passed_along(done)
+  while everyone.first_where(it => not done.has(it)) is some(first) {
+    members = model.line_from([first]).sorted().sorted_by(it => -case.opening[it].revenue.units)
+    trials = members.map(last => model.passed_along(model.line_from([last])))
+    model =
+      trials.min_by(trial => members.count(it => trial.is_out(it))) else panic("it has a member")
+    done.extend(members)
+  }
+
+  loop {
+    made = model.made.size
+    for company in everyone {
+      with_room = model.trades_of(company).filter_map(trade => {
+        next = try model.adjusted(company, trade)
+        if next.is_out(other_side(trade, company)) { none } else { next }
+      })
+
+      if with_room.first() is some(next) { model = next }
+    }
+
+    if model.made.size == made { return model }
+  }
+}
+
+fn checked_against_model(seed: u64) -> Outcome {
+  case = draw_case(seed)
+  (outcome, model) = (settle(case.opening, case.ranges, case.trades), model_plan(case))
+  expect outcome.ledger.adjustments.map(it => (Int(it.company), it.trade, it.change.units))
+    == model.made
+  expect outcome.ledger.books == model.books
+  outcome
+}
+
+test "the plan agrees with a slow model" (seed: u64) { _ = checked_against_model(seed) }
+
+test "the model's cases include every obstacle, and effects that are passed on" {
+  outcomes = List.filled_by(2_000, seed => checked_against_model(u64(seed)))
+  for obstacle in Obstacle.all {
+    expect outcomes.count(it => it.conflicts.any(conflict => conflict.obstacle == obstacle)) > 100
+  }
+
+  passed_on = outcomes.count(outcome => {
+    outcome.ledger.adjustments.any(it => it.before != outcome.ledger.opening[it.company])
+  })
+
+  expect passed_on > 100
 }
