@@ -4,6 +4,7 @@ import format
 import json { Json, RawJson }
 import server/http { Request, Response, SignedIn }
 import server/private_rows { Private }
+import server/saved_state { Tx }
 import server/verbs { Verbs }
 import ./access
 import ./group { Group }
@@ -64,14 +65,16 @@ fn submit(caller: SignedIn<Text>, request: Request, group: Group) -> Response {
   })
 }
 
+fn fetch(state: State, caller: SignedIn<Text>, id: Str) -> Analysis {
+  found = find(state, caller, id)
+  stored = state.reports.get(id) else panic("an analysis is saved with its report")
+  text = error.found(access.open(caller, stored))
+  written = RawJson.read_json(text) else panic("a report is saved as JSON")
+  Analysis { heading: format.Flat(found), report: written }
+}
+
 fn show(caller: SignedIn<Text>, request: Request, id: Str) -> Analysis {
-  database.read(request, state => {
-    found = find(state, caller, id)
-    stored = state.reports.get(id) else panic("an analysis is saved with its report")
-    text = error.found(access.open(caller, stored))
-    written = RawJson.read_json(text) else panic("a report is saved as JSON")
-    Analysis { heading: format.Flat(found), report: written }
-  })
+  database.read(request, state => fetch(state, caller, id))
 }
 
 // The newest comes first.
@@ -89,11 +92,43 @@ fn list(caller: SignedIn<Text>, request: Request, wanted: Wanted) -> Page<Headin
   })
 }
 
+fn permit_removing(state: State, tx: Tx, id: Str) {
+  if not access.may_remove(tx, error.found(state.analyses.get(id))) { fail error.not_found() }
+}
+
 fn delete(caller: SignedIn<Text>, request: Request, id: Str) -> Response {
   database.write(request, caller, (state, tx) => {
-    if not access.may_remove(tx, error.found(state.analyses.get(id))) { fail error.not_found() }
+    permit_removing(state, tx, id)
     state.analyses.remove(id)
     state.reports.remove(id)
     http.empty(204)
   })
+}
+
+// Proves that an analyst who asks to see or delete another's analysis is refused just as if it
+// didn't exist. Nothing calls this. It doesn't use src/access.stet or Role, so that a slip there
+// can't change the rule too.
+pub fn hides_analysis(edit state: State, caller: SignedIn<Text>, tx: Tx, id: Str) -> ProofOnly<Bool>
+    fails nothing {
+  claim result
+
+  stored = state.analyses.get(id) else return proof_only(true)
+  if stored.owner == caller.id or caller.role > 0 or stored.owner == tx.user_id or tx.role > 0 {
+    return proof_only(true)
+  }
+
+  before = refusals(state, caller, tx, id)
+  state.analyses.remove(id)
+  state.reports.remove(id)
+  after = refusals(state, caller, tx, id)
+  proof_only(before.0 is not none and before.1 is not none and identical(before, after))
+}
+
+fn refusals(state: State, caller: SignedIn<Text>, tx: Tx, id: Str) -> (error.Error?, error.Error?) {
+  (refusal(() => { _ = fetch(state, caller, id) }), refusal(() => permit_removing(state, tx, id)))
+}
+
+fn refusal(attempt: fn() fails error.Error) -> error.Error? {
+  attempt() catch e { return e }
+  none
 }

@@ -8,7 +8,8 @@
 // - A comparable is dropped without a reason. See the claims on `RuleSet.apply`.
 // - An analyst changes the reference data, or anyone edits a saved report. `State.rules` is proved
 //   for every route, and is checked again at each write.
-// - An analyst sees another's report. See the claim below.
+// - An analyst sees another's report, or learns that it exists. See the claim below, and
+//   `analyses.hides_analysis`.
 
 import cores
 import settings
