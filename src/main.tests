@@ -208,6 +208,53 @@ test "a report outlasts a crash, and later changes to the reference data" with s
   })
 }
 
+// The proofs end at the Report, so this checks every field that's sent. The figures are worked by
+// hand.
+test "a reader is sent the whole report" with scenarios {
+  group = `{"name":"Acme","year":2026,"companies":[{"id":"hq","country":"CH","revenue":900,"costs":700,"principal":true},{"id":"shop","country":"DE","revenue":1000,"costs":990,"rule_set":"distributors"},{"id":"agent","country":"FR","revenue":200,"costs":180,"rule_set":"distributors"}],"sales":[{"seller":"hq","buyer":"shop","amount":500},{"seller":"hq","buyer":"shop","amount":300}]}`
+  with_server(() => {
+    root = log_in("root")
+    store_reference_data(root)
+    expect root.put("/countries/FR", `{"quartiles":"exclusive"}`).status() == 201
+    made = root.post("/analyses", group)
+    shown = root.get("/analyses/{made.text_at("id")}")
+    expect shown.body == made.body
+    expect shown.text_at("name") == "Acme" and shown.int_at("year") == 2026
+    for (path, expected) in [
+      ("total_profit_before", "230.00"),
+      ("total_profit_after", "230.00"),
+      (
+        "companies.0",
+        `{"id":"hq","country":"CH","before":{"revenue":900.00,"costs":700.00,"profit":200.00,"margin":22.2222},"after":{"revenue":880.00,"costs":700.00,"profit":180.00,"margin":20.4545}}`,
+      ),
+      (
+        "companies.1",
+        `{"id":"shop","country":"DE","target":{"range":{"lower":2.0000,"median":3.0000,"upper":4.0000},"quartiles":"inclusive","search":0},"before":{"revenue":1000.00,"costs":990.00,"profit":10.00,"margin":1.0000,"standing":"below"},"after":{"revenue":1000.00,"costs":970.00,"profit":30.00,"margin":3.0000,"standing":"within"}}`,
+      ),
+      (
+        "companies.2.target",
+        `{"range":{"lower":1.5000,"median":3.0000,"upper":4.5000},"quartiles":"exclusive","search":0}`,
+      ),
+      ("companies.2.after.standing", `"above"`),
+      (
+        "adjustments",
+        `[{"triggered_by":"shop","margin_when_tested":1.0000,"follows":[],"seller":"hq","buyer":"shop","price_before":800.00,"change":-20.00,"price_after":780.00}]`,
+      ),
+      ("conflicts", `[{"company":"agent","obstacle":"no_internal_sales","partners":[]}]`),
+      (
+        "searches",
+        `[{"rule_set":"distributors","period":{"first":2026,"last":2026},"screens":[{"screen":"activity","allowed":["distribution"]},{"screen":"losses","max_years":0},{"screen":"has_margin"}],"accepted":[{"id":"firm-1","margin":1.0000},{"id":"firm-2","margin":2.0000},{"id":"firm-3","margin":3.0000},{"id":"firm-4","margin":4.0000},{"id":"firm-5","margin":5.0000}],"rejected":[{"id":"loser","screen":"losses","step":1}]}]`,
+      ),
+      (
+        "comparable_names",
+        `{"firm-1":"Firm 1","firm-2":"Firm 2","firm-3":"Firm 3","firm-4":"Firm 4","firm-5":"Firm 5","loser":"Loser"}`,
+      ),
+    ] {
+      expect shown.json_at("report.{path}") == expected
+    }
+  })
+}
+
 test "an analysis is for its author and senior advisers" with scenarios {
   with_server(() => {
     (sue, ann, bo) = (hire("sue", "senior_adviser"), hire("ann", "analyst"), hire("bo", "analyst"))
@@ -268,6 +315,24 @@ test "when two people delete the same analysis, only one succeeds" with scenario
     path = "/analyses/{submit(people[1], 0).text_at("id")}"
     statuses = simulate(only: [], () => tasks.map_index(2, i => people[i].delete(path).status()))
     expect statuses.has(204) and statuses.has(404)
+  })
+}
+
+test "a senior adviser's change is saved or refused cleanly, while they're being demoted"
+    with scenarios {
+  with_server(() => {
+    id = add_member("sue", "senior_adviser")
+    (root, sue) = (log_in("root"), log_in("sue"))
+    statuses = simulate(only: [], () => tasks.map_index(2, i => {
+      if i == 0 {
+        root.patch("/members/{id}", `{"role":"analyst"}`).status()
+      } else {
+        sue.put("/countries/US", `{"quartiles":"irs"}`).status()
+      }
+    }))
+
+    outcome = (statuses[0], statuses[1], root.get("/countries/US").status())
+    expect outcome == (200, 201, 200) or outcome == (200, 403, 404)
   })
 }
 
