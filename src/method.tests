@@ -23,6 +23,12 @@ test "too few margins give no range" {
   expect quartiles_of(:inclusive, [-5]) == "-5 -5 -5"
 }
 
+// The claims read `fewest` too, so they'd still hold if it were raised.
+test "one margin is enough for a range, or three by the exclusive way" {
+  expect quartiles_of(each(:inclusive, :hinges, :irs), [7]) == "7 7 7"
+  expect quartiles_of(:exclusive, [1, 2, 3]) == "1 2 3"
+}
+
 // The rest is a model in floats, written from each way's usual definition. Ranks begin at 1.
 fn at_rank(sorted: [F64], rank: F64) -> F64 {
   below = rank.floor().to_int() else panic("a rank is small")

@@ -40,7 +40,12 @@ pub fn margin_of(revenue: Money, costs: Money) -> Margin? {
   Margin.of(Percent.units(units))
 }
 
-pub fn Books.margin(self) -> Margin? { margin_of(@revenue, @costs) }
+pub fn Books.margin(self) -> Margin? {
+  claim if result is some(margin) { is_margin_of(margin, @revenue.units, @costs.units) }
+  claim (result is not none) == has_margin(@revenue.units, @costs.units)
+
+  margin_of(@revenue, @costs)
+}
 
 expect margin_of(300, 280) == 6.6667
 expect margin_of(300, 320) == -6.6667
