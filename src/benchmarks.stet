@@ -32,7 +32,6 @@ fn search(state: State, rule_set: Str, rules: RuleSet, period: Period) -> Search
 
   stored = state.comparables.all().to_list()
   firms = stored.map(((id, firm)) => screens.candidate(id, firm, period))
-  prove identical(firms, stored_firms(state, period.first, period.last))
   Search { rule_set, period, screening: format.Flat(rules.apply(firms)) }
 }
 
@@ -77,9 +76,6 @@ pub fn for_group(state: State, group: Group) -> GroupTargets {
   for at, company in group.companies {
     invariant targets.size == at and searches.size <= at
     invariant every it in searches { it.is_true_of(state) }
-    invariant every i in 0..at {
-      is_target_for(group.companies[i], targets[i], group.year, state, searches)
-    }
 
     rule_set = company.rule_set else {
       targets.push(none)

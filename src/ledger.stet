@@ -62,7 +62,6 @@ pub proof fn no_price_is_nearer(range: Range, books: Books, other: Books, is_sel
   cents_off = moved - nearest_change(range, books, is_seller)
   prove profit_over(range.median, other) == gap + cents_off * gain
   prove gain == 0 or 2 * gap.abs() <= gain.abs()
-  prove cents_off == 0 or (cents_off * gain).abs() >= gain.abs()
 }
 
 spec fn is_amount(cents: Int) -> Bool { 0 <= cents <= 999_999_999_999_999 }

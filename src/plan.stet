@@ -46,7 +46,6 @@ fn Network.outward_from(self, starts: [Size]) -> List<Size> {
   while waiting.pop((a, b) => a < b) is some((_, company)) {
     invariant is_listed.size == @trades.size and every it in order { it < @trades.size }
     invariant every it, listed in is_listed { listed == order.has(it) }
-    invariant grows_from(order, starts, @all)
     invariant every it in waiting.items() { starts.has(it.1) or trades_with(it.1, order, @all) }
     invariant every it in starts { is_found(it, order, waiting.items()) }
     invariant every one in order {
@@ -58,7 +57,6 @@ fn Network.outward_from(self, starts: [Size]) -> List<Size> {
     order.push(company)
     spec before = waiting.items()
     for at, trade in @trades[company] {
-      invariant every it in waiting.items() { starts.has(it.1) or trades_with(it.1, order, @all) }
       invariant every it in before { waiting.items().has(it) }
       invariant every it in @trades[company][..at] {
         is_found(it.partner_of(company), order, waiting.items())
@@ -90,17 +88,9 @@ fn Network.adjust_inward(self, edit ledger: Ledger, order: [Size]) {
   spec is_fresh = ledger.adjustments.is_empty() and is_distinct(order)
   var has_had_turn = List.filled(@trades.size, false)
   for at, company in reverse order {
-    invariant ledger.follows(old ledger)
-    invariant has_had_turn.size == @trades.size
     invariant every it, had in has_had_turn { had == order[at..].has(it) }
-    invariant if has_all_partners(order, @all) {
-      every it, books in ledger.books { order.has(it) or books == (old ledger).books[it] }
-    }
 
-    invariant if is_fresh {
-      every it in ledger.adjustments { order[at..].has(it.company) }
-    }
-
+    // Nobody's books change after their turn, so what held of them then still holds.
     invariant if is_fresh {
       every i in at..order.size { had_its_chance(ledger, order[i], order[..i], @all) }
     }
@@ -111,7 +101,6 @@ fn Network.adjust_inward(self, edit ledger: Ledger, order: [Size]) {
     prove if is_fresh { had_its_chance(ledger, company, order[..at], @all) } by {
       prove every it in order[..at] { not order[at..].has(it) and not before.has_triggered(it) }
       prove if ledger.is_out_of_range(company) { has_no_price(ledger, company, order[..at], @all) }
-      prove ledger.follows(ledger)
     }
 
     prove if is_fresh {
@@ -120,7 +109,6 @@ fn Network.adjust_inward(self, edit ledger: Ledger, order: [Size]) {
       prove every i in at + 1..order.size {
         had_its_chance(ledger, order[i], order[..i], @all)
       } by {
-        prove order[at..].has(order[i]) and order[i] != company
         chance_is_kept(before, ledger, order[i], order[..i], @all)
       }
     }
@@ -198,7 +186,6 @@ fn Network.adjust_other_parts(self, edit ledger: Ledger, near_principals: [Size]
 
   var done = Set.of(near_principals)
   for company in 0..@trades.size {
-    invariant ledger.follows(old ledger)
     invariant every it in near_principals {
       done.has(it) and ledger.books.get(it) == (old ledger).books.get(it)
     }

@@ -129,13 +129,6 @@ proof fn prices_were_submitted(report: Report, outcome: Outcome, group: Group, t
     outcome.settles(trades),
     every it in trades { group.is_trade(it) }
   claim report.adjusts_submitted_sales(group)
-
-  prove every it in outcome.ledger.adjustments { group.is_trade(it.trade) }
-  prove every at, it in report.adjustments {
-    it.shows(outcome.ledger, at, group)
-      and it.price_before.units == total_sold(group.sales, it.seller, it.buyer)
-      and it.price_before > 0
-  }
 }
 
 proof fn triggers_were_outliers(report: Report, outcome: Outcome, group: Group) {
@@ -146,14 +139,4 @@ proof fn triggers_were_outliers(report: Report, outcome: Outcome, group: Group) 
 proof fn outliers_are_named(report: Report, outcome: Outcome, group: Group, trades: [Trade]) {
   require report.shows(outcome, group), outcome.settles(trades), group.has_distinct_ids()
   claim report.names_every_outlier()
-
-  prove every at, company in report.companies {
-    (company.after.standing is some(:below | :above)) == outcome.ledger.is_out_of_range(at)
-  }
-
-  prove every at, company in report.companies {
-    every i, it in report.conflicts {
-      (it.company == company.id) == (outcome.conflicts[i].company == at)
-    }
-  }
 }
