@@ -16,10 +16,12 @@
    partner loses.
 2. A company that stays within its range triggers no adjustment of its own.
 3. A company that triggers an adjustment ends at its median, and no price falls to zero or below.
-4. No company is left outside its range without a conflict that says so.
-5. Every comparable is either used or listed as rejected, with the screen that removed it.
+4. No company is left outside its range without a conflict that says so, and truly says why.
+5. Every comparable is either used or listed as rejected, with the screen that removed it. Each
+   company's range comes from its own rule set, and its own country's method and years.
 6. Only senior advisers change the comparables, the screening rules and the countries' methods.
 7. A report never changes once it's saved, and only its author and senior advisers can see it.
+8. Only the prices of submitted sales are adjusted.
 
 ## Other rules
 - Both ends of a range are inside it, and margins are compared after rounding to four places. A

@@ -73,30 +73,62 @@ listed with the first `screen` that it failed, and that screen's position, `step
 **A group's companies** each have a `rule_set` to be tested by, or else `"principal": true`. A
 principal isn't tested, and keeps what profit is left. Revenue and costs include internal trade.
 
-**A report's conflicts** name each company that ends outside its range, and the `obstacle`:
-- `opposing_targets`: its median would leave one of the listed `partners` out of range, or move one
-  off its median.
-- `no_workable_price`: no price above zero, on any one of its trades, gives it the median.
+**A report's conflicts** name each company that ends outside its range, and the `obstacle`. A trade
+has a *workable price* if the price that gives the company its median, to the nearest cent, is above
+zero and leaves both sides' amounts within their limits.
+- `opposing_targets`: it has a workable price with each of the listed `partners`, but that would leave
+  the partner out of range, or move one that has been brought to its median.
+- `no_workable_price`: none of its trades has one.
 - `no_internal_sales`: it doesn't trade with the group.
 
 ## What's proved, and what isn't
 
-Proved, for the calculation on any accounts, ranges and trades:
-- The group's total profit doesn't change. Each adjustment adds the same amount to one company's
-  revenue and another's costs, and nothing else changes their books.
+**Proved of every report,** for any submission and any stored reference data:
+- It opens with the submitted accounts. The group's total profit doesn't change, and both totals are
+  the sums of the companies' profits. Each adjustment adds the same amount to one company's revenue and
+  another's costs, and nothing else changes their figures.
+- Each adjusted price is of sales that were submitted, and its `price_before` is their total. No price
+  is adjusted twice, or falls to zero.
 - A company triggers an adjustment only if it's outside its range without it, and then ends less than
-  a cent from the median profit. No price is adjusted twice, or falls to zero.
-- The companies that have a conflict are exactly those that end outside their range.
-- Each firm that's screened is either accepted, or rejected with the first screen that it fails.
-- A margin is right to four places. Each quartile and the median lie between the margins on either
-  side of their mark.
-- Only its author or a senior adviser can have a saved analysis opened, given that sign-in is right.
+  a cent from the median profit.
+- The companies that have a conflict are exactly those that end outside their range, and each
+  conflict's obstacle and partners are as described above. So no outlier is left that has a workable
+  price with a principal, or with a partner that has room and hasn't triggered an adjustment itself.
+- Effects are passed along the chain. The companies that trades connect to a principal are lined up
+  so that each of the tested ones trades with someone ahead of it. One is left out of range only if it
+  had no workable price with anyone ahead of it.
+- Each company's range is what its own country's method makes of exactly the firms that are listed as
+  accepted, in a search by its own rule set over that country's years. The same goes for
+  `GET /benchmark`. Each method's quartiles follow its definition, to four places.
+- A search lists every stored comparable once, and nothing else. A firm is accepted with its pooled
+  margin if it passes every screen, and otherwise rejected with the `step` of the first that it fails.
+- Each margin is right to four places, and `below`, `within` and `above` follow from it. A company is
+  never called below or above its range unless its exact margin is.
+- A group whose accounts and sales don't agree gets no report. One that does agree is analyzed, if each
+  tested company has a stored method, a stored rule set and enough comparables, and the companies times
+  the comparables are at most 300,000.
 
-Proved for every route, and checked again on every write: only senior advisers change the reference
-data, and no saved report is edited.
+Those proofs end at the report's value in memory. They cover the calls that return, so they don't rule
+out a panic or a request that runs out of time, and they take the store's word for its rows.
 
-Only tested:
-- That an outlier is adjusted when it can be, which price is chosen, and a conflict's obstacle.
-- What each screen keeps, which years are pooled, and the exact quartiles of each method.
-- Reading a submission, matching each company to its range, and copying the results into the report.
-- Sign-in and roles, and that saved data survives crashes, retries and simultaneous requests.
+**Proved of every route,** given that sign-in finds the right member and role:
+- Only senior advisers change the comparables, the rule sets and the methods.
+- A saved analysis is never edited. It's saved in its author's name, with its report, and only they or
+  a senior adviser can remove it. These two rules are also checked on every write.
+- Only its author or a senior adviser can have a saved analysis opened.
+
+It's also proved that the functions behind `GET` and `DELETE /analyses/:id` refuse another analyst
+just as they would if the analysis didn't exist. That says nothing of timing.
+
+**Checked on every write,** and not proved: there are at most 10,000 comparables.
+
+**Only tested:**
+- Which line-up is used, which of several workable prices is changed, and who takes what's left in a
+  group with no principal. Those are compared with a slow model, on companies of different sizes and
+  ranges. Nothing shows that a plan has the fewest conflicts possible.
+- Reading a request, turning a report into JSON, and saving and sending it. That includes the names of
+  screens and comparables, the codes and fields of refusals, and that no conflict is listed twice.
+- How many comparables each method needs, and that a larger group is accepted if it shares searches.
+- That the list of analyses and the other replies don't give away another analyst's work.
+- Sign-in and roles, that a member's valid write is accepted, and that saved data survives crashes,
+  retries and simultaneous requests.

@@ -4,8 +4,12 @@
 // What must never happen, and what stops it:
 // - Adjustments change the group's total profit, or a company that's in range triggers one. The
 //   claims on `Ledger` rule those out.
-// - A company is left out of range and nobody is told. See the claim on `plan.settle`.
-// - A comparable is dropped without a reason. See the claims on `RuleSet.apply`.
+// - A company is left out of range and nobody is told, or is told a false reason, or a price that
+//   would have cleared it isn't used. See `Outcome.settles` in src/plan_claims.stet.
+// - A comparable is dropped without a reason, or a company is tested against another's range. See
+//   the claims on `RuleSet.apply` and `benchmarks.for_group`.
+// - A report shows anything but what was submitted and worked out. See the claims on
+//   `report.analyze`.
 // - An analyst changes the reference data, or anyone edits a saved report. `State.rules` is proved
 //   for every route, and is checked again at each write.
 // - An analyst sees another's report, or learns that it exists. See the claim below, and
