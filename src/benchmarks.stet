@@ -3,6 +3,7 @@ import format
 import json { Json }
 import server/http { Request, SignedIn }
 import server/verbs { Verbs }
+import ./comparable { Comparable }
 import ./group { Company, Group }
 import ./method { Method, Quartiles }
 import ./money { Margin }
@@ -23,14 +24,10 @@ fn period_for(method: Method, year: Year) -> Period {
   Period { first: year - method.years + 1, last: year }
 }
 
-fn search(state: State, rule_set: Str, rules: RuleSet, period: Period) -> Search {
+fn search(stored: [(Text, Comparable)], rule_set: Str, rules: RuleSet, period: Period) -> Search {
   claim result.rule_set == rule_set and result.period == period
-  claim result.screening.value.is_screening_of(
-    rules,
-    stored_firms(state, period.first, period.last),
-  )
+  claim result.screening.value.is_screening_of(rules, with_years(stored, period.first, period.last))
 
-  stored = state.comparables.all().to_list()
   firms = stored.map(((id, firm)) => screens.candidate(id, firm, period))
   Search { rule_set, period, screening: format.Flat(rules.apply(firms)) }
 }
@@ -72,6 +69,7 @@ pub fn for_group(state: State, group: Group) -> GroupTargets {
 
   claim if can_benchmark(state, group) { succeeds }
 
+  stored = state.comparables.all().to_list()
   var targets = List<Target?>(), searches = List<Search>()
   for at, company in group.companies {
     invariant targets.size == at and searches.size <= at
@@ -88,7 +86,7 @@ pub fn for_group(state: State, group: Group) -> GroupTargets {
     position =
       searches.find_where(it => it.rule_set == rule_set and it.period == period) else searches.size
     if position == searches.size {
-      if (searches.size + 1) * state.comparables.size() > max_listed_comparables {
+      if (searches.size + 1) * stored.size > max_listed_comparables {
         fail misfit(
           field,
           "would make the report list over 300,000 comparables",
@@ -96,7 +94,7 @@ pub fn for_group(state: State, group: Group) -> GroupTargets {
         )
       }
 
-      searches.push(search(state, rule_set, find_rules(state, rule_set, field), period))
+      searches.push(search(stored, rule_set, find_rules(state, rule_set, field), period))
     }
 
     range = searches[position].range(method.quartiles)
@@ -130,7 +128,8 @@ fn benchmark(state: State, wanted: Wanted) -> Benchmark {
 
   method = find_method(state, wanted.country, "country")
   rules = find_rules(state, wanted.rule_set, "rule_set")
-  found = search(state, wanted.rule_set, rules, period_for(method, wanted.year))
+  stored = state.comparables.all().to_list()
+  found = search(stored, wanted.rule_set, rules, period_for(method, wanted.year))
   Benchmark {
     range: found.range(method.quartiles),
     quartiles: method.quartiles,
@@ -147,7 +146,11 @@ fn show(_: SignedIn<Text>, request: Request, wanted: Wanted) -> Benchmark {
 
 // Every stored comparable, with its accounts for those years.
 spec fn stored_firms(state: State, first: Int, last: Int) -> [Candidate] {
-  state.comparables.entries().map(((id, firm)) => Candidate {
+  with_years(state.comparables.entries(), first, last)
+}
+
+spec fn with_years(firms: [(Text, Comparable)], first: Int, last: Int) -> [Candidate] {
+  firms.map(((id, firm)) => Candidate {
     id,
     country: firm.country,
     activity: firm.activity,
