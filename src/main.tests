@@ -274,6 +274,16 @@ fn submit(client: TestClient, i: Int) -> Reply {
   client.with_header("idempotency-key", "key-{i}").post("/analyses", acme)
 }
 
+test "a retry doesn't show an analysis that has been deleted" with scenarios {
+  with_server(() => {
+    (sue, ann) = (hire("sue", "senior_adviser"), hire("ann", "analyst"))
+    store_reference_data(sue)
+    expect sue.delete("/analyses/{submit(ann, 0).text_at("id")}").status() == 204
+    expect submit(ann, 0).status() == 404
+    expect ann.get("/analyses").int_at("items.size") == 0
+  })
+}
+
 // Each run has a different fault: a crash, a power loss, a full disk or a failed sync.
 test "whatever fails, an acknowledged report is kept and a retry doesn't save it twice"
     with scenarios {

@@ -23,9 +23,10 @@ def start():
     return server
 
 
-def call(method, path, status, body=None):
+def call(method, path, status, body=None, key=None):
     data = None if body is None else json.dumps(body).encode()
-    request = urllib.request.Request(os.environ["URL"] + path, data, headers, method=method)
+    sent = headers if key is None else {**headers, "idempotency-key": key}
+    request = urllib.request.Request(os.environ["URL"] + path, data, sent, method=method)
     began = time.monotonic()
     try:
         reply = opener.open(request, timeout=60)
@@ -97,8 +98,9 @@ try:
     assert len(call("GET", "/comparables?limit=200", 200)["items"]) > 0
     assert call("GET", "/benchmark?rule_set=r0&country=DE&year=2026", 200)["range"]
     group = largest_group()
-    analysis = call("POST", "/analyses", 201, group)
+    analysis = call("POST", "/analyses", 201, group, key="largest")
     check(group, analysis["report"])
+    assert call("POST", "/analyses", 201, group, key="largest") == analysis
     group["companies"][-1]["rule_set"] = f"r{SEARCHES}"
     assert call("POST", "/analyses", 422, group)["error"] == "too_many_searches"
 
