@@ -284,6 +284,48 @@ test "a retry doesn't show an analysis that has been deleted" with scenarios {
   })
 }
 
+// A report names every comparable, so these take it past the 1 MiB that's kept of a reply.
+fn store_many_comparables(senior: TestClient) {
+  firm = distributor(`\u0001`.repeat(300), 3)
+  items = List.filled_by(600, at => "\{\"id\":\"many-{at}\",{firm[1..]}")
+  expect senior.post("/comparables", "\{\"items\":[{items.join(",")}]}").status() == 204
+}
+
+test "a retry gets the analysis as it's saved now, whatever its size and whatever came between"
+    with scenarios {
+  set_time_limit(120s)
+  is_large = each(false, true)
+  between = each("nothing", "a crash", "new comparables", "no method", "its deletion")
+  with_server(() => {
+    root = log_in("root")
+    store_reference_data(root)
+    if is_large { store_many_comparables(root) }
+    first = submit(root, 0)
+    expect (first.body.size > 1 << 20) == is_large
+    path = "/analyses/{first.text_at("id")}"
+    match between {
+      "a crash" => {
+        kill()
+        start([])
+      }
+      "new comparables" => expect root.delete("/comparables/firm-1").status() == 204
+      "no method" => expect root.delete("/countries/DE").status() == 204
+      "its deletion" => expect root.delete(path).status() == 204
+      else => {}
+    }
+
+    is_saved = between != "its deletion"
+    retry = submit(root, 0)
+    expect retry.status() == if is_saved { 201 } else { 404 }
+    expect retry.body == root.get(path).body
+    expect root.get("/analyses").int_at("items.size") == if is_saved { 1 } else { 0 }
+
+    other =
+      root.with_header("idempotency-key", "key-0").post("/analyses", acme.replace("Acme", "B"))
+    expect other.text_at("error") == "key_reused"
+  })
+}
+
 // Each run has a different fault: a crash, a power loss, a full disk or a failed sync.
 test "whatever fails, an acknowledged report is kept and a retry doesn't save it twice"
     with scenarios {
