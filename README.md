@@ -49,10 +49,11 @@ by 19,400.
 | `GET /analyses`, `GET`, `DELETE /analyses/:id` | author or senior adviser | |
 | `GET /healthz` | anyone | |
 
-A list takes `limit` and `from`, which is the last page's `next`. A write can be retried safely under
-an `idempotency-key` header. An error has an `error` code, a `message` and often a `field`. Amounts
-have two decimal places. A margin is profit as a percentage of revenue, to four places. A report leaves
-out a field that doesn't apply, such as a principal's `target`.
+A list takes `limit` and `from`, which is the last page's `next`. For a day, a write can be retried
+safely under an `idempotency-key` header. A retried analysis gets its saved report, or 404 if that has
+been deleted. An error has an `error` code, a `message` and often a `field`. Amounts have two decimal
+places. A margin is profit as a percentage of revenue, to four places. A report leaves out a field
+that doesn't apply, such as a principal's `target`.
 
 **A country** has the `years` of comparables' accounts to pool (1 to 10, and 1 by default), and a way
 to find `quartiles`: `inclusive` or `exclusive` as in a spreadsheet, Tukey's `hinges`, or the US `irs`.

@@ -53,16 +53,33 @@ fn submit(caller: SignedIn<Text>, request: Request, group: Group) -> Response {
 
     // This may be a retry of a request that was saved before the reference data changed. Failing
     // inside a write lets its idempotency key find the first reply.
-    return database.write(request, caller, (_, _) => fail e)
+    return repeat(caller, request, database.write(request, caller, (_, _) => fail e))
   }
 
-  database.write(request, caller, (state, tx) => {
+  // The store keeps this reply for retries, so it has only the heading. One with the report might
+  // be too large to keep, and would outlast the analysis.
+  receipt = database.write(request, caller, (state, tx) => {
     id = tx.new_id()
     summary = Summary { name: group.name, year: group.year, created_at: tx.now }
     state.analyses.insert(id, Private(tx.user_id, summary))
     state.reports.insert(id, Private(tx.user_id, Text(written.text())))
-    http.json_of(201, Analysis { heading: format.Flat(find(state, caller, id)), report: written })
+    http.json_of(201, find(state, caller, id))
   })
+
+  if receipt.is_repeat { return repeat(caller, request, receipt) }
+  http.json_of(201, Analysis { heading: format.Flat(heading_in(receipt)), report: written })
+}
+
+fn heading_in(receipt: Response) -> Heading {
+  body = receipt.bytes() else panic("a receipt has no secret")
+
+  // allow(mass-assignment): this server wrote the receipt, and nothing is saved from it.
+  json.decode<Heading>(body) catch _ { panic("a receipt is a heading") }
+}
+
+// A retry gets the analysis that its first try saved, or 404 if that has been deleted.
+fn repeat(caller: SignedIn<Text>, request: Request, receipt: Response) -> Response {
+  http.json_of(201, show(caller, request, heading_in(receipt).id)).as_repeat()
 }
 
 fn fetch(state: State, caller: SignedIn<Text>, id: Str) -> Analysis {
