@@ -77,6 +77,12 @@ test "the larger company is left with a conflict, wherever it's listed" {
   expect outcome.conflicts.map(it => it.company) == [1]
 }
 
+test "with no principal, a plan isn't passed over for conflicts that a partner's room clears" {
+  // A higher price on the larger trade would take company 0 down to 1.875%.
+  outcome = settled([950, 990], [(0, 1, 100), (1, 0, 400)])
+  expect steps(outcome) == "1: 0>1 -30.00" and outcome.conflicts == []
+}
+
 test "an outlier that can't adjust a price is reported" {
   expect settled([none, 1100, 900], [(0, 1, 140)]).conflicts == [
     Conflict { company: 1, obstacle: :no_workable_price, partners: [] },
