@@ -285,3 +285,35 @@ test "the model's cases include every obstacle, and effects that are passed on" 
 
   expect passed_on > 100
 }
+
+// A case in which company 0 is the only one that may be out of range.
+fn with_one_outlier(take case: Case, seed: u64) -> Case {
+  var rng = random.new(seed)
+  for company in 1..case.opening.size {
+    range = case.ranges[company] else continue
+    margin = range.lower.units + 10 + rng.below(max(range.upper.units - range.lower.units - 20, 1))
+    revenue = case.opening[company].revenue.units
+    case.opening[company].costs = Money.units(revenue - revenue * margin / 1_000_000)
+  }
+
+  case
+}
+
+// This doesn't look at how a plan is chosen.
+test "a lone outlier causes no conflict if one change of price would leave everyone in range" {
+  var clearable = 0
+  for seed in 0..20_000 {
+    case = with_one_outlier(draw_case(u64(seed)), u64(seed))
+    if case.ranges.has(none) { continue }
+    start = Model { case, books: case.opening, made: [] }
+    tries = start.trades_of(0).filter_map(trade => start.adjusted(0, trade))
+    if tries.any(
+      tried => List.filled_by(case.opening.size, i => tried.is_out(i)).all(it => not it)
+    ) {
+      expect settle(case.opening, case.ranges, case.trades).conflicts == []
+      clearable += 1
+    }
+  }
+
+  expect clearable > 1_000
+}
