@@ -36,9 +36,8 @@
   largest if that can't work. Failing those, it uses any partner that would be in range afterward.
 - A company that has been brought to its median isn't moved again.
 - Where connected companies have no principal, each is tried as the one that takes what's left,
-  largest revenue first. The first plan that leaves the fewest out of range is kept, and only then do
-  those look for a partner with room. Other combinations aren't searched, so an adviser may still
-  find prices that clear a conflict.
+  largest revenue first. The first plan that ends with the fewest out of range is kept. Other
+  combinations aren't searched, so an adviser may still find prices that clear a conflict.
 - Where two companies or trades tie, the order in which they were submitted decides.
 - Sales from one seller to one buyer are added up, and adjusted as one price.
 - All internal purchases count as costs of the same year, so a company's costs can't be less than

@@ -149,6 +149,14 @@ fn Network.take_turn(self, edit ledger: Ledger, company: Size, has_had_turn: [Bo
   }
 }
 
+// How many of the companies in `order` would end out of range, if the plan were carried through.
+fn Network.count_left_out(self, ledger: Ledger, order: [Size]) -> Int {
+  var trial = copy ledger
+  @adjust_inward(edit trial, order)
+  @use_spare_room(edit trial)
+  order.count(it => trial.is_outlier(it))
+}
+
 // For connected companies that have no principal, so that one of them has to take what's left. Each
 // is tried in that role, from the largest down. Returns the first order that leaves the fewest out
 // of range.
@@ -167,9 +175,7 @@ fn Network.best_order(self, ledger: Ledger, members: [Size]) -> List<Size> {
       stays_on_one_side(order, [last], members, @all, true)
     }
 
-    var trial = copy ledger
-    @adjust_inward(edit trial, order)
-    left_out = members.count(it => trial.is_outlier(it))
+    left_out = @count_left_out(ledger, order)
     if left_out < fewest { (best, fewest) = (order, left_out) }
     if left_out == 0 { break }
   }

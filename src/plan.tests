@@ -234,22 +234,11 @@ fn Model.passed_along(self, line: [Int]) -> Model {
   model
 }
 
-fn model_plan(case: Case) -> Model {
-  var model = Model { case, books: case.opening, made: [] }
-  everyone = List.filled_by(case.opening.size, i => Int(i))
-  var done = model.line_from(everyone.filter(it => case.ranges[it] is none))
-  model = model.passed_along(done)
-  while everyone.first_where(it => not done.has(it)) is some(first) {
-    members = model.line_from([first]).sorted().sorted_by(it => -case.opening[it].revenue.units)
-    trials = members.map(last => model.passed_along(model.line_from([last])))
-    model =
-      trials.min_by(trial => members.count(it => trial.is_out(it))) else panic("it has a member")
-    done.extend(members)
-  }
-
+fn Model.with_room_used(self) -> Model {
+  var model = copy self
   loop {
     made = model.made.size
-    for company in everyone {
+    for company in 0..@books.size {
       with_room = model.trades_of(company).filter_map(trade => {
         next = try model.adjusted(company, trade)
         if next.is_out(other_side(trade, company)) { none } else { next }
@@ -260,6 +249,26 @@ fn model_plan(case: Case) -> Model {
 
     if model.made.size == made { return model }
   }
+}
+
+fn Model.conflicts_among(self, members: [Int]) -> Int {
+  finished = @with_room_used()
+  members.count(it => finished.is_out(it))
+}
+
+fn model_plan(case: Case) -> Model {
+  var model = Model { case, books: case.opening, made: [] }
+  everyone = List.filled_by(case.opening.size, i => Int(i))
+  var done = model.line_from(everyone.filter(it => case.ranges[it] is none))
+  model = model.passed_along(done)
+  while everyone.first_where(it => not done.has(it)) is some(first) {
+    members = model.line_from([first]).sorted().sorted_by(it => -case.opening[it].revenue.units)
+    trials = members.map(last => model.passed_along(model.line_from([last])))
+    model = trials.min_by(trial => trial.conflicts_among(members)) else panic("it has a member")
+    done.extend(members)
+  }
+
+  model.with_room_used()
 }
 
 fn checked_against_model(seed: u64) -> Outcome {
