@@ -95,6 +95,12 @@ test "an outlier that can't reach the principal uses a partner's room" {
   expect steps(outcome) == "1: 1>2 31.25" and outcome.conflicts == []
 }
 
+test "a company isn't pushed out of range if the outlier has another supplier with room" {
+  // Company 1 only pays the principal 20, so it couldn't pass on a cut of 30.
+  outcome = settled([none, 960, 990, 945], [(0, 1, 20), (1, 2, 500), (3, 2, 400)])
+  expect steps(outcome) == "2: 3>2 -30.00" and outcome.conflicts == []
+}
+
 test "parts of a group that don't trade with each other are settled apart" {
   outcome = settled([none, 990, 990, 945], [(0, 1, 500), (2, 3, 500)])
   expect steps(outcome) == "1: 0>1 -30.00, 2: 2>3 31.25" and outcome.conflicts == []
