@@ -319,7 +319,6 @@ test "a lone outlier causes no conflict if one change of price would leave every
   var clearable = 0
   for seed in 0..20_000 {
     case = with_one_outlier(draw_case(u64(seed)), u64(seed))
-    if case.ranges.has(none) { continue }
     start = Model { case, books: case.opening, made: [] }
     tries = start.trades_of(0).filter_map(trade => start.adjusted(0, trade))
     if tries.any(
