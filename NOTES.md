@@ -34,6 +34,8 @@
   they push out of range is adjusted in turn, and one that they bring into range isn't.
 - An outlier changes the price of its largest trade that leads toward a principal, or of the next
   largest if that can't work. Failing those, it uses any partner that would be in range afterward.
+- If that would end in conflicts, each outlier is tried, from the far end of the chain, with its
+  largest trade whose partner would be in range afterward. It keeps that one if fewer are left out.
 - A company that has been brought to its median isn't moved again.
 - Where connected companies have no principal, each is tried as the one that takes what's left,
   largest revenue first. The first plan that ends with the fewest out of range is kept. Other

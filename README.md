@@ -127,6 +127,7 @@ just as they would if the analysis didn't exist. That says nothing of timing.
 - Which line-up is used, which of several workable prices is changed, and who takes what's left in a
   group with no principal. Those are compared with a slow model, on companies of different sizes and
   ranges. Nothing shows that a plan has the fewest conflicts possible.
+- That a group with one outlier gets no conflict, if one change of price would leave everyone in range.
 - Reading a request, turning a report into JSON, and saving and sending it. That includes the names of
   screens and comparables, the codes and fields of refusals, and that no conflict is listed twice.
 - How many comparables each method needs, and that a larger group is accepted if it shares searches.

@@ -4,8 +4,10 @@
 // What must never happen, and what stops it:
 // - Adjustments change the group's total profit, or a company that's in range triggers one. The
 //   claims on `Ledger` rule those out.
-// - A company is left out of range and nobody is told, or is told a false reason, or a price that
-//   would have cleared it isn't used. See `Outcome.settles` in src/plan_claims.stet.
+// - A company is left out of range and nobody is told, or is told a false reason, or it still has a
+//   price that would clear it. See `Outcome.settles` in src/plan_claims.stet.
+// - A lone outlier causes a conflict that another of its prices would avoid. That's only tested, in
+//   src/plan.tests.
 // - A comparable is dropped without a reason, or a company is tested against another's range. See
 //   the claims on `RuleSet.apply` and `benchmarks.for_group`.
 // - A report shows anything but what was submitted and worked out. See the claims on

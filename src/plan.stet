@@ -3,7 +3,8 @@
 // Companies are lined up outward from the principals, along the largest trades. They're then tested
 // from the far end inward, and an outlier adjusts a trade with a company whose turn is still to
 // come. So each is tested after the effects of those beyond it have arrived, and the work ends
-// even if the trades go round in a circle.
+// even if the trades go round in a circle. Where that would leave a conflict, an outlier may take a
+// detour, which is to use any partner who has room for it instead.
 part plan_claims
 
 import json { Json }
@@ -72,7 +73,7 @@ fn Network.outward_from(self, starts: [Size]) -> List<Size> {
   order
 }
 
-fn Network.adjust_inward(self, edit ledger: Ledger, order: [Size]) {
+fn Network.adjust_inward(self, edit ledger: Ledger, order: [Size], detours: [Size]) {
   claim ledger.follows(old ledger)
   claim if adjusts_only(old ledger, @all) { adjusts_only(ledger, @all) }
   claim if has_all_partners(order, @all) {
@@ -90,13 +91,14 @@ fn Network.adjust_inward(self, edit ledger: Ledger, order: [Size]) {
   for at, company in reverse order {
     invariant every it, had in has_had_turn { had == order[at..].has(it) }
 
-    // Nobody's books change after their turn, so what held of them then still holds.
+    // After their turn, nobody's books change unless they end in range, so what held still holds.
     invariant if is_fresh {
       every i in at..order.size { had_its_chance(ledger, order[i], order[..i], @all) }
     }
 
     has_had_turn[company] = true
     spec before = ledger
+    if detours.has(company) { @use_room(edit ledger, company) }
     @take_turn(edit ledger, company, has_had_turn)
     prove if is_fresh { had_its_chance(ledger, company, order[..at], @all) } by {
       prove every it in order[..at] { not order[at..].has(it) and not before.has_triggered(it) }
@@ -150,11 +152,24 @@ fn Network.take_turn(self, edit ledger: Ledger, company: Size, has_had_turn: [Bo
 }
 
 // How many of the companies in `order` would end out of range, if the plan were carried through.
-fn Network.count_left_out(self, ledger: Ledger, order: [Size]) -> Int {
+fn Network.count_left_out(self, ledger: Ledger, order: [Size], detours: [Size]) -> Int {
   var trial = copy ledger
-  @adjust_inward(edit trial, order)
+  @adjust_inward(edit trial, order, detours)
   @use_spare_room(edit trial)
   order.count(it => trial.is_outlier(it))
+}
+
+// Tries a detour for each company in turn, and returns those that leave fewer out of range.
+fn Network.useful_detours(self, ledger: Ledger, order: [Size]) -> List<Size> {
+  var useful = List<Size>(), fewest = @count_left_out(ledger, order, [])
+  for company in reverse order {
+    if fewest == 0 { break }
+    detours: List<Size> = useful + [company]
+    left_out = @count_left_out(ledger, order, detours)
+    if left_out < fewest { (useful, fewest) = (detours, left_out) }
+  }
+
+  useful
 }
 
 // For connected companies that have no principal, so that one of them has to take what's left. Each
@@ -175,7 +190,7 @@ fn Network.best_order(self, ledger: Ledger, members: [Size]) -> List<Size> {
       stays_on_one_side(order, [last], members, @all, true)
     }
 
-    left_out = @count_left_out(ledger, order)
+    left_out = @count_left_out(ledger, order, [])
     if left_out < fewest { (best, fewest) = (order, left_out) }
     if left_out == 0 { break }
   }
@@ -200,7 +215,8 @@ fn Network.adjust_other_parts(self, edit ledger: Ledger, near_principals: [Size]
     members = @outward_from([company])
     proof stays_on_one_side(members, [company], near_principals, @all, false)
     order = @best_order(ledger, members)
-    @adjust_inward(edit ledger, order)
+    detours = @useful_detours(ledger, order)
+    @adjust_inward(edit ledger, order, detours)
     done.extend(members)
   }
 }
@@ -216,8 +232,34 @@ fn partner_has_room(ledger: Ledger, company: Size, trade: Trade) -> Bool {
   range.accepts(if company == trade.seller { quote.buyer } else { quote.seller })
 }
 
-// Lets the outliers that remain use any partner who would be in range afterward. That can give
-// another outlier room, so it goes on until nothing changes.
+// An outlier adjusts the largest trade that it can, with a partner who would be in range afterward.
+fn Network.use_room(self, edit ledger: Ledger, company: Size) {
+  require company < @trades.size
+  claim ledger.follows(old ledger)
+  claim if adjusts_only(old ledger, @all) { adjusts_only(ledger, @all) }
+  claim every it in ledger.adjustments { it.company == company or (old ledger).adjustments.has(it) }
+  claim every other, books in ledger.books {
+    books == (old ledger).books[other]
+      or (not ledger.is_out_of_range(other)
+        and any it in @all { it.has(company) and it.has(other) })
+  }
+
+  claim if ledger.adjustments.size == (old ledger).adjustments.size {
+    identical(ledger, old ledger)
+      and every it in @trades[company] { is_blocked(ledger, company, it) }
+  }
+
+  if not ledger.is_outlier(company) { return }
+  for at, trade in @trades[company] {
+    invariant identical(ledger, old ledger)
+    invariant every it in @trades[company][..at] { is_blocked(ledger, company, it) }
+
+    if partner_has_room(ledger, company, trade) and ledger.adjust(company, trade) { return }
+  }
+}
+
+// Lets the outliers that remain use their partners' room. That can give another outlier room, so it
+// goes on until nothing changes.
 fn Network.use_spare_room(self, edit ledger: Ledger) {
   claim ledger.follows(old ledger)
   claim if adjusts_only(old ledger, @all) { adjusts_only(ledger, @all) }
@@ -231,7 +273,7 @@ fn Network.use_spare_room(self, edit ledger: Ledger) {
 
   loop {
     made = ledger.adjustments.size
-    for company, trades in @trades {
+    for company in 0..@trades.size {
       invariant ledger.adjustments.size >= made
       invariant if ledger.adjustments.size == made {
         every done in 0..company {
@@ -239,14 +281,7 @@ fn Network.use_spare_room(self, edit ledger: Ledger) {
         }
       }
 
-      if not ledger.is_outlier(company) { continue }
-      spec before = ledger
-      for at, trade in trades {
-        invariant identical(ledger, before)
-        invariant every it in trades[..at] { is_blocked(ledger, company, it) }
-
-        if partner_has_room(ledger, company, trade) and ledger.adjust(company, trade) { break }
-      }
+      @use_room(edit ledger, company)
     }
 
     if ledger.adjustments.size == made { return }
@@ -321,7 +356,8 @@ pub fn settle(opening: [Books], ranges: [Range?], trades: [Trade]) -> Outcome {
   network = Network(opening.size, trades)
   companies = List.filled_by(opening.size, i => Size(i))
   near_principals = network.outward_from(companies.filter(it => ranges[it] is none))
-  network.adjust_inward(edit ledger, near_principals)
+  detours = network.useful_detours(ledger, near_principals)
+  network.adjust_inward(edit ledger, near_principals, detours)
   spec passed_along = ledger
   network.adjust_other_parts(edit ledger, near_principals)
   network.use_spare_room(edit ledger)

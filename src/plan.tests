@@ -230,9 +230,19 @@ fn Model.line_from(self, starts: [Int]) -> List<Int> {
   }
 }
 
-fn Model.passed_along(self, line: [Int]) -> Model {
+fn Model.adjusted_with_room(self, company: Int) -> Model? {
+  with_room = @trades_of(company).filter_map(trade => {
+    next = try @adjusted(company, trade)
+    if next.is_out(other_side(trade, company)) { none } else { next }
+  })
+
+  with_room.first()
+}
+
+fn Model.passed_along(self, line: [Int], detours: [Int] = []) -> Model {
   var model = copy self
   for at, company in reverse line {
+    if detours.has(company) and model.adjusted_with_room(company) is some(next) { model = next }
     inward = model.trades_of(company).filter(it => line[..at].has(other_side(it, company)))
     if inward.filter_map(it => model.adjusted(company, it)).first() is some(next) { model = next }
   }
@@ -245,12 +255,7 @@ fn Model.with_room_used(self) -> Model {
   loop {
     made = model.made.size
     for company in 0..@books.size {
-      with_room = model.trades_of(company).filter_map(trade => {
-        next = try model.adjusted(company, trade)
-        if next.is_out(other_side(trade, company)) { none } else { next }
-      })
-
-      if with_room.first() is some(next) { model = next }
+      if model.adjusted_with_room(company) is some(next) { model = next }
     }
 
     if model.made.size == made { return model }
@@ -262,15 +267,29 @@ fn Model.conflicts_among(self, members: [Int]) -> Int {
   members.count(it => finished.is_out(it))
 }
 
+fn Model.with_detours(self, line: [Int]) -> Model {
+  var detours = List<Int>()
+  for company in reverse line {
+    without = @passed_along(line, detours).conflicts_among(line)
+    if @passed_along(line, detours + [company]).conflicts_among(line) < without {
+      detours.push(company)
+    }
+  }
+
+  @passed_along(line, detours)
+}
+
 fn model_plan(case: Case) -> Model {
   var model = Model { case, books: case.opening, made: [] }
   everyone = List.filled_by(case.opening.size, i => Int(i))
   var done = model.line_from(everyone.filter(it => case.ranges[it] is none))
-  model = model.passed_along(done)
+  model = model.with_detours(done)
   while everyone.first_where(it => not done.has(it)) is some(first) {
     members = model.line_from([first]).sorted().sorted_by(it => -case.opening[it].revenue.units)
-    trials = members.map(last => model.passed_along(model.line_from([last])))
-    model = trials.min_by(trial => trial.conflicts_among(members)) else panic("it has a member")
+    lines = members.map(last => model.line_from([last]))
+    best = lines.min_by(line => model.passed_along(line).conflicts_among(members))
+      else panic("it has a member")
+    model = model.with_detours(best)
     done.extend(members)
   }
 
