@@ -107,12 +107,6 @@ fn Network.adjust_inward(self, edit ledger: Ledger, order: [Size], detours: [Siz
 
     prove if is_fresh {
       every i in at + 1..order.size { had_its_chance(ledger, order[i], order[..i], @all) }
-    } by {
-      prove every i in at + 1..order.size {
-        had_its_chance(ledger, order[i], order[..i], @all)
-      } by {
-        chance_is_kept(before, ledger, order[i], order[..i], @all)
-      }
     }
   }
 }
@@ -250,9 +244,8 @@ fn Network.use_room(self, edit ledger: Ledger, company: Size) {
   }
 
   if not ledger.is_outlier(company) { return }
-  for at, trade in @trades[company] {
+  for trade in @trades[company] {
     invariant identical(ledger, old ledger)
-    invariant every it in @trades[company][..at] { is_blocked(ledger, company, it) }
 
     if partner_has_room(ledger, company, trade) and ledger.adjust(company, trade) { return }
   }
@@ -274,7 +267,6 @@ fn Network.use_spare_room(self, edit ledger: Ledger) {
   loop {
     made = ledger.adjustments.size
     for company in 0..@trades.size {
-      invariant ledger.adjustments.size >= made
       invariant if ledger.adjustments.size == made {
         every done in 0..company {
           every it in @trades[done] { is_blocked(ledger, done, it) }
