@@ -82,6 +82,9 @@ zero and leaves both sides' amounts within their limits.
 - `no_workable_price`: none of its trades has one.
 - `no_internal_sales`: it doesn't trade with the group.
 
+A conflict describes the prices in that report. The company may have begun inside its range, and other
+prices may exist that would clear it.
+
 ## What's proved, and what isn't
 
 **Proved of every report,** for any submission and any stored reference data:
@@ -106,11 +109,12 @@ zero and leaves both sides' amounts within their limits.
 - Each margin is right to four places, and `below`, `within` and `above` follow from it. A company is
   never called below or above its range unless its exact margin is.
 - A group whose accounts and sales don't agree gets no report. One that does agree is analyzed, if each
-  tested company has a stored method, a stored rule set and enough comparables, and the companies times
-  the comparables are at most 300,000.
+  tested company has revenue, a stored method, a stored rule set and enough comparables, and the
+  companies times the comparables are at most 300,000.
 
-Those proofs end at the report's value in memory. They cover the calls that return, so they don't rule
-out a panic or a request that runs out of time, and they take the store's word for its rows.
+Those proofs end at the report's value in memory, which is still refused if it's over 40 MB as JSON.
+They cover the calls that return, so they don't rule out a panic or a request that runs out of time,
+and they take the store's word for its rows.
 
 **Proved of every route,** given that sign-in finds the right member and role:
 - Only senior advisers change the comparables, the rule sets and the methods.
@@ -134,3 +138,4 @@ just as they would if the analysis didn't exist. That says nothing of timing.
 - That the list of analyses and the other replies don't give away another analyst's work.
 - Sign-in and roles, that a member's valid write is accepted, and that saved data survives crashes,
   retries and simultaneous requests.
+- That a retried analysis gets its saved report, whatever its size, and never a deleted one.
