@@ -1,30 +1,11 @@
 # Notes
 
 ## Open questions
-- **Who takes the other side of an adjustment?** SPEC.md doesn't say. Here an analyst may mark a
-  company as a *principal*, which isn't tested and keeps whatever profit is left. Adjustments move
-  toward the principals, along the largest sales, even if that gives a principal a loss.
-- **Who is left out of range when targets conflict?** Here it's the company that can't pass an effect
-  on, even if it began inside its range. With no principal, it's the largest of those that leave the
-  fewest conflicts. The owner may prefer to make no adjustment at all.
-- **Must a conflict mean that no prices could meet every target?** Here it doesn't. Say the range is
-  2% to 6%, with a median of 4%. A shop earns 1% on 1,000 and sells 20 to the principal, and its
-  supplier earns 7% on 2,000. The supplier goes first and cuts its price by 62.50, which leaves the
-  shop at 7.25% with a conflict, though a cut of 30 would suit both. Trying every order would find
-  that, but only in small groups, and it would often multiply a small price.
-- **May one adjustment be spread over several trades?** Here it isn't. A company that needs 40 off
-  two purchases of 30 gets a conflict.
-- **How far may a price move?** Here, by any amount that leaves it above zero, with no warning. A fee
-  of 1 becomes 41,667.67 if it's the only trade of a company that's that far short.
 - **How is an administrator dismissed, or a forgotten password replaced?** Here neither can be done.
   An administrator who leaves keeps access to every report, and a member who is made one while
   disabled can't be enabled. A role above administrator, set only at startup, would be one answer.
 - **Should a screen that names something unknown be refused?** Here it isn't, and ids and activities
   have to match exactly. So a `manual` screen that lists `F8` leaves the firm `f8` in the range.
-- **How much may one member store?** There's no limit, and one request can save a report of 40 MB.
-- **Which margin?** Only the operating margin, which is profit over revenue.
-- **Which currency?** All amounts are taken to be in one. Nothing is converted, and a large group's
-  amounts in yen, won or rupiah may be over the limit.
 
 ## Rules that must always hold
 1. Adjusting prices never changes the group's total profit: what one company gains, its trading
@@ -39,6 +20,14 @@
 8. Only the prices of submitted sales are adjusted.
 
 ## Other rules
+- Principals take the other side of adjustments, even into a loss.
+- Where targets conflict, the adjustments are still made. The company that can't pass an effect on is
+  left out of range, even if it began inside.
+- A conflict needn't mean that no prices could meet every target. No wider search is made.
+- An adjustment changes one trade, by any amount that leaves its price above zero. So a company that
+  needs 40 off two purchases of 30 gets a conflict.
+- The only margin is the operating margin. All amounts are in one currency, and nothing is converted.
+- There's no quota on what a member stores.
 - Both ends of a range are inside it, and margins are compared after rounding to four places. A
   profit that's less than a cent from the median is always in range.
 - A comparable's margin is its total profit over its total revenue for the pooled years. It has none
