@@ -388,6 +388,102 @@ test "a senior adviser's change is saved or refused cleanly, while they're being
   })
 }
 
+const example_comparables: Str = embed "../example/comparables.json"
+const example_rules: Str = embed "../example/rule-set.json"
+const example_group: Str = embed "../example/group.json"
+
+// A member who has logged in. `path` is where an administrator finds them.
+data Colleague { client: TestClient, path: Text }
+
+fn colleague(name: Str, role: Str) -> Colleague {
+  path = "/members/{add_member(name, role)}"
+  Colleague { client: log_in(name), path }
+}
+
+// `analysis` is the path of Ann's.
+data Firm { root: Colleague, adam: Colleague, ann: Colleague, analysis: Text }
+
+// Loads README.md's example. Adam is a second administrator, and Ann is an analyst.
+fn set_up_firm() -> Firm {
+  root = log_in("root")
+  expect root.put("/countries/DE", `{"quartiles":"inclusive","years":3}`).status() == 201
+  expect root.post("/comparables", example_comparables).status() == 204
+  expect root.put("/rule-sets/distributors", example_rules).status() == 201
+  ann = colleague("ann", "analyst")
+  Firm {
+    root: Colleague { client: root, path: "/members/{root.get("/members").text_at("items.0.id")}" },
+    adam: colleague("adam", "administrator"),
+    ann,
+    analysis: "/analyses/{ann.client.post("/analyses", example_group).text_at("id")}",
+  }
+}
+
+fn try_login(name: Str, password: Str) -> Reply {
+  anonymous().post("/login", json.object().put("name", name).put("password", password).finish())
+}
+
+fn refusal(reply: Reply) -> Text { "{reply.status()} {reply.text_at("error")}" }
+
+const disable = `{"disabled":true}`
+const demote = `{"role":"analyst"}`
+
+test "an administrator can be shut out, and let back in as an analyst" with scenarios {
+  with_server(() => {
+    Firm { root, adam, analysis, .. } = set_up_firm()
+    expect root.client.patch(adam.path, disable).status() == 200
+    expect adam.client.get(analysis).status() == 401
+    expect refusal(try_login("adam", "adam password")) == "403 shut_out"
+
+    expect root.client.patch(adam.path, `{"disabled":false,"role":"analyst"}`).status() == 200
+    returned = log_in("adam")
+    expect returned.get(analysis).status() == 404
+    expect returned.get("/members").status() == 403
+  })
+}
+
+test "the first administrator can be demoted for good, and nobody changes themselves"
+    with scenarios {
+  with_server(() => {
+    Firm { root, adam, analysis, .. } = set_up_firm()
+    expect adam.client.patch(root.path, demote).status() == 200
+    expect root.client.get(analysis).status() == 404
+
+    kill()
+    start([])
+    expect adam.client.get("/members").text_at("items.0.role") == "analyst"
+    expect log_in("root").get(analysis).status() == 404
+    expect refusal(adam.client.patch(adam.path, disable)) == "403 outranked"
+    expect refusal(adam.client.patch(adam.path, demote)) == "403 outranked"
+  })
+}
+
+test "a disabled member who is made an administrator can be enabled" with scenarios {
+  with_server(() => {
+    Firm { root, ann, .. } = set_up_firm()
+    for body in [disable, `{"role":"administrator"}`, `{"disabled":false}`] {
+      expect root.client.patch(ann.path, body).status() == 200
+    }
+
+    expect log_in("ann").get("/members").status() == 200
+  })
+}
+
+test "when two administrators dismiss each other at once, just one succeeds" with scenarios {
+  bodies = [each(disable, demote), each(disable, demote)]
+  with_server(() => {
+    Firm { root, adam, .. } = set_up_firm()
+    rivals = [root, adam]
+    statuses = simulate(only: [], () => tasks.map_index(2, i => {
+      rivals[i].client.patch(rivals[1 - i].path, bodies[i]).status()
+    }))
+
+    expect statuses.count(status => status == 200) == 1
+    for i, rival in rivals {
+      expect (rival.client.get("/members").status() == 200) == (statuses[i] == 200)
+    }
+  })
+}
+
 fn with_stocked_server(scenario: fn()) {
   with_server(() => {
     store_reference_data(hire("sue", "senior_adviser"))
