@@ -1,9 +1,10 @@
 // These tests run the real server on a simulated network, disk and clock.
 import json
+import random
 import tasks
 import server/access_test { Customer }
 import server/request_search
-import server/scenarios { Reply, TestClient, anonymous, as_user, kill, start }
+import server/scenarios { Reply, TestClient, anonymous, as_user, kill, start, wait }
 import server/two_worlds
 
 const server_settings: List<Text> = ["ADMIN_NAME=root", "ADMIN_PASSWORD=root password"]
@@ -481,6 +482,153 @@ test "when two administrators dismiss each other at once, just one succeeds" wit
     for i, rival in rivals {
       expect (rival.client.get("/members").status() == 200) == (statuses[i] == 200)
     }
+  })
+}
+
+type Person = root | ann | adam  // in the order that they joined
+
+type Step = patch(by: Person, target: Person, role: Role?, disabled: Bool?) | log_in(Person) | crash
+
+// A generated list of steps is too short and too plain to have one administrator change another.
+fn draw_step(edit rng: random.Rng) -> Step {
+  (by, target) = (Person.all[rng.below(3)], Person.all[rng.below(3)])
+  roles: List<Role?> = [none, :analyst, :senior_adviser, :administrator, :administrator]
+  switches: List<Bool?> = [none, true, false, false]
+  match rng.below(20) {
+    0 => :crash
+    1..=5 => :log_in(by)
+    else => :patch(by, target, roles[rng.below(roles.size)], switches[rng.below(switches.size)])
+  }
+}
+
+// What the rules say of a member. `client` has their latest token.
+data Account {
+  path: Text,
+  client: TestClient,
+  role: Role,
+  is_disabled: Bool = false,
+  has_session: Bool = true,
+}
+
+fn Account.new(member: Colleague, role: Role) -> Account {
+  Account { path: member.path, client: member.client, role }
+}
+
+// Returns how a request that's only for administrators is refused, if it is.
+fn Account.admin_refusal(self) -> Int? {
+  if not @has_session { return 401 }
+  if @role is not :administrator { return 403 }
+  none
+}
+
+// Takes the step on the server and in `model`, and compares their answers.
+fn take_step(edit model: List<Account>, step: Step) {
+  match step {
+    :patch(by, target, role, disabled) => {
+      var body = json.object()
+      if role is some(new) { body = body.put("role", new.name) }
+      if disabled is some(new) { body = body.put("disabled", new) }
+      changes_self = by == target and (role is not none or disabled is not none)
+      expected = model[Int(by)].admin_refusal() else if changes_self { 403 } else { 200 }
+      reply = model[Int(by)].client.patch(model[Int(target)].path, body.finish())
+      expect reply.status() == expected
+      if expected != 200 { return }
+
+      edit account = model[Int(target)]
+      account.role = role else account.role
+      account.is_disabled = disabled else account.is_disabled
+      if account.is_disabled { account.has_session = false }
+    }
+    :log_in(person) => {
+      edit account = model[Int(person)]
+      reply = try_login(person.name, "{person.name} password")
+      expect reply.status() == if account.is_disabled { 403 } else { 200 }
+      if account.is_disabled { return }
+
+      account.client = as_user(person.name).with_login(reply)
+      account.has_session = true
+    }
+    :crash => {
+      kill()
+      start([])
+    }
+  }
+}
+
+test "members have just the access that the administrators last gave them" (seed: u64)
+    with scenarios {
+  set_time_limit(120s)
+  with_server(() => {
+    Firm { root, adam, ann, analysis } = set_up_firm()
+    var model: List<Account> = [
+      Account(root, :administrator),
+      Account(ann, :analyst),
+      Account(adam, :administrator),
+    ]
+    var rng = random.new(seed)
+    for _ in 0..80 {
+      take_step(edit model, draw_step(edit rng))
+      for at, account in model {
+        may_read = account.role is not :analyst or at == Int(Person.ann)
+        expected = if not account.has_session { 401 } else if may_read { 200 } else { 404 }
+        expect account.client.get(analysis).status() == expected
+        expect account.client.get("/members").status() == (account.admin_refusal() else 200)
+      }
+
+      // There's always an administrator left, who sees everyone as the model has them.
+      admin = model.first_where(it => it.admin_refusal() is none) else panic("no administrator")
+      listed = admin.client.get("/members")
+      for at, account in model {
+        expect listed.text_at("items.{at}.role") == account.role.name
+        expect listed.json_at("items.{at}.disabled") == "{account.is_disabled}"
+      }
+    }
+  })
+}
+
+test "when three administrators each dismiss the next at once, at least one is left"
+    with scenarios {
+  body = each(disable, demote)
+  with_server(() => {
+    Firm { root, adam, .. } = set_up_firm()
+    ring = [root, adam, colleague("eve", "administrator")]
+    statuses = simulate(only: [], () => tasks.map_index(3, i => {
+      ring[i].client.patch(ring[(i + 1) % 3].path, body).status()
+    }))
+
+    expect 1 <= statuses.count(status => status == 200) <= 2
+    for i in 0..3 {
+      expect (ring[(i + 1) % 3].client.get("/members").status() == 200) == (statuses[i] != 200)
+    }
+  })
+}
+
+test "an administrator who is dismissed partway through a request changes nobody" with scenarios {
+  (dismissal, refused) = each((disable, 401), (demote, 403))
+  with_server(() => {
+    Firm { root, adam, ann, analysis } = set_up_firm()
+    slow = adam.client.with_slow_body(4s)
+    late_requests = [
+      slow.new_request("PATCH", root.path, demote),
+      slow.new_request("PATCH", ann.path, disable),
+      slow.new_request("PATCH", adam.path, `{"role":"administrator","disabled":false}`),
+      slow.new_request(
+        "POST",
+        "/members",
+        `{"name":"eve","password":"eve password","role":"administrator"}`,
+      ),
+    ]
+
+    statuses = tasks.map_index(late_requests.size + 1, i => {
+      if late_requests.get(i) is some(call) { return call.send().status() }
+      wait(2s)
+      root.client.patch(adam.path, dismissal).status()
+    })
+
+    expect statuses == List.filled(late_requests.size, refused) + [200]
+    expect root.client.get("/members").int_at("items.size") == 3
+    expect ann.client.get(analysis).status() == 200
+    expect adam.client.get("/members").status() == refused
   })
 }
 
