@@ -1,9 +1,7 @@
 # Notes
 
 ## Open questions
-- **How is an administrator dismissed, or a forgotten password replaced?** Here neither can be done.
-  An administrator who leaves keeps access to every report, and a member who is made one while
-  disabled can't be enabled. A role above administrator, set only at startup, would be one answer.
+- **How is a forgotten password replaced?** Here it can't be.
 - **Should a screen that names something unknown be refused?** Here it isn't, and ids and activities
   have to match exactly. So a `manual` screen that lists `F8` leaves the firm `f8` in the range.
 
@@ -18,6 +16,9 @@
 6. Only senior advisers change the comparables, the screening rules and the countries' methods.
 7. A report never changes once it's saved, and only its author and senior advisers can see it.
 8. Only the prices of submitted sales are adjusted.
+9. Only someone who is an enabled administrator when the change is made can change another member's
+   role or `disabled`. A dismissed member keeps none of the access that was taken away.
+10. No requests, in any order or at once, leave the service without an enabled administrator.
 
 ## Other rules
 - Principals take the other side of adjustments, even into a loss.
@@ -48,7 +49,9 @@
 - All internal purchases count as costs of the same year, so a company's costs can't be less than
   they are. Nor can its revenue be less than its internal sales.
 - The server holds one firm's work, and all of its members read the same reference data. Each role
-  may do what the lower ones may. Nobody can sign up, and no administrator can change another.
+  may do what the lower ones may. Nobody can sign up.
+- A new role or a dismissal applies from the member's next request. A write of theirs that's under way
+  is refused, but a read that has begun may finish. Enabling them brings back no old token.
 - An analysis that a member may not see gets 404. A disabled member's analyses are kept.
 - Limits: 10,000 comparables with 30 years each, 50 screens in a rule set, 500 companies and 5,000
   sales in a group, and amounts below ten trillion. A report may take 40 MB, and list 300,000

@@ -16,6 +16,10 @@ used or rejected. NOTES.md has the open questions and the finer rules.
 It listens on 127.0.0.1:8080 and keeps its data in data/. Set `HOST`, `PORT` or `DATA` to change
 those. The two `ADMIN_` settings create the first administrator.
 
+**If no administrator can sign in,** restart the server on the same data, with an `ADMIN_NAME` that no
+member has and a new `ADMIN_PASSWORD`. That adds another administrator, who can change all the others.
+A name that's in use changes nothing, so the settings never restore a role or reset a password.
+
 ## An example
 
     TOKEN=$(curl -s 127.0.0.1:8080/login --json '{"name": "root", "password": "a long password"}' |
@@ -40,7 +44,7 @@ by 19,400.
 | `POST /login` | anyone | `name`, `password`. Returns a bearer `token` |
 | `POST /logout`, `POST /password` | any member | The second takes `old_password`, `new_password` |
 | `GET`, `POST /members` | administrator | `name`, `password`, and a `role` of `analyst`, `senior_adviser` or `administrator` |
-| `PATCH /members/:id` | administrator | `role`, `disabled` |
+| `PATCH /members/:id` | administrator | `role`, `disabled`, of any other member. One's own get 403 `outranked` |
 | `GET /countries`, `/rule-sets`, `/comparables` | any member | Add `/:id` for one |
 | `PUT`, `DELETE` on those with `/:id` | senior adviser | See below |
 | `POST /comparables` | senior adviser | Adds or replaces up to 1,000 `items` |
@@ -121,6 +125,9 @@ and they take the store's word for its rows.
 - A saved analysis is never edited. It's saved in its author's name, with its report, and only they or
   a senior adviser can remove it. These two rules are also checked on every write.
 - Only its author or a senior adviser can have a saved analysis opened.
+- A member's role or `disabled` is changed only by someone else, who is an enabled administrator at
+  that moment. So an administrator is always left, given that the accounts library edits just the
+  member that it's asked to.
 
 It's also proved that the functions behind `GET` and `DELETE /analyses/:id` refuse another analyst
 just as they would if the analysis didn't exist. That says nothing of timing.
@@ -138,4 +145,5 @@ just as they would if the analysis didn't exist. That says nothing of timing.
 - That the list of analyses and the other replies don't give away another analyst's work.
 - Sign-in and roles, that a member's valid write is accepted, and that saved data survives crashes,
   retries and simultaneous requests.
+- That an administrator's change to a member is made, and that the member loses what was taken away.
 - That a retried analysis gets its saved report, whatever its size, and never a deleted one.

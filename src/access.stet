@@ -1,10 +1,12 @@
 // Who may see an analysis: its author, and senior advisers. Handlers look inside one only through
-// this module. It also says who may remove one, and who may change the reference data.
+// this module. It also says who may remove one, and who may change the reference data or a member.
 import error
 import server/http { SignedIn }
+import server/members
 import server/private_rows { Private }
 import server/saved_state { Tx }
 import ./roles { Role }
+import ./state { database }
 
 pub fn sees_all(caller: SignedIn<Text>) -> Bool { caller.role >= Role.senior_adviser.rank }
 
@@ -23,4 +25,36 @@ pub fn may_remove<T>(tx: Tx, stored: Private<T>) -> Bool {
 
 pub fn permit_changing_reference_data(tx: Tx) {
   if tx.role < Role.senior_adviser.rank { fail error.forbidden() }
+}
+
+pub type MemberEdit = role(Role) | disable | enable
+
+// An administrator may edit any other member. They're looked up in the change itself, so of two who
+// dismiss each other, the second is refused.
+pub fn edit_member(edit tx: Tx, id: Str, change: MemberEdit) {
+  claim if not is_by_enabled_administrator(old tx) or id == old tx.user_id {
+    fails and identical(tx, old tx)
+  }
+
+  // So the administrator who makes an edit is still one afterward, and there's always one left.
+  claim before members.set_role(_, edited, _, _, _) { edited != old tx.user_id }
+  claim before members.disable(_, edited, _, _) { edited != old tx.user_id }
+
+  editor = tx.members.get(tx.user_id) else fail error.forbidden()
+  if editor.disabled or editor.role < Role.administrator.rank { fail error.forbidden() }
+  if id == tx.user_id { fail error.forbidden(code: "outranked") }
+
+  // `members.as_staff` wouldn't cover another administrator.
+  permission = members.allowed_by_app()
+  match change {
+    :role(role) => members.set_role(edit tx, id, role.rank, permission, database)
+    :disable => members.disable(edit tx, id, permission, database)
+    :enable => members.enable(edit tx, id, permission, database)
+  }
+}
+
+spec fn is_by_enabled_administrator(tx: Tx) -> Bool {
+  tx.members.get(tx.user_id) is some(member)
+    and not member.disabled
+    and member.role >= Role.administrator.rank
 }

@@ -6,6 +6,7 @@ import server/account
 import server/http { Anyone, NoLimit, Request, Response, SignedIn, Staff }
 import server/members
 import server/verbs { Verbs }
+import ./access
 import ./paging { Page, Wanted }
 import ./roles { Role }
 import ./state { database }
@@ -58,7 +59,7 @@ fn add(admin: Staff<Text>, request: Request, new: NewMember) -> Response {
   password = members.hash_password(new.password, database)
   database.write(request, admin, (_, tx) => {
     id = members.add_account(edit tx, new.name, password, database).id
-    members.set_role(edit tx, id, new.role.rank, members.as_staff(admin), database)
+    access.edit_member(edit tx, id, :role(new.role))
     http.json_of(201, view(error.found(tx.members.get(id))))
   })
 }
@@ -72,17 +73,13 @@ data MemberChange is Json { role: Role?, disabled: Bool? }
 
 fn change(admin: Staff<Text>, request: Request, id: Str, sent: MemberChange) -> Response {
   database.write(request, admin, (_, tx) => {
-    permission = members.as_staff(admin)
     match sent.disabled {
-      some(true) => members.disable(edit tx, id, permission, database)
-      some(false) => members.enable(edit tx, id, permission, database)
+      some(true) => access.edit_member(edit tx, id, :disable)
+      some(false) => access.edit_member(edit tx, id, :enable)
       none => {}
     }
 
-    if sent.role is some(role) {
-      members.set_role(edit tx, id, role.rank, permission, database)
-    }
-
+    if sent.role is some(role) { access.edit_member(edit tx, id, :role(role)) }
     http.json_of(200, view(error.found(tx.members.get(id))))
   })
 }

@@ -16,6 +16,9 @@
 //   for every route, and is checked again at each write.
 // - An analyst sees another's report, or learns that it exists. See the claim below, and
 //   `analyses.hides_analysis`.
+// - A member is changed by anyone but an enabled administrator, or no administrator is left. See
+//   the claims on `access.edit_member`, and those below.
+// - A dismissed member keeps the access that was taken away. That's only tested, in src/main.tests.
 
 import cores
 import settings
@@ -38,6 +41,11 @@ import ./state { database }
 // With the claim on `access.open`, no route can look inside an analysis for anyone but its author
 // or a senior adviser. That trusts sign-in, and doesn't follow what has already been read.
 claim never uses private_rows.read_as except [access.open]
+
+// Editing a member takes one of these permissions, so every route has to use `access.edit_member`.
+claim never uses members.allowed_by_app except [access.edit_member]
+claim never uses members.as_staff
+claim never uses members.as_self
 
 fn add_routes(edit router: http.Router<Text>) {
   accounts.add_routes(edit router)

@@ -485,6 +485,24 @@ test "when two administrators dismiss each other at once, just one succeeds" wit
   })
 }
 
+test "a start with a new name adds an administrator, and one with a used name changes nobody"
+    with scenarios {
+  with_server(() => {
+    Firm { root, adam, .. } = set_up_firm()
+    expect adam.client.patch(root.path, disable).status() == 200
+    for name in ["root", "ann"] {
+      start(["ADMIN_NAME={name}", "ADMIN_PASSWORD=another password"])
+      expect try_login(name, "another password").status() == 401
+    }
+
+    expect refusal(try_login("root", "root password")) == "403 shut_out"
+    expect log_in("ann").get("/members").status() == 403
+
+    start(["ADMIN_NAME=rescue", "ADMIN_PASSWORD=rescue password"])
+    expect log_in("rescue").patch(adam.path, disable).status() == 200
+  })
+}
+
 type Person = root | ann | adam  // in the order that they joined
 
 type Step = patch(by: Person, target: Person, role: Role?, disabled: Bool?) | log_in(Person) | crash
@@ -605,9 +623,13 @@ test "when three administrators each dismiss the next at once, at least one is l
 
 test "an administrator who is dismissed partway through a request changes nobody" with scenarios {
   (dismissal, refused) = each((disable, 401), (demote, 403))
+
+  // The quicker request is refused in its change. The slower one has its sign-in checked again, and
+  // is dropped before its handler starts.
+  (sending_time, late_status) = each((400ms, refused), (4s, 503))
   with_server(() => {
     Firm { root, adam, ann, analysis } = set_up_firm()
-    slow = adam.client.with_slow_body(4s)
+    slow = adam.client.with_slow_body(sending_time)
     late_requests = [
       slow.new_request("PATCH", root.path, demote),
       slow.new_request("PATCH", ann.path, disable),
@@ -621,11 +643,11 @@ test "an administrator who is dismissed partway through a request changes nobody
 
     statuses = tasks.map_index(late_requests.size + 1, i => {
       if late_requests.get(i) is some(call) { return call.send().status() }
-      wait(2s)
+      wait(sending_time / 2)
       root.client.patch(adam.path, dismissal).status()
     })
 
-    expect statuses == List.filled(late_requests.size, refused) + [200]
+    expect statuses == List.filled(late_requests.size, late_status) + [200]
     expect root.client.get("/members").int_at("items.size") == 3
     expect ann.client.get(analysis).status() == 200
     expect adam.client.get("/members").status() == refused
