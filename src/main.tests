@@ -654,6 +654,53 @@ test "an administrator who is dismissed partway through a request changes nobody
   })
 }
 
+// The example's rule set, with these screens after its own three.
+fn example_rules_and(screens: [Text]) -> Text {
+  own = example_rules.cut_last(']').0
+  "{own}{screens.map(screen => ",{screen}").join("")}]\}"
+}
+
+fn exclusion(ids: [Str]) -> Text {
+  json.object().put("screen", "manual").put("ids", ids).put("reason", "owns brands").finish()
+}
+
+test "a mistyped exclusion is refused" with scenarios {
+  with_server(() => {
+    root = set_up_firm().root.client
+    refused = root.put("/rule-sets/distributors", example_rules_and([exclusion(["alt", "Ehn"])]))
+    expect refused.status() == 422
+    expect refused.text_at("error") == "unknown_comparable"
+    expect refused.text_at("field") == "screens[3].ids"
+    expect refused.text_at("message").contains("Ehn")
+    expect root.get("/rule-sets/distributors").int_at("screens.size") == 3
+  })
+}
+
+test "an exclusion still works once its comparable is deleted, but can't be saved again"
+    with scenarios {
+  path = "/benchmark?rule_set=distributors&country=DE&year=2026"
+  range = `{"lower":2.3750,"median":2.7500,"upper":3.2500}`
+  rules = example_rules_and([exclusion(["ehn"])])
+  with_server(() => {
+    root = set_up_firm().root.client
+    expect root.put("/rule-sets/distributors", rules).status() == 200
+    expect root.get(path).json_at("range") == range
+    expect root.get(path).json_at("rejected.0") == `{"id":"ehn","screen":"manual","step":3}`
+
+    expect root.delete("/comparables/ehn").status() == 204
+    kill()
+    start([])
+    later = root.get(path)
+    expect later.json_at("range") == range
+    expect not later.json_at("accepted").contains("ehn")
+    expect not later.json_at("rejected").contains("ehn")
+    expect root.post("/analyses", example_group).status() == 201
+
+    again = root.put("/rule-sets/distributors", rules)
+    expect again.status() == 422 and again.text_at("error") == "unknown_comparable"
+  })
+}
+
 fn with_stocked_server(scenario: fn()) {
   with_server(() => {
     store_reference_data(hire("sue", "senior_adviser"))
