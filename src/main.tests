@@ -701,6 +701,38 @@ test "an exclusion still works once its comparable is deleted, but can't be save
   })
 }
 
+test "a rule set is refused at the first screen that excludes an unknown id, and only then"
+    with scenarios {
+  // Each is a screen, and the ids in it that no comparable has.
+  choices: List<(Text, List<Text>)> = [
+    (`{"screen":"activity","allowed":["unheard-of"]}`, []),
+    (`{"screen":"country","allowed":["ZZ"]}`, []),
+    (exclusion([]), []),
+    (exclusion(["ehn", "alt"]), []),
+    (exclusion(["ALT", "berg"]), ["ALT"]),
+    (exclusion(["horn", "gall", "fabers"]), ["gall", "fabers"]),
+  ]
+
+  with_server(() => {
+    root = set_up_firm().root.client
+    for first in choices {
+      for second in choices {
+        before = root.get("/rule-sets").body
+        reply = root.put("/rule-sets/new", example_rules_and([first.0, second.0]))
+        unknown = [first.1, second.1]
+        if unknown.find_where(ids => not ids.is_empty()) is some(at) {
+          expect refusal(reply) == "422 unknown_comparable"
+          expect reply.text_at("field") == "screens[{3 + at}].ids"
+          expect unknown[at].any(id => reply.text_at("message").contains(id))
+          expect root.get("/rule-sets").body == before
+        } else {
+          expect reply.status() == 201 and root.delete("/rule-sets/new").status() == 204
+        }
+      }
+    }
+  })
+}
+
 fn with_stocked_server(scenario: fn()) {
   with_server(() => {
     store_reference_data(hire("sue", "senior_adviser"))

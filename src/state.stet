@@ -56,6 +56,19 @@ pub State is saved_state.Stored {
       message: "At most 10,000 comparables can be stored.",
     )
 
+    // This is only about saving a rule set, so a comparable that one lists can still be deleted.
+    excludes_stored_firms = tx.keeps_rule(
+      "a rule set is saved only if each id that it excludes is a stored comparable's",
+      rule_sets.all_new_values(
+        before.rule_sets,
+        it => it.screens,
+        screens => screens.all(screen => {
+          screen is not :manual(exclusion) or exclusion.ids.all(id => comparables.has(id))
+        }),
+      ),
+    )
+    proved require excludes_stored_firms
+
     never_edited = tx.keeps_rule(
       "a saved analysis is never edited",
       analyses.all_changes(before.analyses, (_, was, now) => was is none or now is none)

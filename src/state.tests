@@ -1,5 +1,7 @@
 // These tests break each rule in `State.rules` on purpose. The routes never do, so nothing else
 // would notice if a rule were weakened or removed.
+import ./screens { Exclusion }
+import ./values { Code }
 
 // Returns whether the rules let Ann, in that role, make this edit to `before`.
 fn is_allowed(before: State, role: Role, make_edit: fn(edit State)) -> Bool {
@@ -45,6 +47,20 @@ test "only senior advisers change a rule set" {
   role = each(Role.all)
   allowed = is_allowed(State {}, role, state => state.rule_sets.put("all", RuleSet { screens: [] }))
   expect allowed == (role is not :analyst)
+}
+
+fn put_exclusion(edit state: State, ids: [Code]) {
+  exclusion = Exclusion { ids: Set.of(ids), reason: "owns brands" }
+  state.rule_sets.put("all", RuleSet { screens: [:has_margin, :manual(exclusion)] })
+}
+
+test "a rule set is added or edited only if it excludes stored comparables" {
+  var before = State {}
+  add_firms(edit before, 2)
+  if each(false, true) { put_exclusion(edit before, ["0"]) }
+  expect is_allowed(before, :senior_adviser, state => put_exclusion(edit state, ["0", "1"]))
+  expect not is_allowed(before, :senior_adviser, state => put_exclusion(edit state, ["0", "2"]))
+  expect is_allowed(before, :senior_adviser, state => state.comparables.remove("0"))
 }
 
 fn put_summary(edit state: State, author: Str, name: Str) {
