@@ -2,8 +2,6 @@
 
 ## Open questions
 - **How is a forgotten password replaced?** Here it can't be.
-- **Should a screen that names something unknown be refused?** Here it isn't, and ids and activities
-  have to match exactly. So a `manual` screen that lists `F8` leaves the firm `f8` in the range.
 
 ## Rules that must always hold
 1. Adjusting prices never changes the group's total profit: what one company gains, its trading
@@ -19,6 +17,7 @@
 9. Only someone who is an enabled administrator when the change is made can change another member's
    role or `disabled`. A dismissed member keeps none of the access that was taken away.
 10. No requests, in any order or at once, leave the service without an enabled administrator.
+11. A rule set is never saved with an exclusion that names no stored comparable.
 
 ## Other rules
 - Principals take the other side of adjustments, even into a loss.
@@ -33,6 +32,7 @@
   profit that's less than a cent from the median is always in range.
 - A comparable's margin is its total profit over its total revenue for the pooled years. It has none
   without revenue, or if it lost over a million times its revenue.
+- An excluded id that no comparable could have, such as one with a space, gets 400 and not 422.
 - One comparable is enough for a range, except by the `exclusive` method, which needs three. A group
   is refused if a tested company has no range or no revenue.
 - A company is tested after the effects of those farther along the chain have reached it. One that

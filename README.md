@@ -75,6 +75,11 @@ listed with the first `screen` that it failed, and that screen's position, `step
 | `manual` | `ids`, `reason` | it isn't listed |
 | `has_margin` | | it has a margin. This is always added at the end |
 
+Saving a rule set gets 422 `unknown_comparable` if a `manual` screen lists an id that isn't exactly a
+stored comparable's. The `field` is the first such screen's, as in `screens[3].ids`, and the message
+names the id. A listed comparable can still be deleted, and the stored rule set goes on working.
+Activities and countries aren't checked.
+
 **A group's companies** each have a `rule_set` to be tested by, or else `"principal": true`. A
 principal isn't tested, and keeps what profit is left. Revenue and costs include internal trade.
 
@@ -122,8 +127,9 @@ and they take the store's word for its rows.
 
 **Proved of every route,** given that sign-in finds the right member and role:
 - Only senior advisers change the comparables, the rule sets and the methods.
+- A rule set is added or changed only if each id that it excludes is a stored comparable's.
 - A saved analysis is never edited. It's saved in its author's name, with its report, and only they or
-  a senior adviser can remove it. These two rules are also checked on every write.
+  a senior adviser can remove it. These three rules are also checked on every write.
 - Only its author or a senior adviser can have a saved analysis opened.
 - A member's role or `disabled` is changed only by someone else, who is an enabled administrator at
   that moment. So an administrator is always left, given that the accounts library edits just the
@@ -141,6 +147,7 @@ just as they would if the analysis didn't exist. That says nothing of timing.
 - That a group with one outlier gets no conflict, if one change of price would leave everyone in range.
 - Reading a request, turning a report into JSON, and saving and sending it. That includes the names of
   screens and comparables, the codes and fields of refusals, and that no conflict is listed twice.
+- That putting a rule set back unchanged is refused, if a comparable that it excludes has been deleted.
 - How many comparables each method needs, and that a larger group is accepted if it shares searches.
 - That the list of analyses and the other replies don't give away another analyst's work.
 - Sign-in and roles, that a member's valid write is accepted, and that saved data survives crashes,

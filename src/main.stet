@@ -12,8 +12,9 @@
 //   the claims on `RuleSet.apply` and `benchmarks.for_group`.
 // - A report shows anything but what was submitted and worked out. See the claims on
 //   `report.analyze`.
-// - An analyst changes the reference data, or anyone edits a saved report. `State.rules` is proved
-//   for every route, and is checked again at each write.
+// - An analyst changes the reference data, a rule set is saved with an exclusion that names no
+//   stored comparable, or anyone edits a saved report. `State.rules` is proved for every route, and
+//   is checked again at each write.
 // - An analyst sees another's report, or learns that it exists. See the claim below, and
 //   `analyses.hides_analysis`.
 // - A member is changed by anyone but an enabled administrator, or no administrator is left. See

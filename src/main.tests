@@ -733,6 +733,23 @@ test "a rule set is refused at the first screen that excludes an unknown id, and
   })
 }
 
+test "an exclusion is saved or refused cleanly, while its comparable is being deleted"
+    with scenarios {
+  with_server(() => {
+    Firm { root, adam, .. } = set_up_firm()
+    statuses = simulate(only: [], () => tasks.map_index(2, i => {
+      if i == 0 {
+        root.client.delete("/comparables/ehn").status()
+      } else {
+        adam.client.put("/rule-sets/new", example_rules_and([exclusion(["ehn"])])).status()
+      }
+    }))
+
+    outcome = (statuses[0], statuses[1], root.client.get("/rule-sets/new").status())
+    expect outcome == (204, 201, 200) or outcome == (204, 422, 404)
+  })
+}
+
 fn with_stocked_server(scenario: fn()) {
   with_server(() => {
     store_reference_data(hire("sue", "senior_adviser"))

@@ -140,8 +140,25 @@ fn show_rule_set(_: SignedIn<Text>, id: Code) -> RuleSet {
   error.found(database.state().rule_sets.get(id))
 }
 
+// A mistyped id would exclude nobody, and so give the wrong range.
+fn check_exclusions(state: State, rules: RuleSet) {
+  for at, screen in rules.screens {
+    :manual(exclusion) = screen else continue
+    for id in exclusion.ids {
+      if state.comparables.has(id) { continue }
+
+      // The id is a Code, so it's short and safe to log.
+      reason = error.any_text("no comparable has the id {id}")
+      fail misfit("screens[{at}].ids", reason, "unknown_comparable")
+    }
+  }
+}
+
 fn save_rule_set(senior: Senior, request: Request, id: Code, rules: RuleSet) -> Response {
-  change(senior, request, state => save(edit state.rule_sets, id, rules))
+  change(senior, request, state => {
+    check_exclusions(state, rules)
+    save(edit state.rule_sets, id, rules)
+  })
 }
 
 fn delete_rule_set(senior: Senior, request: Request, id: Code) -> Response {
