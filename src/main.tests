@@ -503,6 +503,54 @@ test "a start with a new name adds an administrator, and one with a used name ch
   })
 }
 
+fn set_password(by: TestClient, member_path: Str, password: Str) -> Reply {
+  by.post("{member_path}/password", json.object().put("password", password).finish())
+}
+
+test "a member who is given a new password keeps their reports, and stays disabled if they were"
+    with scenarios {
+  with_server(() => {
+    Firm { root, ann, analysis, .. } = set_up_firm()
+    report = ann.client.get(analysis).body
+    expect set_password(root.client, ann.path, "her second password").status() == 204
+    expect ann.client.get(analysis).status() == 401
+    expect try_login("ann", "ann password").status() == 401
+    returned = as_user("ann").with_login(try_login("ann", "her second password"))
+    expect returned.get(analysis).body == report
+
+    expect root.client.patch(ann.path, disable).status() == 200
+    expect set_password(root.client, ann.path, "her third password").status() == 204
+    expect refusal(try_login("ann", "her third password")) == "403 shut_out"
+  })
+}
+
+test "only an administrator sets a password, which has to be a good one for someone else"
+    with scenarios {
+  good = "a good password"
+  with_server(() => {
+    Firm { root, adam, ann, analysis } = set_up_firm()
+    for bad in ["short", "password123"] {
+      expect refusal(set_password(root.client, ann.path, bad)) == "400 bad_password"
+    }
+
+    expect set_password(root.client, "/members/nobody", good).status() == 404
+    expect refusal(set_password(root.client, root.path, good)) == "403 outranked"
+    sue = colleague("sue", "senior_adviser")
+    for by in [ann, sue] {
+      for target in [root, adam, ann, sue] {
+        expect refusal(set_password(by.client, target.path, good)) == "403 forbidden"
+      }
+    }
+
+    for member in [root, adam, ann, sue] { expect member.client.get(analysis).status() == 200 }
+    for name in ["root", "adam", "ann", "sue"] {
+      expect try_login(name, "{name} password").status() == 200
+    }
+
+    expect set_password(root.client, adam.path, good).status() == 204
+  })
+}
+
 type Person = root | ann | adam  // in the order that they joined
 
 type Step = patch(by: Person, target: Person, role: Role?, disabled: Bool?) | log_in(Person) | crash
