@@ -553,7 +553,11 @@ test "only an administrator sets a password, which has to be a good one for some
 
 type Person = root | ann | adam  // in the order that they joined
 
-type Step = patch(by: Person, target: Person, role: Role?, disabled: Bool?) | log_in(Person) | crash
+type Step =
+  | patch(by: Person, target: Person, role: Role?, disabled: Bool?)
+  | set_password(by: Person, target: Person)
+  | log_in(Person)
+  | crash
 
 // A generated list of steps is too short and too plain to have one administrator change another.
 fn draw_step(edit rng: random.Rng) -> Step {
@@ -562,22 +566,36 @@ fn draw_step(edit rng: random.Rng) -> Step {
   switches: List<Bool?> = [none, true, false, false]
   match rng.below(20) {
     0 => :crash
-    1..=5 => :log_in(by)
+    1..=6 => :log_in(by)
+    7..=9 => :set_password(by, target)
     else => :patch(by, target, roles[rng.below(roles.size)], switches[rng.below(switches.size)])
   }
 }
 
-// What the rules say of a member. `client` has their latest token.
+// What the rules say of a member. `client` has their latest token, and `ended` those that were
+// taken away.
 data Account {
   path: Text,
   client: TestClient,
   role: Role,
+  password: Text,
   is_disabled: Bool = false,
   has_session: Bool = true,
+  ended: List<TestClient> = [],
 }
 
 fn Account.new(member: Colleague, role: Role) -> Account {
-  Account { path: member.path, client: member.client, role }
+  Account {
+    path: member.path,
+    client: member.client,
+    role,
+    password: "{member.client.name} password",
+  }
+}
+
+fn Account.end_session(edit self) {
+  if @has_session { @ended.push(@client) }
+  @has_session = false
 }
 
 // Returns how a request that's only for administrators is refused, if it is.
@@ -603,11 +621,23 @@ fn take_step(edit model: List<Account>, step: Step) {
       edit account = model[Int(target)]
       account.role = role else account.role
       account.is_disabled = disabled else account.is_disabled
-      if account.is_disabled { account.has_session = false }
+      if account.is_disabled { account.end_session() }
+    }
+    :set_password(by, target) => {
+      password = "{model[Int(target)].password}+"
+      expected = model[Int(by)].admin_refusal() else if by == target { 403 } else { 204 }
+      reply = set_password(model[Int(by)].client, model[Int(target)].path, password)
+      expect reply.status() == expected
+      if expected != 204 { return }
+
+      edit account = model[Int(target)]
+      expect try_login(target.name, account.password).status() == 401
+      account.password = password
+      account.end_session()
     }
     :log_in(person) => {
       edit account = model[Int(person)]
-      reply = try_login(person.name, "{person.name} password")
+      reply = try_login(person.name, account.password)
       expect reply.status() == if account.is_disabled { 403 } else { 200 }
       if account.is_disabled { return }
 
@@ -649,6 +679,8 @@ test "members have just the access that the administrators last gave them" (seed
         expect listed.json_at("items.{at}.disabled") == "{account.is_disabled}"
       }
     }
+
+    for client in model.flat_map(it => it.ended) { expect client.get(analysis).status() == 401 }
   })
 }
 
@@ -681,6 +713,7 @@ test "an administrator who is dismissed partway through a request changes nobody
     late_requests = [
       slow.new_request("PATCH", root.path, demote),
       slow.new_request("PATCH", ann.path, disable),
+      slow.new_request("POST", "{root.path}/password", `{"password":"adam knows this"}`),
       slow.new_request("PATCH", adam.path, `{"role":"administrator","disabled":false}`),
       slow.new_request(
         "POST",
@@ -699,6 +732,48 @@ test "an administrator who is dismissed partway through a request changes nobody
     expect root.client.get("/members").int_at("items.size") == 3
     expect ann.client.get(analysis).status() == 200
     expect adam.client.get("/members").status() == refused
+  })
+}
+
+test "when two administrators set each other's password at once, just one succeeds" with scenarios {
+  with_server(() => {
+    Firm { root, adam, .. } = set_up_firm()
+    rivals = [root, adam]
+    statuses = simulate(only: [], () => tasks.map_index(2, i => {
+      set_password(rivals[i].client, rivals[1 - i].path, "a new password").status()
+    }))
+
+    expect statuses.count(status => status == 204) == 1
+    for i, rival in rivals {
+      expect (rival.client.get("/members").status() == 200) == (statuses[i] == 204)
+    }
+  })
+}
+
+test "whoever is using the old password as it's replaced is left with no way in" with scenarios {
+  is_changing_it = each(false, true)
+  with_server(() => {
+    Firm { root, ann, analysis, .. } = set_up_firm()
+    replies = simulate(only: [], () => tasks.map_index(2, i => {
+      if i == 0 {
+        set_password(root.client, ann.path, "her second password")
+      } else if is_changing_it {
+        ann.client.post(
+          "/password",
+          `{"old_password":"ann password","new_password":"a thief's own"}`,
+        )
+      } else {
+        try_login("ann", "ann password")
+      }
+    }))
+
+    expect replies[0].status() == 204
+    if replies[1].status() == 200 {
+      expect as_user("ann").with_login(replies[1]).get(analysis).status() == 401
+    }
+
+    expect try_login("ann", "a thief's own").status() == 401
+    expect try_login("ann", "her second password").status() == 200
   })
 }
 
