@@ -1,7 +1,10 @@
 # Notes
 
 ## Open questions
-- **How is a forgotten password replaced?** Here it can't be.
+- **Should a password that an administrator set outlast their dismissal?** Here it does. Whoever sets a
+  password, or adds a member, can sign in as that member until the password is changed. So a dismissed
+  administrator's own account keeps nothing, but they may still know another's password. Making members
+  replace a given password wouldn't close that, since the administrator could do it first.
 
 ## Rules that must always hold
 1. Adjusting prices never changes the group's total profit: what one company gains, its trading
@@ -15,7 +18,7 @@
 7. A report never changes once it's saved, and only its author and senior advisers can see it.
 8. Only the prices of submitted sales are adjusted.
 9. Only someone who is an enabled administrator when the change is made can change another member's
-   role or `disabled`. A dismissed member keeps none of the access that was taken away.
+   role, password or `disabled`. A dismissed member keeps none of the access that was taken away.
 10. No requests, in any order or at once, leave the service without an enabled administrator.
 11. A rule set is never saved with an exclusion that names no stored comparable.
 
@@ -52,6 +55,9 @@
   may do what the lower ones may. Nobody can sign up.
 - A new role or a dismissal applies from the member's next request. A write of theirs that's under way
   is refused, but a read that has begun may finish. Enabling them brings back no old token.
+- A member who is given a new password keeps their id, role and analyses, and stays disabled if they
+  were. It's judged as a new member's is, before the id is looked up. A retry under the same
+  `idempotency-key` gets 409 `already_done`.
 - An analysis that a member may not see gets 404. A disabled member's analyses are kept.
 - Limits: 10,000 comparables with 30 years each, 50 screens in a rule set, 500 companies and 5,000
   sales in a group, and amounts below ten trillion. A report may take 40 MB, and list 300,000

@@ -20,6 +20,10 @@ those. The two `ADMIN_` settings create the first administrator.
 member has and a new `ADMIN_PASSWORD`. That adds another administrator, who can change all the others.
 A name that's in use changes nothing, so the settings never restore a role or reset a password.
 
+**An administrator knows the passwords that they set,** and can sign in with one until its member
+replaces it by `POST /password`. So when you dismiss an administrator, also give a new password to
+any member whom they added or gave one.
+
 ## An example
 
     TOKEN=$(curl -s 127.0.0.1:8080/login --json '{"name": "root", "password": "a long password"}' |
@@ -45,6 +49,7 @@ by 19,400.
 | `POST /logout`, `POST /password` | any member | The second takes `old_password`, `new_password` |
 | `GET`, `POST /members` | administrator | `name`, `password`, and a `role` of `analyst`, `senior_adviser` or `administrator` |
 | `PATCH /members/:id` | administrator | `role`, `disabled`, of any other member. One's own get 403 `outranked` |
+| `POST /members/:id/password` | administrator | Sets another member's `password`, and ends all their tokens |
 | `GET /countries`, `/rule-sets`, `/comparables` | any member | Add `/:id` for one |
 | `PUT`, `DELETE` on those with `/:id` | senior adviser | See below |
 | `POST /comparables` | senior adviser | Adds or replaces up to 1,000 `items` |
@@ -131,9 +136,10 @@ and they take the store's word for its rows.
 - A saved analysis is never edited. It's saved in its author's name, with its report, and only they or
   a senior adviser can remove it. These three rules are also checked on every write.
 - Only its author or a senior adviser can have a saved analysis opened.
-- A member's role or `disabled` is changed only by someone else, who is an enabled administrator at
-  that moment. So an administrator is always left, given that the accounts library edits just the
-  member that it's asked to.
+- A member's role, password or `disabled` is changed only by someone else, who is an enabled
+  administrator at that moment. So an administrator is always left, given that the accounts library
+  edits just the member that it's asked to. That leaves out a member's own `POST /password` and the
+  `ADMIN_` settings, which the library handles itself.
 
 It's also proved that the functions behind `GET` and `DELETE /analyses/:id` refuse another analyst
 just as they would if the analysis didn't exist. That says nothing of timing.
@@ -152,5 +158,6 @@ just as they would if the analysis didn't exist. That says nothing of timing.
 - That the list of analyses and the other replies don't give away another analyst's work.
 - Sign-in and roles, that a member's valid write is accepted, and that saved data survives crashes,
   retries and simultaneous requests.
-- That an administrator's change to a member is made, and that the member loses what was taken away.
+- That an administrator's change to a member is made, and that the member loses what was taken away,
+  including their old password and tokens.
 - That a retried analysis gets its saved report, whatever its size, and never a deleted one.

@@ -27,7 +27,7 @@ pub fn permit_changing_reference_data(tx: Tx) {
   if tx.role < Role.senior_adviser.rank { fail error.forbidden() }
 }
 
-pub type MemberEdit = role(Role) | disable | enable
+pub type MemberEdit = role(Role) | password(members.PasswordHash) | disable | enable
 
 // An administrator may edit any other member. They're looked up in the change itself, so of two who
 // dismiss each other, the second is refused.
@@ -48,6 +48,7 @@ pub fn edit_member(edit tx: Tx, id: Str, change: MemberEdit) {
   permission = members.allowed_by_app()
   match change {
     :role(role) => members.set_role(edit tx, id, role.rank, permission, database)
+    :password(hash) => members.set_password(edit tx, id, hash, permission, database)
     :disable => members.disable(edit tx, id, permission, database)
     :enable => members.enable(edit tx, id, permission, database)
   }

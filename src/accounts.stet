@@ -21,6 +21,7 @@ pub fn add_routes(edit router: http.Router<Text>) {
     group.write("POST /login", log_in)
     group.write("POST /password", change_password)
     group.write("POST /members", add)
+    group.write("POST /members/:id/password", set_password)
   })
 }
 
@@ -81,5 +82,15 @@ fn change(admin: Staff<Text>, request: Request, id: Str, sent: MemberChange) -> 
 
     if sent.role is some(role) { access.edit_member(edit tx, id, :role(role)) }
     http.json_of(200, view(error.found(tx.members.get(id))))
+  })
+}
+
+data GivenPassword is Json { password: Text }
+
+fn set_password(admin: Staff<Text>, request: Request, id: Str, sent: GivenPassword) -> Response {
+  password = members.hash_password(sent.password, database)
+  database.write(request, admin, (_, tx) => {
+    access.edit_member(edit tx, id, :password(password))
+    http.empty(204)
   })
 }
