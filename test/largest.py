@@ -65,6 +65,26 @@ def store_reference_data():
         call("PUT", f"/rule-sets/r{number}", 201, {"screens": screens})
 
 
+def save_longest_exclusions():
+    """These fill a request's 64 KiB, and only the last id is unknown."""
+    screens = [
+        {"screen": "manual", "ids": [long_id(18 * at + n) for n in range(18)], "reason": "r"}
+        for at in range(50)
+    ]
+    call("PUT", "/rule-sets/excluding", 201, {"screens": screens})
+    screens[-1]["ids"].append(long_id(COMPARABLES))
+    refusal = call("PUT", "/rule-sets/excluding", 422, {"screens": screens})
+    assert refusal["field"] == "screens[49].ids" and long_id(COMPARABLES) in refusal["message"]
+
+
+def set_longest_password():
+    member = call("POST", "/members", 201, {**LOGIN, "name": "adam", "role": "administrator"})
+    path, password = f"/members/{member['id']}/password", "ab" * 2_048
+    assert call("POST", path, 400, {"password": password + "c"})["error"] == "bad_password"
+    call("POST", path, 204, {"password": password})
+    call("POST", "/login", 200, {"name": "adam", "password": password})
+
+
 def largest_group():
     """Every company is tested and makes a loss, so each is tried as the one that takes the rest."""
     companies = [
@@ -95,6 +115,8 @@ server = start()
 try:
     headers["authorization"] = "Bearer " + call("POST", "/login", 200, LOGIN)["token"]
     store_reference_data()
+    save_longest_exclusions()
+    set_longest_password()
     assert len(call("GET", "/comparables?limit=200", 200)["items"]) > 0
     assert call("GET", "/benchmark?rule_set=r0&country=DE&year=2026", 200)["range"]
     group = largest_group()
