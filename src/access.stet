@@ -36,9 +36,11 @@ pub fn edit_member(edit tx: Tx, id: Str, change: MemberEdit) {
     fails and identical(tx, old tx)
   }
 
-  // So the administrator who makes an edit is still one afterward, and there's always one left.
+  // The editor's own account is never touched, so there's always an administrator left.
   claim before members.set_role(_, edited, _, _, _) { edited != old tx.user_id }
+  claim before members.set_password(_, edited, _, _, _) { edited != old tx.user_id }
   claim before members.disable(_, edited, _, _) { edited != old tx.user_id }
+  claim before members.enable(_, edited, _, _) { edited != old tx.user_id }
 
   editor = tx.members.get(tx.user_id) else fail error.forbidden()
   if editor.disabled or editor.role < Role.administrator.rank { fail error.forbidden() }
