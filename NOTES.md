@@ -1,16 +1,18 @@
 # Notes
 
 ## Open questions
-- **Should a password that an administrator set outlast their dismissal?** Here it does. Whoever sets a
-  password, or adds a member, can sign in as that member until the password is changed. So a dismissed
-  administrator's own account keeps nothing, but they may still know another's password. Making members
-  replace a given password wouldn't close that, since the administrator could do it first.
+- **Should a conflict judge an unlimited trade from its adjusted price?** It's judged from the price
+  that was submitted, even if the partner has moved it since. Say that a partner raised a fee from 100
+  to 600, and the company now needs 400 off it. It gets `no_workable_price`, where rule 4 would have
+  `opposing_targets`. That's kept because a group without limits has to get the report that it always
+  did. A trade with a limited sale is judged from its adjusted price.
 
 ## Rules that must always hold
 1. Adjusting prices never changes the group's total profit: what one company gains, its trading
    partner loses.
 2. A company that stays within its range triggers no adjustment of its own.
-3. A company that triggers an adjustment ends at its median, and no price falls to zero or below.
+3. A company that triggers an adjustment, shared or not, ends at its median to the cent, and no price
+   falls to zero or below.
 4. No company is left outside its range without a conflict that says so, and truly says why.
 5. Every comparable is either used or listed as rejected, with the screen that removed it. Each
    company's range comes from its own rule set, and its own country's method and years.
@@ -21,14 +23,19 @@
    role, password or `disabled`. A dismissed member keeps none of the access that was taken away.
 10. No requests, in any order or at once, leave the service without an enabled administrator.
 11. A rule set is never saved with an exclusion that names no stored comparable.
+12. No adjustment takes a price outside its limits, so a wholly fixed trade never changes.
 
 ## Other rules
 - Principals take the other side of adjustments, even into a loss.
 - Where targets conflict, the adjustments are still made. The company that can't pass an effect on is
   left out of range, even if it began inside.
 - A conflict needn't mean that no prices could meet every target. No wider search is made.
-- An adjustment changes one trade, by any amount that leaves its price above zero. So a company that
-  needs 40 off two purchases of 30 gets a conflict.
+- With `largest`, an adjustment changes one trade. So a company that needs 40 off two purchases of 30
+  gets a conflict.
+- Trades are compared by size, which leaves out fixed sales. A sale is fixed only if its `max_change`,
+  or else the group's, is 0, and not if a small one rounds down to nothing. A wholly fixed trade
+  connects nobody when companies are lined up, but it does rule out `no_internal_sales`.
+- `lowest_price` is never under 0.01, and `highest_price` is never over the limit on amounts.
 - The only margin is the operating margin. All amounts are in one currency, and nothing is converted.
 - There's no quota on what a member stores.
 - Both ends of a range are inside it, and margins are compared after rounding to four places. A
@@ -41,13 +48,20 @@
 - A company is tested after the effects of those farther along the chain have reached it. One that
   they push out of range is adjusted in turn, and one that they bring into range isn't.
 - An outlier changes the price of its largest trade that leads toward a principal, or of the next
-  largest if that can't work. Failing those, it uses any partner that would be in range afterward.
+  largest if that can't work. With `pro_rata`, it first tries sharing among all of those. Failing
+  that, it uses one trade with any partner that would be in range afterward.
+- A trade leads toward a principal if the partner is ahead in the line-up. The next in line is the
+  company that has the largest trade with someone already in it.
+- A side of a shared adjustment also stops when the company's own revenue or costs reach the limit on
+  amounts. If the median is -100% or less, a cent of sales can step over it, and purchases do the rest.
+- For `price_limits`, "all its trades" includes those that are fixed or lead away from a principal.
 - If that would end in conflicts, each outlier is tried, from the far end of the chain, with its
   largest trade whose partner would be in range afterward. It keeps that one if fewer are left out.
 - A company that has been brought to its median isn't moved again.
 - Where connected companies have no principal, each is tried as the one that takes what's left,
   largest revenue first. The first plan that ends with the fewest out of range is kept.
-- Where two companies or trades tie, the order in which they were submitted decides.
+- Where two companies or trades tie, the order in which they were submitted decides. A trade's place
+  is that of its first sale.
 - Sales from one seller to one buyer are added up, and adjusted as one price.
 - All internal purchases count as costs of the same year, so a company's costs can't be less than
   they are. Nor can its revenue be less than its internal sales.
@@ -55,6 +69,7 @@
   may do what the lower ones may. Nobody can sign up.
 - A new role or a dismissal applies from the member's next request. A write of theirs that's under way
   is refused, but a read that has begun may finish. Enabling them brings back no old token.
+- A password outlasts the administrator who set it.
 - A member who is given a new password keeps their id, role and analyses, and stays disabled if they
   were. It's judged as a new member's is, before the id is looked up. A retry under the same
   `idempotency-key` gets 409 `already_done`.
