@@ -1,7 +1,7 @@
 // What an analyst submits, and the checks that its accounts and its sales agree.
 import json { Json }
-import ./ledger { Trade }
-import ./money { Amount, Books, Money }
+import ./ledger { Limits, Trade }
+import ./money { Amount, Books, Money, Percent, max_amount, whole }
 import ./refusals { misfit }
 import ./values { Code, CountryCode, Title, Year }
 
@@ -20,17 +20,56 @@ pub fn Company.books(self) -> Books { Books { revenue: @revenue, costs: @costs }
 
 pub type Price = Amount where it > 0
 
-pub data Sale { seller: Code, buyer: Code, amount: Price }
+// How far a sale's price may rise or fall, as a percentage of its amount.
+pub type MaxChange = Percent where 0 <= it <= 1_000
+
+pub data Sale { seller: Code, buyer: Code, amount: Price, max_change: MaxChange? = none }
 
 pub type Companies = List<Company> where 1 <= it.size <= 500, "must have 1 to 500 companies"
 pub type Sales = List<Sale> where it.size <= 5_000, "must have at most 5,000 sales"
 
-pub data Group { name: Title, year: Year, companies: Companies, sales: Sales }
+// `max_change` applies to the sales that have none of their own.
+pub data Group {
+  name: Title,
+  year: Year,
+  companies: Companies,
+  sales: Sales,
+  max_change: MaxChange? = none,
+}
+
 pub Group is Json
 
 // The total of the submitted sales from one company to another, in cents.
 pub spec fn total_sold(sales: [Sale], seller: Str, buyer: Str) -> Int {
   sales.sum(it => if it.seller == seller and it.buyer == buyer { it.amount.units } else { 0 })
+}
+
+pub spec fn Group.sales_between(self, seller: Str, buyer: Str) -> [Sale] {
+  @sales.filter(it => it.seller == seller and it.buyer == buyer)
+}
+
+pub spec fn Group.is_limited(self, sale: Sale) -> Bool {
+  sale.max_change is not none or @max_change is not none
+}
+
+// In cents. This says nothing of a sale that isn't limited.
+spec fn Group.may_rise(self, sale: Sale) -> Int {
+  sale.amount.units * (sale.max_change?.units else @max_change?.units else 0) / 1_000_000
+}
+
+spec fn Group.may_fall(self, sale: Sale) -> Int {
+  if @is_limited(sale) { min(@may_rise(sale), sale.amount.units) } else { sale.amount.units }
+}
+
+// Whether these are the lowest and highest prices to show for a trade that's made of `sales`.
+pub spec fn Group.are_limits_of(self, sales: [Sale], lowest: Amount?, highest: Amount?) -> Bool {
+  if sales.all(it => not @is_limited(it)) { return lowest is none and highest is none }
+  lowest is some(least)
+    and least.units == max(sales.sum(it => it.amount.units - @may_fall(it)), 1)
+    and (highest is not none) == sales.all(it => @is_limited(it))
+    and if highest is some(most) {
+      most.units == min(sales.sum(it => it.amount.units + @may_rise(it)), 999_999_999_999_999)
+    }
 }
 
 spec fn internal_sales(sales: [Sale], id: Str) -> Int {
@@ -64,13 +103,19 @@ pub spec fn Group.is_consistent(self) -> Bool {
     }
 }
 
-// The trade is all that its seller sold to its buyer, which is something.
+// The trade is all that its seller sold to its buyer, which is something, and has the limits of
+// those sales.
 pub spec fn Group.is_trade(self, trade: Trade) -> Bool {
   trade.seller < @companies.size
     and trade.buyer < @companies.size
     and trade.amount > 0
     and trade.amount.units
       == total_sold(@sales, @companies[trade.seller].id, @companies[trade.buyer].id)
+    and @are_limits_of(
+      @sales_between(@companies[trade.seller].id, @companies[trade.buyer].id),
+      trade.limits?.lowest,
+      trade.limits?.highest,
+    )
 }
 
 fn Group.positions(self) -> Map<Text, Size> {
@@ -105,6 +150,28 @@ fn Group.positions(self) -> Map<Text, Size> {
 
 fn find(positions: Map<Text, Size>, id: Str, field: Str) -> Size {
   positions.get(id) else fail misfit(field, "isn't one of the companies", "unknown_company")
+}
+
+fn Group.max_change_of(self, sale: Sale) -> MaxChange? { sale.max_change else @max_change }
+
+// The limits of the trade that these sales make up. Each sale's are rounded before they're added.
+fn Group.limits_of(self, sales: [Sale]) -> Limits? {
+  claim @are_limits_of(sales, result?.lowest, result?.highest)
+
+  if sales.all(it => @max_change_of(it) is none) { return none }
+  var lowest: Money = 0, highest: Money = 0
+  for sale in sales {
+    percent = @max_change_of(sale) else continue
+    leeway = sale.amount.mul_div(percent.units, whole, :down) else panic("ten amounts fit")
+    lowest += max(sale.amount - leeway, 0)
+    highest += sale.amount + leeway
+  }
+
+  has_highest = sales.all(it => @max_change_of(it) is not none)
+  Limits {
+    lowest: max(lowest, 0.01),
+    highest: if has_highest { min(highest, max_amount) } else { none },
+  }
 }
 
 // Adds up the sales into one trade for each seller and buyer. Fails with 422 if they don't fit the
@@ -173,5 +240,10 @@ pub fn Group.trades(self) -> List<Trade> {
     totals.get_or_insert((seller, buyer), 0) += sale.amount
   }
 
-  totals.map((pair, amount) => Trade { seller: pair.0, buyer: pair.1, amount })
+  by_ids = @sales.group_by(it => (Text(it.seller), Text(it.buyer)))
+  totals.map(((seller, buyer), amount) => {
+    ids = (Text(@companies[seller].id), Text(@companies[buyer].id))
+    sales = by_ids.get(ids) else panic("a trade has a sale")
+    Trade { seller, buyer, amount, limits: @limits_of(sales) }
+  })
 }

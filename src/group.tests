@@ -28,3 +28,35 @@ test "a company is either tested or a principal" {
   expect complaint(`,"principal":true`, "") == "unreadable companies[0]"
   expect complaint(`"retail"`, `"retail","principal":true`) == "unreadable companies[1]"
 }
+
+// The limits of a trade whose sales have these amounts and `max_change`s.
+fn limits(sales: [(Price, MaxChange?)], for_group: MaxChange? = none) -> Limits? {
+  var group = json.decode<Group>(group_json)
+  (group.companies[0].revenue, group.companies[1].costs) = (max_amount, max_amount)
+  group.sales = sales.map(((amount, max_change)) => {
+    Sale { seller: "hq", buyer: "shop", amount, max_change }
+  })
+
+  group.max_change = for_group
+  group.trades()[0].limits
+}
+
+fn bounds(found: Limits?) -> (Amount?, Amount?) { (found?.lowest, found?.highest) }
+
+test "each sale's limit is rounded down to the cent before they're added" {
+  expect bounds(limits([(0.19, 10), (0.19, 10)])) == (0.36, 0.40)
+}
+
+test "a group's limit applies to the sales that have none" {
+  expect bounds(limits([(100, 20), (100, 0), (100, none)], 5)) == (275, 325)
+  expect limits([(100, none)]) is none
+}
+
+test "no sale falls by more than its amount, and an unlimited one may rise by any" {
+  expect bounds(limits([(100, 1000), (100, 10)])) == (90, 1210)
+  expect bounds(limits([(100, none), (100, 10)])) == (90, none)
+}
+
+test "a trade's limits are above zero, and within the limit on amounts" {
+  expect bounds(limits([(max_amount, 1000)])) == (0.01, max_amount)
+}

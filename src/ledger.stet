@@ -5,8 +5,24 @@
 import ./money { Amount, Books, Money, whole }
 import ./range { Range, profit_over }
 
-// All that one company sold to another in the year.
-pub data Trade { seller: Size, buyer: Size, amount: Amount } where seller != buyer
+// The prices that a trade's sales allow. There's no `highest` if one of the sales is unlimited.
+pub data Limits { lowest: Amount, highest: Amount? }
+
+pub fn Limits.allow(self, price: Money) -> Bool {
+  @lowest <= price and (@highest is not some(most) or price <= most)
+}
+
+// All that one company sold to another in the year. It has `limits` if any of its sales is limited.
+pub data Trade { seller: Size, buyer: Size, amount: Amount, limits: Limits? = none }
+  where seller != buyer
+
+pub spec fn Trade.may_change_by(self, cents: Int) -> Bool {
+  price = @amount.units + cents
+  limits = @limits else return price > 0
+  price > 0
+    and limits.lowest.units <= price
+    and (limits.highest is not some(most) or price <= most.units)
+}
 
 pub fn Trade.has(self, company: Int) -> Bool { company == @seller or company == @buyer }
 
@@ -66,8 +82,8 @@ pub proof fn no_price_is_nearer(range: Range, books: Books, other: Books, is_sel
 
 spec fn is_amount(cents: Int) -> Bool { 0 <= cents <= 999_999_999_999_999 }
 
-// Whether a price above zero on this trade gives the company its median, within the limits on an
-// amount.
+// Whether a price above zero on this trade gives the company its median, within the trade's limits
+// and those on an amount.
 pub spec fn Ledger.has_workable_price(self, company: Int, trade: Trade) -> Bool {
   some(some(range)) = @ranges.get(company) else return false
   own = @books.get(company) else return false
@@ -77,7 +93,7 @@ pub spec fn Ledger.has_workable_price(self, company: Int, trade: Trade) -> Bool 
   change = nearest_change(range, own, is_seller)
   gain_per_cent(range, is_seller) != 0
     and gap_after_change(range, own, is_seller).abs() < 1_000_000
-    and trade.amount.units + change > 0
+    and trade.may_change_by(change)
     and is_amount(trade.amount.units + change)
     and is_amount(seller.revenue.units + change)
     and is_amount(buyer.costs.units + change)
@@ -138,11 +154,13 @@ pub type Ledger {
     }
   }
 
-  // No price is adjusted twice, and none falls to zero.
+  // No price is adjusted twice, and none falls to zero or leaves its limits.
   claim every i in 0..@adjustments.size {
     every j in 0..i { not @adjustments[i].trade.has(@adjustments[j].company) }
   }
-  claim every it in @adjustments { it.trade.has(it.company) and it.trade.amount + it.change > 0 }
+  claim every it in @adjustments {
+    it.trade.has(it.company) and it.trade.may_change_by(it.change.units)
+  }
 
 // It's the same ledger, with any number of further adjustments.
 pub spec fn Ledger.follows(self, earlier: Ledger) -> Bool {
@@ -192,7 +210,7 @@ fn change_to_median(range: Range, books: Books, is_seller: Bool) -> Money? {
 fn plus(amount: Amount, change: Money) -> Amount? { Amount.of(try change.checked_add(amount)) }
 
 // What it would take to bring the company to its median by this trade. Returns none if no price
-// above zero does that, within the limit on an amount.
+// above zero does that, within the trade's limits and the limit on an amount.
 pub fn Ledger.quote(self, company: Size, trade: Trade) -> Quote? {
   require trade.has(company), trade.seller < @books.size, trade.buyer < @books.size
   claim never panics
@@ -210,6 +228,7 @@ pub fn Ledger.quote(self, company: Size, trade: Trade) -> Quote? {
   is_seller = company == trade.seller
   change = try change_to_median(range, @books[company], is_seller)
   price = try plus(trade.amount, change)
+  if trade.limits is some(limits) and not limits.allow(price) { return none }
   seller = Books { ..@books[trade.seller], revenue: try plus(@books[trade.seller].revenue, change) }
   buyer = Books { ..@books[trade.buyer], costs: try plus(@books[trade.buyer].costs, change) }
   if price == 0 or not range.is_at_median(if is_seller { seller } else { buyer }) { return none }

@@ -50,3 +50,11 @@ test "a price isn't workable if it would take either side's books past the limit
   expect pair(1008, limit - 50).quote(0, sale)?.buyer.costs == limit
   expect pair(1008, limit - 49.99).quote(0, sale) is none
 }
+
+test "a price is workable at either of its limits, and not a cent beyond" {
+  limited = Trade { ..sale, limits: Limits { lowest: 470, highest: 530 } }
+  expect pair(900, 990).quote(1, limited)?.change == -30
+  expect pair(900, 990.01).quote(1, limited) is none
+  expect pair(900, 930).quote(1, limited)?.change == 30
+  expect pair(900, 929.99).quote(1, limited) is none
+}

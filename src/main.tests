@@ -873,6 +873,83 @@ test "an exclusion is saved or refused cleanly, while its comparable is being de
   })
 }
 
+// A sale is written as `p1 d 8000000` or, with a `max_change`, `p1 d 8000000 5`.
+fn sales_json(sales: [Str]) -> Text {
+  items = sales.map(sale => {
+    words = sale.words().list()
+    limit = if words.size > 3 { ",\"max_change\":{words[3]}" } else { "" }
+    "\{\"seller\":\"{words[0]}\",\"buyer\":\"{words[1]}\",\"amount\":{words[2]}{limit}}"
+  })
+
+  items.join(",")
+}
+
+// A group of three principals, `h`, which is in range, and `d`, which has a revenue of 20,000,000.
+// `options` are more of its fields, each with a comma after it.
+fn trading_group(sales: [Str], options: Str = "", costs: Int = 21_000_000) -> Text {
+  principal = `{"id":"ID","country":"DE","revenue":50000000,"costs":40000000,"principal":true}`
+  `{OPTIONS"name":"Acme","year":2026,"companies":[PRINCIPALS,{"id":"h","country":"DE","revenue":10000000,"costs":9700000,"rule_set":"distributors"},{"id":"d","country":"DE","revenue":20000000,"costs":COSTS,"rule_set":"distributors"}],"sales":[SALES]}`
+    .replace("OPTIONS", options)
+    .replace("PRINCIPALS", ["p1", "p2", "p3"].map(id => principal.replace("ID", id)).join(","))
+    .replace("COSTS", "{costs}")
+    .replace("SALES", sales_json(sales))
+}
+
+// As in "d: p1>d -30.00", where `d` had the price that it pays `p1` cut by 30. Any conflicts
+// follow.
+fn summary(reply: Reply) -> Text {
+  changes = List.filled_by(reply.int_at("report.adjustments.size"), at => {
+    path = "report.adjustments.{at}"
+    trade = "{reply.text_at("{path}.seller")}>{reply.text_at("{path}.buyer")}"
+    "{reply.text_at("{path}.triggered_by")}: {trade} {reply.json_at("{path}.change")}"
+  })
+
+  conflicts = List.filled_by(reply.int_at("report.conflicts.size"), at => {
+    reply.json_at("report.conflicts.{at}")
+  })
+
+  (changes + conflicts).join(", ")
+}
+
+test "an outlier passes over a trade whose limits are too tight" with scenarios {
+  with_server(() => {
+    ann = set_up_firm().ann.client
+    free = ann.post("/analyses", trading_group(["p1 d 8000000", "p2 d 7900000"]))
+    expect summary(free) == "d: p1>d -1600000.00"
+    limited = ann.post("/analyses", trading_group(["p1 d 8000000 5", "p2 d 7900000"]))
+    expect summary(limited) == "d: p2>d -1600000.00"
+    selling = ann.post("/analyses", trading_group(["p1 d 10000000 10", "d p2 4000000"]))
+    expect summary(selling) == "d: d>p2 1649484.54"
+  })
+}
+
+test "an adjustment shows its trade's limits" with scenarios {
+  with_server(() => {
+    group = trading_group(["p1 d 8000000"], `"max_change":25,`)
+    expect set_up_firm().ann.client.post("/analyses", group).json_at("report.adjustments")
+      == `[{"triggered_by":"d","margin_when_tested":-5.0000,"follows":[],"seller":"p1","buyer":"d","price_before":8000000.00,"change":-1600000.00,"price_after":6400000.00,"lowest_price":6000000.00,"highest_price":10000000.00}]`
+  })
+}
+
+fn bad_field(reply: Reply) -> Text { "{reply.status()} {reply.text_at("field")}" }
+
+test "a max_change is from 0 to 1,000, to four places" with scenarios {
+  with_server(() => {
+    ann = set_up_firm().ann.client
+    for bad in ["-1", "1000.0001", "0.00001", "true"] {
+      expect bad_field(ann.post("/analyses", trading_group(["p1 d 8000000 {bad}"])))
+        == "400 sales[0].max_change"
+      expect bad_field(ann.post("/analyses", trading_group([], "\"max_change\":{bad},")))
+        == "400 max_change"
+    }
+
+    for good in ["0", "0.0001", "1000"] {
+      group = trading_group(["p1 d 8000000 {good}"], "\"max_change\":{good},")
+      expect ann.post("/analyses", group).status() == 201
+    }
+  })
+}
+
 fn with_stocked_server(scenario: fn()) {
   with_server(() => {
     store_reference_data(hire("sue", "senior_adviser"))

@@ -6,6 +6,8 @@ pub type Money = Decimal(2)
 // The limit is 15 digits, which is as many as every JSON reader keeps exactly.
 pub type Amount = Money where 0 <= it <= 9_999_999_999_999.99
 
+pub const max_amount: Amount = 9_999_999_999_999.99
+
 pub type Percent = Decimal(4)
 
 // A Percent's units in 100%.

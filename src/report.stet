@@ -31,6 +31,8 @@ pub data PriceChange {
   price_before: Money,
   change: Money,
   price_after: Money,
+  lowest_price: Amount? = none,
+  highest_price: Amount? = none,
 }
 
 pub data ConflictResult { company: Text, obstacle: Obstacle, partners: List<Text> }
@@ -73,6 +75,8 @@ fn price_change(group: Group, ledger: Ledger, at: Int) -> PriceChange {
     price_before: trade.amount,
     change,
     price_after: trade.amount + change,
+    lowest_price: trade.limits?.lowest,
+    highest_price: trade.limits?.highest,
   }
 }
 
@@ -104,6 +108,7 @@ pub fn analyze(state: State, group: Group) -> Report {
   claim if succeeds { result.keeps_total_profit(group) }
   claim if succeeds { result.adjustments_explain_figures() }
   claim if succeeds { result.adjusts_submitted_sales(group) }
+  claim if succeeds { result.keeps_prices_within_limits(group) }
   claim if succeeds { result.only_outliers_trigger() }
   claim if succeeds { result.names_every_outlier() }
 

@@ -36,6 +36,8 @@ spec fn PriceChange.shows(self, ledger: Ledger, at: Int, group: Group) -> Bool {
     and @price_before == it.trade.amount
     and @change == it.change
     and @price_after.units == it.trade.amount.units + it.change.units
+    and @lowest_price == it.trade.limits?.lowest
+    and @highest_price == it.trade.limits?.highest
 }
 
 spec fn ConflictResult.shows(self, conflict: Conflict, group: Group) -> Bool {
@@ -88,6 +90,14 @@ spec fn Report.adjusts_submitted_sales(self, group: Group) -> Bool {
   }
 }
 
+spec fn Report.keeps_prices_within_limits(self, group: Group) -> Bool {
+  every it in @adjustments {
+    group.are_limits_of(group.sales_between(it.seller, it.buyer), it.lowest_price, it.highest_price)
+      and (it.lowest_price is not some(lowest) or lowest <= it.price_after)
+      and (it.highest_price is not some(highest) or it.price_after <= highest)
+  }
+}
+
 // A company that no earlier adjustment reached only triggers one if it was submitted out of range.
 spec fn Report.only_outliers_trigger(self) -> Bool {
   every it in @adjustments {
@@ -129,6 +139,7 @@ proof fn prices_were_submitted(report: Report, outcome: Outcome, group: Group, t
     outcome.settles(trades),
     every it in trades { group.is_trade(it) }
   claim report.adjusts_submitted_sales(group)
+  claim report.keeps_prices_within_limits(group)
 }
 
 proof fn triggers_were_outliers(report: Report, outcome: Outcome, group: Group) {
