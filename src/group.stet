@@ -52,6 +52,10 @@ pub spec fn Group.is_limited(self, sale: Sale) -> Bool {
   sale.max_change is not none or @max_change is not none
 }
 
+pub spec fn Group.is_fixed(self, sale: Sale) -> Bool {
+  (sale.max_change else @max_change) is some(percent) and percent == 0
+}
+
 // In cents. This says nothing of a sale that isn't limited.
 spec fn Group.may_rise(self, sale: Sale) -> Int {
   sale.amount.units * (sale.max_change?.units else @max_change?.units else 0) / 1_000_000
@@ -116,6 +120,9 @@ pub spec fn Group.is_trade(self, trade: Trade) -> Bool {
       trade.limits?.lowest,
       trade.limits?.highest,
     )
+    and trade.is_fixed()
+      == @sales_between(@companies[trade.seller].id, @companies[trade.buyer].id)
+        .all(it => @is_fixed(it))
 }
 
 fn Group.positions(self) -> Map<Text, Size> {
@@ -157,6 +164,7 @@ fn Group.max_change_of(self, sale: Sale) -> MaxChange? { sale.max_change else @m
 // The limits of the trade that these sales make up. Each sale's are rounded before they're added.
 fn Group.limits_of(self, sales: [Sale]) -> Limits? {
   claim @are_limits_of(sales, result?.lowest, result?.highest)
+  claim if result is some(limits) { (limits.size == 0) == sales.all(it => @is_fixed(it)) }
 
   if sales.all(it => @max_change_of(it) is none) { return none }
   var lowest: Money = 0, highest: Money = 0
@@ -169,6 +177,7 @@ fn Group.limits_of(self, sales: [Sale]) -> Limits? {
 
   has_highest = sales.all(it => @max_change_of(it) is not none)
   Limits {
+    size: sales.sum(it => if @max_change_of(it) == 0 { Money(0) } else { it.amount }),
     lowest: max(lowest, 0.01),
     highest: if has_highest { min(highest, max_amount) } else { none },
   }

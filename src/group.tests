@@ -60,3 +60,8 @@ test "no sale falls by more than its amount, and an unlimited one may rise by an
 test "a trade's limits are above zero, and within the limit on amounts" {
   expect bounds(limits([(max_amount, 1000)])) == (0.01, max_amount)
 }
+
+test "a trade's size leaves out fixed sales, but not one whose limit rounds to nothing" {
+  expect limits([(100, 0), (0.01, 10), (5, none)])?.size == 5.01
+  expect limits([(100, none), (7, 10)], 0)?.size == 7
+}

@@ -6,20 +6,28 @@ import ./money { Amount, Books, Money, whole }
 import ./range { Range, profit_over }
 
 // The prices that a trade's sales allow. There's no `highest` if one of the sales is unlimited.
-pub data Limits { lowest: Amount, highest: Amount? }
+// `size` is the total of those that aren't fixed.
+pub data Limits { size: Amount, lowest: Amount, highest: Amount? }
 
+// Whether the price may be changed to this.
 pub fn Limits.allow(self, price: Money) -> Bool {
-  @lowest <= price and (@highest is not some(most) or price <= most)
+  @size > 0 and @lowest <= price and (@highest is not some(most) or price <= most)
 }
 
 // All that one company sold to another in the year. It has `limits` if any of its sales is limited.
 pub data Trade { seller: Size, buyer: Size, amount: Amount, limits: Limits? = none }
   where seller != buyer
 
+// What trades are compared by.
+pub fn Trade.size(self) -> Amount { @limits?.size else @amount }
+
+pub fn Trade.is_fixed(self) -> Bool { @limits is some(limits) and limits.size == 0 }
+
 pub spec fn Trade.may_change_by(self, cents: Int) -> Bool {
   price = @amount.units + cents
   limits = @limits else return price > 0
   price > 0
+    and limits.size > 0
     and limits.lowest.units <= price
     and (limits.highest is not some(most) or price <= most.units)
 }

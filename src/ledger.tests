@@ -52,7 +52,7 @@ test "a price isn't workable if it would take either side's books past the limit
 }
 
 test "a price is workable at either of its limits, and not a cent beyond" {
-  limited = Trade { ..sale, limits: Limits { lowest: 470, highest: 530 } }
+  limited = Trade { ..sale, limits: Limits { size: 500, lowest: 470, highest: 530 } }
   expect pair(900, 990).quote(1, limited)?.change == -30
   expect pair(900, 990.01).quote(1, limited) is none
   expect pair(900, 930).quote(1, limited)?.change == 30

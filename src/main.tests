@@ -923,6 +923,19 @@ test "an outlier passes over a trade whose limits are too tight" with scenarios 
   })
 }
 
+const partly_fixed: List<Str> = ["p1 d 9000000 0", "p1 d 1000000", "p2 d 3000000"]
+
+test "a fixed sale doesn't make its trade the largest" with scenarios {
+  with_server(() => {
+    ann = set_up_firm().ann.client
+    expect summary(ann.post("/analyses", trading_group(partly_fixed))) == "d: p2>d -1600000.00"
+
+    // Here either trade could take it all.
+    roomy = trading_group(["p1 d 9000000 0", "p1 d 2000000", "p2 d 3000000"])
+    expect summary(ann.post("/analyses", roomy)) == "d: p2>d -1600000.00"
+  })
+}
+
 test "an adjustment shows its trade's limits" with scenarios {
   with_server(() => {
     group = trading_group(["p1 d 8000000"], `"max_change":25,`)

@@ -4,7 +4,7 @@
 // from the far end inward, and an outlier adjusts a trade with a company whose turn is still to
 // come. So each is tested after the effects of those beyond it have arrived, and the work ends
 // even if the trades go round in a circle. Where that would leave a conflict, an outlier may take a
-// detour, which is to use any partner who has room for it instead.
+// detour, which is to use any partner who has room for it instead. A fixed trade connects nobody.
 part plan_claims
 
 import json { Json }
@@ -28,7 +28,7 @@ fn Network.new(company_count: Size, trades: [Trade]) -> Network {
   claim result.trades.size == company_count and result.all == trades
 
   var by_company = List.filled(company_count, List<Trade>())
-  for trade in trades.sorted_by(it => -it.amount.units) {
+  for trade in trades.sorted_by(it => -it.size().units) {
     by_company[trade.seller].push(trade)
     by_company[trade.buyer].push(trade)
   }
@@ -65,7 +65,7 @@ fn Network.outward_from(self, starts: [Size]) -> List<Size> {
 
       partner = trade.partner_of(company)
       if not is_listed[partner] {
-        waiting.push((-trade.amount.units, partner), (a, b) => a < b)
+        waiting.push((-trade.size().units, partner), (a, b) => a < b)
       }
     }
   }
@@ -345,7 +345,8 @@ pub fn settle(opening: [Books], ranges: [Range?], trades: [Trade]) -> Outcome {
   claim result.settles(trades)
 
   var ledger = Ledger(opening, ranges)
-  network = Network(opening.size, trades)
+  movable = trades.filter(it => not it.is_fixed())
+  network = Network(opening.size, movable)
   companies = List.filled_by(opening.size, i => Size(i))
   near_principals = network.outward_from(companies.filter(it => ranges[it] is none))
   detours = network.useful_detours(ledger, near_principals)
@@ -354,13 +355,13 @@ pub fn settle(opening: [Books], ranges: [Range?], trades: [Trade]) -> Outcome {
   network.adjust_other_parts(edit ledger, near_principals)
   network.use_spare_room(edit ledger)
   prove every at, it in near_principals {
-    had_its_chance(ledger, it, near_principals[..at], trades)
+    had_its_chance(ledger, it, near_principals[..at], movable)
   } by {
-    chance_is_kept(passed_along, ledger, it, near_principals[..at], trades)
+    chance_is_kept(passed_along, ledger, it, near_principals[..at], movable)
   }
 
-  prove is_line_up(near_principals, principals(ledger), trades)
-    and has_passed_along(ledger, near_principals, trades)
+  prove is_line_up(near_principals, principals(ledger), movable)
+    and has_passed_along(ledger, near_principals, movable)
 
-  Outcome { conflicts: network.conflicts(ledger), ledger }
+  Outcome { conflicts: Network(opening.size, trades).conflicts(ledger), ledger }
 }

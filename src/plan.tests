@@ -1,4 +1,5 @@
 import random
+import ./ledger { Limits }
 import ./money { Amount, Money, Percent }
 
 const target = Range { lower: 2, median: 4, upper: 6 }
@@ -106,6 +107,22 @@ test "parts of a group that don't trade with each other are settled apart" {
   expect steps(outcome) == "1: 0>1 -30.00, 2: 2>3 31.25" and outcome.conflicts == []
 }
 
+test "a fixed trade doesn't connect a company to the principal" {
+  // If it did, company 2 would be ahead of its supplier, and have nobody to pass its cut to.
+  opening = [Money(800), 960, 990].map(costs => Books { revenue: 1000, costs })
+  fixed = Limits { size: 0, lowest: 600, highest: 600 }
+  outcome = settle(
+    opening,
+    [none, some(target), some(target)],
+    [
+      Trade { seller: 0, buyer: 2, amount: 600, limits: fixed },
+      Trade { seller: 1, buyer: 2, amount: 300 },
+      Trade { seller: 0, buyer: 1, amount: 200 },
+    ],
+  )
+  expect steps(outcome) == "2: 1>2 -30.00, 1: 0>1 -28.80" and outcome.conflicts == []
+}
+
 type Company = Size where it < 6
 type NearRange = Amount where 920 <= it <= 1000
 type Price = Amount where 0.01 <= it <= 100
@@ -186,6 +203,24 @@ fn draw_case(seed: u64) -> Case {
   case
 }
 
+// Limits most of the trades, some of which are then wholly or partly fixed.
+fn with_limits(take case: Case, seed: u64) -> Case {
+  var rng = random.new(~seed)
+  for edit trade in case.trades {
+    if rng.below(3) == 0 { continue }
+    size = [0, trade.amount.units / 3, trade.amount.units, trade.amount.units][rng.below(4)]
+    leeway = size * [10, 50, 100, 1000][rng.below(4)] / 100
+    highest: Amount = Money.units(trade.amount.units + leeway)
+    trade.limits = Limits {
+      size: Money.units(size),
+      lowest: Money.units(max(trade.amount.units - min(leeway, size), 1)),
+      highest: if size > 0 and leeway == size { none } else { highest },
+    }
+  }
+
+  case
+}
+
 data Model { case: Case, books: List<Books>, made: List<(Int, Trade, Int)> }
 
 fn Model.is_out(self, company: Int) -> Bool {
@@ -194,11 +229,13 @@ fn Model.is_out(self, company: Int) -> Bool {
 
 fn other_side(trade: Trade, company: Int) -> Int { trade.seller + trade.buyer - company }
 
-// Largest first, and then as they were submitted.
+fn size_of(trade: Trade) -> Int { trade.limits?.size.units else trade.amount.units }
+
+// Largest first, and then as they were submitted. Fixed trades are left out.
 fn Model.trades_of(self, company: Int) -> List<Trade> {
   @case.trades
-    .filter(it => it.seller == company or it.buyer == company)
-    .sorted_by(it => -it.amount.units)
+    .filter(it => (it.seller == company or it.buyer == company) and size_of(it) > 0)
+    .sorted_by(it => -size_of(it))
 }
 
 // The model as it would be once the company had reached its median by this trade.
@@ -212,7 +249,9 @@ fn Model.adjusted(self, company: Int, trade: Trade) -> Model? {
     (2 * revenue * share + 1_000_000) / 2_000_000 - costs
   }
 
-  if trade.amount.units + change <= 0 { return none }
+  price = trade.amount.units + change
+  if price < (trade.limits?.lowest.units else 1) { return none }
+  if trade.limits?.highest is some(highest) and price > highest.units { return none }
   var next = copy self
   next.books[trade.seller].revenue += Money.units(change)
   next.books[trade.buyer].costs += Money.units(change)
@@ -224,7 +263,7 @@ fn Model.line_from(self, starts: [Int]) -> List<Int> {
   var line = copy starts
   loop {
     links =
-      line.flat_map(it => @trades_of(it).map(trade => (-trade.amount.units, other_side(trade, it))))
+      line.flat_map(it => @trades_of(it).map(trade => (-size_of(trade), other_side(trade, it))))
     (_, next) = links.filter(it => not line.has(it.1)).min() else return line
     line.push(next)
   }
@@ -296,8 +335,7 @@ fn model_plan(case: Case) -> Model {
   model.with_room_used()
 }
 
-fn checked_against_model(seed: u64) -> Outcome {
-  case = draw_case(seed)
+fn checked_against_model(case: Case) -> Outcome {
   (outcome, model) = (settle(case.opening, case.ranges, case.trades), model_plan(case))
   expect outcome.ledger.adjustments.map(it => (Int(it.company), it.trade, it.change.units))
     == model.made
@@ -305,10 +343,19 @@ fn checked_against_model(seed: u64) -> Outcome {
   outcome
 }
 
-test "the plan agrees with a slow model" (seed: u64) { _ = checked_against_model(seed) }
+test "the plan agrees with a slow model" (seed: u64) { _ = checked_against_model(draw_case(seed)) }
+
+test "the plan agrees with the model when prices are limited" {
+  outcomes = List.filled_by(2_000, seed => {
+    checked_against_model(with_limits(draw_case(u64(seed)), u64(seed)))
+  })
+
+  expect outcomes.count(it => it.ledger.adjustments.any(made => made.trade.limits is not none))
+    > 500
+}
 
 test "the model's cases include every obstacle, and effects that are passed on" {
-  outcomes = List.filled_by(2_000, seed => checked_against_model(u64(seed)))
+  outcomes = List.filled_by(2_000, seed => checked_against_model(draw_case(u64(seed))))
   for obstacle in Obstacle.all {
     expect outcomes.count(it => it.conflicts.any(conflict => conflict.obstacle == obstacle)) > 100
   }
@@ -335,9 +382,11 @@ fn with_one_outlier(take case: Case, seed: u64) -> Case {
 
 // This doesn't look at how a plan is chosen.
 test "a lone outlier causes no conflict if one change of price would leave everyone in range" {
+  is_limited = each(false, true)
   var clearable = 0
   for seed in 0..20_000 {
-    case = with_one_outlier(draw_case(u64(seed)), u64(seed))
+    var case = with_one_outlier(draw_case(u64(seed)), u64(seed))
+    if is_limited { case = with_limits(case, u64(seed)) }
     start = Model { case, books: case.opening, made: [] }
     tries = start.trades_of(0).filter_map(trade => start.adjusted(0, trade))
     if tries.any(

@@ -5,9 +5,10 @@ part of plan
 // who end out of range have a conflict, which is true and which no trade could clear. The claims on
 // Ledger hold too.
 pub spec fn Outcome.settles(self, trades: [Trade]) -> Bool {
+  movable = trades.filter(it => not it.is_fixed())
   adjusts_only(@ledger, trades)
     and any order: List<Size> {
-      is_line_up(order, principals(@ledger), trades) and has_passed_along(@ledger, order, trades)
+      is_line_up(order, principals(@ledger), movable) and has_passed_along(@ledger, order, movable)
     }
     and every company in 0..@ledger.books.size {
       @conflicts.any(it => it.company == company) == @ledger.is_out_of_range(company)

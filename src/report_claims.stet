@@ -95,6 +95,7 @@ spec fn Report.keeps_prices_within_limits(self, group: Group) -> Bool {
     group.are_limits_of(group.sales_between(it.seller, it.buyer), it.lowest_price, it.highest_price)
       and (it.lowest_price is not some(lowest) or lowest <= it.price_after)
       and (it.highest_price is not some(highest) or it.price_after <= highest)
+      and not group.sales_between(it.seller, it.buyer).all(sale => group.is_fixed(sale))
   }
 }
 
