@@ -23,11 +23,13 @@ pub fn Trade.size(self) -> Amount { @limits?.size else @amount }
 
 pub fn Trade.is_fixed(self) -> Bool { @limits is some(limits) and limits.size == 0 }
 
+pub fn Trade.without_limits(self) -> Trade { Trade { ..self, limits: none } }
+
 pub spec fn Trade.may_change_by(self, cents: Int) -> Bool {
   price = @amount.units + cents
-  limits = @limits else return price > 0
-  price > 0
-    and limits.size > 0
+  if price <= 0 or not is_amount(price) { return false }
+  limits = @limits else return true
+  limits.size > 0
     and limits.lowest.units <= price
     and (limits.highest is not some(most) or price <= most.units)
 }
@@ -102,7 +104,6 @@ pub spec fn Ledger.has_workable_price(self, company: Int, trade: Trade) -> Bool 
   gain_per_cent(range, is_seller) != 0
     and gap_after_change(range, own, is_seller).abs() < 1_000_000
     and trade.may_change_by(change)
-    and is_amount(trade.amount.units + change)
     and is_amount(seller.revenue.units + change)
     and is_amount(buyer.costs.units + change)
 }
@@ -192,6 +193,12 @@ pub fn Ledger.new(opening: [Books], ranges: [Range?]) -> Ledger {
 
 pub fn Ledger.is_outlier(self, company: Size) -> Bool {
   @ranges[company] is some(range) and not range.accepts(@books[company])
+}
+
+// The trade at the price that it has now. Its limits are still those of the submitted price.
+pub fn Ledger.repriced(self, trade: Trade) -> Trade {
+  made = @adjustments.first_where(it => it.trade == trade) else return trade
+  Trade { ..trade, amount: trade.amount + made.change }
 }
 
 // A change of price, and the books that it would leave each side with.

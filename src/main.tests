@@ -944,6 +944,52 @@ test "an adjustment shows its trade's limits" with scenarios {
   })
 }
 
+// The conflict of `d`, when it has no workable price. `limited` is that list's JSON, if it has one.
+fn stuck(obstacle: Str, limited: Str = "") -> Text {
+  listed = if limited.is_empty() { "" } else { ",\"limited\":{limited}" }
+  "\{\"company\":\"d\",\"obstacle\":\"{obstacle}\",\"partners\":[]{listed}}"
+}
+
+test "a conflict says if only limits are in the way" with scenarios {
+  with_server(() => {
+    ann = set_up_firm().ann.client
+    tight = trading_group(["p1 d 8000000", "p2 d 7900000"], `"max_change":10,`)
+    expect summary(ann.post("/analyses", tight)) == stuck("price_limits", `["p1","p2"]`)
+    fee = trading_group(["p1 d 1000 50"], costs: 17_000_000)
+    expect summary(ann.post("/analyses", fee)) == stuck("price_limits", `["p1"]`)
+    fixed = trading_group(["p1 d 8000000 0"])
+    expect summary(ann.post("/analyses", fixed)) == stuck("price_limits", `["p1"]`)
+  })
+}
+
+test "a conflict lists each limited partner once, in the companies' order" with scenarios {
+  with_server(() => {
+    group = trading_group(["p3 d 900 1", "d p3 800 1", "p2 d 700", "p1 d 600", "p1 d 5 0"])
+    expect summary(set_up_firm().ann.client.post("/analyses", group))
+      == stuck("price_limits", `["p1","p3"]`)
+  })
+}
+
+const three_suppliers: List<Str> = ["p1 d 1000000", "p2 d 1000000", "p3 d 1000000"]
+
+test "limits aren't blamed if every price would fall to zero anyway" with scenarios {
+  with_server(() => {
+    ann = set_up_firm().ann.client
+    free = trading_group(three_suppliers, costs: 20_400_000)
+    expect summary(ann.post("/analyses", free)) == stuck("no_workable_price")
+    limited = trading_group(three_suppliers, `"max_change":30,`, 20_400_000)
+    expect summary(ann.post("/analyses", limited)) == stuck("no_workable_price", `["p1","p2","p3"]`)
+  })
+}
+
+test "a company that limits keep from passing an effect on has a conflict" with scenarios {
+  with_server(() => {
+    group = example_group.replace(`"amount": 700000`, `"amount": 700000, "max_change": 2`)
+    expect summary(set_up_firm().ann.client.post("/analyses", group))
+      == `shop: hub>shop -20000.00, {"company":"hub","obstacle":"opposing_targets","partners":["shop"],"limited":["factory"]}`
+  })
+}
+
 fn bad_field(reply: Reply) -> Text { "{reply.status()} {reply.text_at("field")}" }
 
 test "a max_change is from 0 to 1,000, to four places" with scenarios {

@@ -283,40 +283,80 @@ fn Network.use_spare_room(self, edit ledger: Ledger) {
 pub type Obstacle =
   | opposing_targets   // Its median would leave a partner out of range, or move one off its median.
   | no_workable_price  // No price above zero, on any one trade, gives it the median.
+  | price_limits       // Only the limits on its sales and purchases keep it from the median.
   | no_internal_sales
 
 pub Obstacle is Json
 
-// A company that's left out of range. `partners` are those whose targets oppose its own.
-pub data Conflict { company: Size, obstacle: Obstacle, partners: List<Size> }
+// A company that's left out of range. `partners` are those whose targets oppose its own, and
+// `limited` are those with whom it has a limited sale.
+pub data Conflict {
+  company: Size,
+  obstacle: Obstacle,
+  partners: List<Size>,
+  limited: List<Size> = [],
+}
 
-fn Network.conflict_of(self, ledger: Ledger, company: Size) -> Conflict {
-  claim result.company == company and result.is_true_of(ledger, @all)
+// A partner may have used up some of a trade's limits, so a conflict judges it from its new price.
+// NOTES.md says why an unlimited trade isn't judged that way.
+fn as_judged(ledger: Ledger, trade: Trade) -> Trade {
+  if trade.limits is none { trade } else { ledger.repriced(trade) }
+}
+
+fn Network.workable_partners(self, ledger: Ledger, company: Size) -> List<Size> {
+  claim are_workable_partners(result, ledger, company, @all)
 
   var partners = List<Size>()
   for at, trade in @trades[company] {
     invariant every it in @trades[company][..at] {
-      if ledger.has_workable_price(company, it) { partners.has(it.partner_of(company)) }
+      if ledger.has_workable_price(company, as_judged(ledger, it)) {
+        partners.has(it.partner_of(company))
+      }
     }
 
     invariant every partner in partners {
       any it in @trades[company] {
-        it.partner_of(company) == partner and ledger.has_workable_price(company, it)
+        it.partner_of(company) == partner
+          and ledger.has_workable_price(company, as_judged(ledger, it))
       }
     }
 
-    if ledger.quote(company, trade) is not none { partners.push_unique(trade.partner_of(company)) }
+    if ledger.quote(company, as_judged(ledger, trade)) is not none {
+      partners.push_unique(trade.partner_of(company))
+    }
   }
 
-  obstacle: Obstacle = if @trades[company].is_empty() {
+  partners
+}
+
+fn Network.limited_partners(self, company: Size) -> List<Size> {
+  claim are_limited_partners(result, company, @all)
+
+  var partners =
+    @trades[company].filter(it => it.limits is not none).map(it => it.partner_of(company))
+  partners.sort()
+  partners.dedup()
+  partners
+}
+
+fn Network.conflict_of(self, ledger: Ledger, company: Size) -> Conflict {
+  claim result.company == company and result.is_true_of(ledger, @all)
+
+  own = @trades[company]
+  partners = @workable_partners(ledger, company)
+  obstacle: Obstacle = if own.is_empty() {
     :no_internal_sales
-  } else if partners.is_empty() {
-    :no_workable_price
-  } else {
+  } else if not partners.is_empty() {
     :opposing_targets
+  } else if own.any(
+    it => ledger.quote(company, as_judged(ledger, it).without_limits()) is not none
+  ) {
+    :price_limits
+  } else {
+    :no_workable_price
   }
 
-  Conflict { company, obstacle, partners }
+  Conflict { company, obstacle, partners, limited: @limited_partners(company) }
 }
 
 fn Network.conflicts(self, ledger: Ledger) -> List<Conflict> {

@@ -123,6 +123,24 @@ test "a fixed trade doesn't connect a company to the principal" {
   expect steps(outcome) == "2: 1>2 -30.00, 1: 0>1 -28.80" and outcome.conflicts == []
 }
 
+// The buyer's cut takes a price of 500 to its lowest, 470. The seller is then left out of range.
+fn sellers_obstacle(costs: Amount) -> Obstacle {
+  opening = [Books { revenue: 1100, costs }, Books { revenue: 1000, costs: 990 }]
+  narrow = Range { lower: 4, median: 4, upper: 4 }
+  limits = Limits { size: 500, lowest: 470, highest: 530 }
+  trade = Trade { seller: 0, buyer: 1, amount: 500, limits }
+  outcome = settle(opening, [some(narrow), some(target)], [trade])
+  expect steps(outcome) == "1: 0>1 -30.00" and outcome.conflicts.size == 1
+  outcome.conflicts[0].obstacle
+}
+
+test "a conflict judges a limited trade from the price that it has now" {
+  // The seller would need prices of 530, 530.01 and 450.
+  expect sellers_obstacle(1084.80) == :opposing_targets
+  expect sellers_obstacle(1084.81) == :price_limits
+  expect sellers_obstacle(1008) == :price_limits
+}
+
 type Company = Size where it < 6
 type NearRange = Amount where 920 <= it <= 1000
 type Price = Amount where 0.01 <= it <= 100
@@ -335,6 +353,10 @@ fn model_plan(case: Case) -> Model {
   model.with_room_used()
 }
 
+fn Outcome.has_obstacle(self, obstacle: Obstacle) -> Bool {
+  @conflicts.any(it => it.obstacle == obstacle)
+}
+
 fn checked_against_model(case: Case) -> Outcome {
   (outcome, model) = (settle(case.opening, case.ranges, case.trades), model_plan(case))
   expect outcome.ledger.adjustments.map(it => (Int(it.company), it.trade, it.change.units))
@@ -350,14 +372,16 @@ test "the plan agrees with the model when prices are limited" {
     checked_against_model(with_limits(draw_case(u64(seed)), u64(seed)))
   })
 
+  expect outcomes.count(it => it.has_obstacle(:price_limits)) > 100
   expect outcomes.count(it => it.ledger.adjustments.any(made => made.trade.limits is not none))
     > 500
 }
 
-test "the model's cases include every obstacle, and effects that are passed on" {
+test "the model's cases include every obstacle that needs no limits, and effects that are passed on" {
   outcomes = List.filled_by(2_000, seed => checked_against_model(draw_case(u64(seed))))
   for obstacle in Obstacle.all {
-    expect outcomes.count(it => it.conflicts.any(conflict => conflict.obstacle == obstacle)) > 100
+    found = outcomes.count(it => it.has_obstacle(obstacle))
+    expect if obstacle is :price_limits { found == 0 } else { found > 100 }
   }
 
   passed_on = outcomes.count(outcome => {

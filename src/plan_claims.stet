@@ -17,7 +17,8 @@ pub spec fn Outcome.settles(self, trades: [Trade]) -> Bool {
       it.company < @ledger.books.size and it.is_true_of(@ledger, trades)
     }
     and every it in trades {
-      is_blocked(@ledger, it.seller, it) and is_blocked(@ledger, it.buyer, it)
+      is_blocked(@ledger, it.seller, as_judged(@ledger, it))
+        and is_blocked(@ledger, it.buyer, as_judged(@ledger, it))
     }
 }
 
@@ -27,20 +28,51 @@ spec fn adjusts_only(ledger: Ledger, trades: [Trade]) -> Bool {
 
 // The partners are those with whom there's a workable price, and the obstacle follows from that.
 spec fn Conflict.is_true_of(self, ledger: Ledger, trades: [Trade]) -> Bool {
-  every it in trades {
-    if it.has(@company) and ledger.has_workable_price(@company, it) {
-      @partners.has(it.partner_of(@company))
-    }
-  }
-    and every partner in @partners {
-      any it in trades {
-        it.has(@company)
-          and it.partner_of(@company) == partner
-          and ledger.has_workable_price(@company, it)
-      }
-    }
+  are_workable_partners(@partners, ledger, @company, trades)
+    and are_limited_partners(@limited, @company, trades)
     and (@obstacle is :no_internal_sales) == (every it in trades { not it.has(@company) })
     and (@obstacle is :opposing_targets) == (@partners.size > 0)
+    and (@obstacle is :price_limits)
+      == (@partners.size == 0 and would_work_without_limits(ledger, @company, trades))
+}
+
+spec fn are_workable_partners(
+  partners: [Size],
+  ledger: Ledger,
+  company: Size,
+  trades: [Trade],
+) -> Bool {
+  every it in trades {
+    if it.has(company) and ledger.has_workable_price(company, as_judged(ledger, it)) {
+      partners.has(it.partner_of(company))
+    }
+  }
+    and every partner in partners {
+      any it in trades {
+        it.has(company)
+          and it.partner_of(company) == partner
+          and ledger.has_workable_price(company, as_judged(ledger, it))
+      }
+    }
+}
+
+// Each is listed once, in the companies' order.
+spec fn are_limited_partners(partners: [Size], company: Size, trades: [Trade]) -> Bool {
+  every it in trades {
+    if it.has(company) and it.limits is not none { partners.has(it.partner_of(company)) }
+  }
+    and every partner in partners {
+      any it in trades {
+        it.has(company) and it.partner_of(company) == partner and it.limits is not none
+      }
+    }
+    and every at in 1..partners.size { partners[at - 1] < partners[at] }
+}
+
+spec fn would_work_without_limits(ledger: Ledger, company: Size, trades: [Trade]) -> Bool {
+  any it in trades {
+    it.has(company) and ledger.has_workable_price(company, as_judged(ledger, it).without_limits())
+  }
 }
 
 // If the company is out of range, there's a reason why this trade can't bring it to its median.

@@ -35,7 +35,12 @@ pub data PriceChange {
   highest_price: Amount? = none,
 }
 
-pub data ConflictResult { company: Text, obstacle: Obstacle, partners: List<Text> }
+pub data ConflictResult {
+  company: Text,
+  obstacle: Obstacle,
+  partners: List<Text>,
+  limited: List<Text>? = none,
+}
 
 pub data Report {
   total_profit_before: Money,
@@ -83,10 +88,12 @@ fn price_change(group: Group, ledger: Ledger, at: Int) -> PriceChange {
 fn conflict_result(group: Group, conflict: Conflict) -> ConflictResult {
   claim result.shows(conflict, group)
 
+  limited = conflict.limited.map(it => Text(group.companies[it].id))
   ConflictResult {
     company: group.companies[conflict.company].id,
     obstacle: conflict.obstacle,
     partners: conflict.partners.map(it => Text(group.companies[it].id)),
+    limited: if limited.is_empty() { none } else { limited },
   }
 }
 

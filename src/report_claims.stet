@@ -45,6 +45,11 @@ spec fn ConflictResult.shows(self, conflict: Conflict, group: Group) -> Bool {
     and @obstacle == conflict.obstacle
     and @partners.size == conflict.partners.size
     and every i, partner in conflict.partners { is_id_of(@partners[i], partner, group) }
+    and match @limited {
+      some(ids) => ids.size == conflict.limited.size > 0
+        and every i, partner in conflict.limited { is_id_of(ids[i], partner, group) }
+      none => conflict.limited.size == 0
+    }
 }
 
 // The ledger opens with the submitted accounts, and the report has all that's in it.
