@@ -1,0 +1,34 @@
+// Splits an amount in proportion, among parts that can each take only so much. All of it is in
+// cents.
+import decimal
+
+pub data Part { size: Int, room: Int } where size > 0 and room >= 0
+
+// Shares are in proportion to size. One that would be over its part's room stops there, and the
+// excess is shared among the others in the same way. The rest are rounded down, and the cents left
+// over go one each to the largest remainders, with ties to the earlier part.
+pub fn split(total: Int, parts: [Part]) -> List<Int> {
+  require 0 <= total <= parts.sum(it => it.room)
+  claim result.size == parts.size and result.sum() == total
+  claim every at, part in parts { 0 <= result[at] <= part.room }
+
+  // A part that has stopped has its share, and no weight.
+  var shares = List.filled(parts.size, 0), weights = parts.map(it => it.size)
+  var left = total, weight = weights.sum()
+  loop {
+    weight_before = weight
+    for at, part in parts {
+      if weights[at] > 0 and i128(left) * part.size >= i128(part.room) * weight {
+        (shares[at], weights[at]) = (part.room, 0)
+        left -= part.room
+        weight -= part.size
+      }
+    }
+
+    if weight == weight_before { break }
+  }
+
+  if weight == 0 { return shares }
+  rest = decimal.split_by_weights(left, weights) else panic("some part has weight")
+  List.filled_by(parts.size, at => shares[at] + rest[at])
+}

@@ -1,0 +1,49 @@
+fn shares(total: Int, parts: [(Int, Int)]) -> List<Int> {
+  split(total, parts.map(((size, room)) => Part { size, room }))
+}
+
+test "shares are in proportion to size" {
+  expect shares(100, [(3, 100), (1, 100)]) == [75, 25]
+  expect shares(0, [(3, 100), (1, 0)]) == [0, 0] and shares(0, []) == []
+}
+
+test "the cents left over go to the largest remainders, and then to the earlier part" {
+  expect shares(100, [(4, 100), (2, 100), (1, 100)]) == [57, 29, 14]
+  expect shares(2, [(1, 100), (3, 100)]) == [1, 1]
+  expect shares(2, [(3, 100), (1, 100)]) == [2, 0]
+}
+
+test "the excess of one share can take another to its limit" {
+  expect shares(90, [(1, 100), (1, 35), (1, 10)]) == [45, 35, 10]
+  expect shares(145, [(1, 100), (1, 35), (1, 10)]) == [100, 35, 10]
+}
+
+test "a share is stopped before it's rounded" {
+  // The first would be 1.4. Stopping it leaves 2.57 and 3.43, where the others had 2.4 and 3.2.
+  expect shares(7, [(7, 1), (12, 9), (16, 9)]) == [1, 3, 3]
+}
+
+test "the largest amounts don't overflow" {
+  most = 999_999_999_999_999
+  expect shares(most, List.filled(499, (most, most))).sum() == most
+}
+
+type Small = Int where 0 <= it <= 40
+
+// This doesn't follow the steps. It looks for what an analyst would complain of.
+test "no part takes more than its room, and one with room to spare takes its proportion" (
+  drawn: List<(Small, Small)>,
+  part_of_all: u8,
+) {
+  parts = drawn.map(((size, room)) => Part { size: size + 1, room })
+  total = parts.sum(it => it.room) * part_of_all / 255
+  found = split(total, parts)
+  expect found.sum() == total
+  for i, one in parts {
+    expect 0 <= found[i] <= one.room
+    if found[i] == one.room { continue }
+    for j, other in parts {
+      expect (found[i] + 1) * other.size > (found[j] - 1) * one.size
+    }
+  }
+}
