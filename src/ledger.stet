@@ -16,7 +16,8 @@ pub fn Limits.allow(self, price: Money) -> Bool {
 
 // All that one company sold to another in the year. It has `limits` if any of its sales is limited.
 pub data Trade { seller: Size, buyer: Size, amount: Amount, limits: Limits? = none }
-  where seller != buyer
+  where seller != buyer and amount > 0,
+    limits is not some(it) or 0 < it.lowest <= amount <= (it.highest else amount)
 
 // What trades are compared by.
 pub fn Trade.size(self) -> Amount { @limits?.size else @amount }
@@ -41,7 +42,8 @@ pub fn Trade.partner_of(self, company: Int) -> Size {
 }
 
 // `change` is added to the trade's price, and so to the seller's revenue and the buyer's costs.
-// `company` triggered it, and `before` is what its books were then.
+// `company` triggered it, and `before` is what its books were then. A shared adjustment has one of
+// these for each trade that it changes.
 pub data Adjustment { company: Size, trade: Trade, change: Money, before: Books }
 
 pub spec fn Adjustment.added_revenue(self, company: Int) -> Int {
@@ -118,15 +120,36 @@ pub spec fn Ledger.has_triggered(self, company: Int) -> Bool {
   any it in @adjustments { it.company == company }
 }
 
-// The adjustment is all that separates its company's `books` from books that were out of range, and
-// it leaves them at the median.
-spec fn is_justified(adjustment: Adjustment, range: Range?, books: Books) -> Bool {
-  Adjustment { company, before, .. } = adjustment
+// The company was out of range with just the effects of others' adjustments, and its own leave it
+// at the median.
+spec fn is_justified(
+  it: Adjustment,
+  range: Range?,
+  opening: Books,
+  books: Books,
+  all: [Adjustment],
+) -> Bool {
   range is some(target)
-    and target.standing(before) is not :within
+    and target.standing(it.before) is not :within
     and target.is_at_median(books)
-    and books.revenue.units == before.revenue.units + adjustment.added_revenue(company)
-    and books.costs.units == before.costs.units + adjustment.added_costs(company)
+    and it.before.revenue.units == opening.revenue.units + revenue_from_others(all, it.company)
+    and it.before.costs.units == opening.costs.units + costs_from_others(all, it.company)
+}
+
+pub spec fn revenue_from_others(all: [Adjustment], company: Int) -> Int {
+  all.sum(it => if it.company == company { 0 } else { it.added_revenue(company) })
+}
+
+pub spec fn costs_from_others(all: [Adjustment], company: Int) -> Int {
+  all.sum(it => if it.company == company { 0 } else { it.added_costs(company) })
+}
+
+pub spec fn changes_each_price_once(all: [Adjustment]) -> Bool {
+  every seller: Size {
+    every buyer: Size {
+      all.count(it => it.trade.seller == seller and it.trade.buyer == buyer) <= 1
+    }
+  }
 }
 
 // A principal has no range. A company is settled once it has triggered an adjustment, and its books
@@ -154,7 +177,13 @@ pub type Ledger {
   claim every it in @adjustments {
     it.company < @books.size
       and @is_settled[it.company]
-      and is_justified(it, @ranges[it.company], @books[it.company])
+      and is_justified(
+        it,
+        @ranges[it.company],
+        @opening[it.company],
+        @books[it.company],
+        @adjustments,
+      )
   }
 
   claim every company in 0..@books.size {
@@ -163,10 +192,16 @@ pub type Ledger {
     }
   }
 
-  // No price is adjusted twice, and none falls to zero or leaves its limits.
+  // Nobody else moves a company once it has triggered an adjustment.
   claim every i in 0..@adjustments.size {
-    every j in 0..i { not @adjustments[i].trade.has(@adjustments[j].company) }
+    every j in 0..i {
+      @adjustments[i].company == @adjustments[j].company
+        or not @adjustments[i].trade.has(@adjustments[j].company)
+    }
   }
+
+  // No price is adjusted twice, and none falls to zero or leaves its limits.
+  claim changes_each_price_once(@adjustments)
   claim every it in @adjustments {
     it.trade.has(it.company) and it.trade.may_change_by(it.change.units)
   }
@@ -206,7 +241,7 @@ pub data Quote { change: Money, seller: Books, buyer: Books }
 
 // The change of price, to the nearest cent, that gives one side of a trade the median margin. A
 // seller's revenue moves with the price, so its target is worked out from its costs.
-fn change_to_median(range: Range, books: Books, is_seller: Bool) -> Money? {
+pub fn change_to_median(range: Range, books: Books, is_seller: Bool) -> Money? {
   claim match result {
     some(change) => gain_per_cent(range, is_seller) != 0
       and change.units == nearest_change(range, books, is_seller)
@@ -276,6 +311,58 @@ pub fn Ledger.adjust(edit self, company: Size, trade: Trade) -> Bool {
   @adjustments.push(Adjustment { company, trade, change: quote.change, before: @books[company] })
   @books[trade.seller] = quote.seller
   @books[trade.buyer] = quote.buyer
+  @is_settled[company] = true
+  true
+}
+
+fn post(edit books: List<Books>, entries: [Adjustment]) {
+  claim books.size == old books.size and total_profit(books) == total_profit(old books)
+  claim every company, now in books {
+    now.revenue.units
+        == (old books)[company].revenue.units + entries.sum(it => it.added_revenue(company))
+      and now.costs.units
+        == (old books)[company].costs.units + entries.sum(it => it.added_costs(company))
+  }
+
+  for it in entries {
+    books[it.trade.seller].revenue += it.change
+    books[it.trade.buyer].costs += it.change
+  }
+}
+
+// Whether the entries are the company's, keep within their limits, and together give it its median.
+pub spec fn Ledger.are_shares(self, company: Int, entries: [Adjustment]) -> Bool {
+  some(some(range)) = @ranges.get(company) else return false
+  own = @books.get(company) else return false
+  revenue = own.revenue.units + entries.sum(it => it.added_revenue(company))
+  costs = own.costs.units + entries.sum(it => it.added_costs(company))
+  ((revenue - costs) * 1_000_000 - range.median.units * revenue).abs() < 1_000_000
+    and changes_each_price_once(entries)
+    and every it in entries {
+      it.company == company
+        and it.before == own
+        and it.trade.has(company)
+        and it.trade.may_change_by(it.change.units)
+    }
+}
+
+// Brings an outlier to its median by changing several prices. Returns false, and changes nothing,
+// if it isn't an outlier or one of the partners is settled.
+pub fn Ledger.adjust_together(edit self, company: Size, entries: [Adjustment]) -> Bool {
+  proved require @are_shares(company, entries)
+  claim @opening == old @opening and @ranges == old @ranges
+  claim if result {
+    @adjustments == old @adjustments + entries and not @is_out_of_range(company)
+  } else {
+    identical(self, old self)
+  }
+
+  if not @is_outlier(company) or entries.any(it => @is_settled[it.trade.partner_of(company)]) {
+    return false
+  }
+
+  post(edit @books, entries)
+  @adjustments.extend(entries)
   @is_settled[company] = true
   true
 }

@@ -70,11 +70,16 @@ fn price_change(group: Group, ledger: Ledger, at: Int) -> PriceChange {
   claim result.shows(ledger, at, group)
 
   Adjustment { company, trade, change, before } = ledger.adjustments[at]
-  causes = ledger.adjustments[..at].filter(it => it.trade.has(company))
+
+  // A shared adjustment's entries are together, and two of them may reach the same partner.
+  var causes = ledger.adjustments[..at]
+    .filter(it => it.trade.has(company) and it.company != company)
+    .map(it => it.company)
+  causes.dedup()
   PriceChange {
     triggered_by: group.companies[company].id,
     margin_when_tested: before.margin(),
-    follows: causes.map(it => Text(group.companies[it.company].id)),
+    follows: causes.map(it => Text(group.companies[it].id)),
     seller: group.companies[trade.seller].id,
     buyer: group.companies[trade.buyer].id,
     price_before: trade.amount,

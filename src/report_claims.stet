@@ -26,11 +26,14 @@ spec fn Figures.shows(self, books: Books, range: Range?) -> Bool {
 
 spec fn PriceChange.shows(self, ledger: Ledger, at: Int, group: Group) -> Bool {
   it = ledger.adjustments.get(at) else return false
-  causes = ledger.adjustments[..at].filter(earlier => earlier.trade.has(it.company))
+  causes = ledger.adjustments[..at]
+    .filter(earlier => earlier.trade.has(it.company) and earlier.company != it.company)
+    .map(earlier => earlier.company)
+    .deduped()
   is_id_of(@triggered_by, it.company, group)
     and @margin_when_tested == it.before.margin()
     and @follows.size == causes.size
-    and every i, cause in causes { is_id_of(@follows[i], cause.company, group) }
+    and every i, cause in causes { is_id_of(@follows[i], cause, group) }
     and is_id_of(@seller, it.trade.seller, group)
     and is_id_of(@buyer, it.trade.buyer, group)
     and @price_before == it.trade.amount

@@ -1,0 +1,75 @@
+import ./ledger { Limits }
+import ./range { Range }
+
+const target = Range { lower: 2, median: 4, upper: 6 }
+const principal = Books { revenue: 1000, costs: 800 }
+
+fn buys(seller: Size, amount: Amount) -> Trade { Trade { seller, buyer: 0, amount } }
+
+fn sells(buyer: Size, amount: Amount) -> Trade { Trade { seller: 0, buyer, amount } }
+
+fn Trade.within(self, leeway: Amount) -> Trade {
+  Trade {
+    ..self,
+    limits: Limits { size: @amount, lowest: @amount - leeway, highest: @amount + leeway },
+  }
+}
+
+// Company 0 shares among these trades with two principals, the first of which has `partner`'s
+// books.
+fn shared(own: Books, trades: [Trade], partner: Books = principal, range: Range = target) -> Text {
+  var ledger = Ledger([own, partner, principal], [some(range), none, none])
+  expect share(edit ledger, 0, trades) == (ledger.adjustments.size > 0)
+  ledger.adjustments.map(it => "{it.trade.seller}>{it.trade.buyer} {it.change}").join(", ")
+}
+
+// It needs 30 off its costs, or 31.25 more revenue.
+const low = Books { revenue: 1000, costs: 990 }
+
+test "the side with the largest trade goes first, or else the one that was submitted first" {
+  expect shared(low, [buys(1, 200), buys(2, 200), sells(1, 300)]) == "0>1 31.25"
+  expect shared(low, [buys(1, 300), sells(1, 300)]) == "1>0 -30.00"
+  expect shared(low, [sells(1, 300), buys(1, 300)]) == "0>1 31.25"
+}
+
+test "the other side does the rest, from the figures that the first leaves" {
+  expect shared(low, [buys(1, 100), sells(1, 300).within(10)]) == "0>1 10.00, 1>0 -20.40"
+  expect shared(Books { revenue: 1000, costs: 930 }, [buys(1, 300).within(6), sells(2, 100)])
+    == "1>0 6.00, 0>2 -25.00"
+}
+
+test "a tie for a cent goes to the trade submitted first, and a share of zero has no entry" {
+  narrow = Range { lower: 4, median: 4, upper: 4 }
+  two_cents_short = Books { revenue: 1000, costs: 960.02 }
+  expect shared(two_cents_short, [buys(1, 100), buys(2, 300)], range: narrow)
+    == "2>0 -0.01, 1>0 -0.01"
+  expect shared(two_cents_short, [buys(2, 300), buys(1, 100)], range: narrow) == "2>0 -0.02"
+}
+
+test "prices can fall to a cent, and nothing changes if that isn't enough" {
+  expect shared(low, [buys(1, 20.01), buys(2, 10.01)]) == "1>0 -20.00, 2>0 -10.00"
+  expect shared(low, [buys(1, 20), buys(2, 10.01)]) == ""
+}
+
+test "a share stops where the partner's amounts reach their limit" {
+  full = Books { revenue: 1000, costs: max_amount - 5 }
+  expect shared(low, [sells(1, 300), sells(2, 100)], full) == "0>1 5.00, 0>2 26.25"
+}
+
+test "a side stops where the company's own amounts reach their limit" {
+  own = Books { revenue: max_amount - 4, costs: 9_900_000_000_000 }
+  trades = [sells(1, 6_000_000_000_000), sells(2, 2_000_000_000_000), buys(1, 900_000_000_000)]
+  expect shared(own, trades, Books { revenue: 900_000_000_000, costs: 6_000_000_000_000 })
+    == "0>1 3.00, 0>2 1.00, 1>0 -300000000000.01"
+}
+
+test "purchases do the rest if a cent of sales steps over the median" {
+  // Each cent of revenue is worth four of costs.
+  range = Range { lower: -300, median: -300, upper: -300 }
+  expect shared(Books { revenue: 100, costs: 440.01 }, [sells(1, 90), buys(2, 50)], range: range)
+    == "0>1 10.00, 2>0 -0.01"
+}
+
+test "a company that's within its range shares nothing" {
+  expect shared(Books { revenue: 1000, costs: 980 }, [buys(1, 300), buys(2, 100)]) == ""
+}
