@@ -3,6 +3,7 @@ import json { Json }
 import ./ledger { Limits, Trade }
 import ./money { Amount, Books, Money, Percent, max_amount, whole }
 import ./refusals { misfit }
+import ./sharing { Allocation }
 import ./values { Code, CountryCode, Title, Year }
 
 // Revenue and costs include the company's internal sales and purchases. A principal has to be
@@ -35,6 +36,7 @@ pub data Group {
   companies: Companies,
   sales: Sales,
   max_change: MaxChange? = none,
+  allocation: Allocation = :largest,
 }
 
 pub Group is Json

@@ -990,6 +990,84 @@ test "a company that limits keep from passing an effect on has a conflict" with 
   })
 }
 
+const pro_rata = `"allocation":"pro_rata",`
+
+test "two suppliers share an adjustment in proportion" with scenarios {
+  with_server(() => {
+    group = trading_group(["p1 d 8000000", "p2 d 7900000"], pro_rata)
+    reply = set_up_firm().ann.client.post("/analyses", group)
+    expect reply.json_at("report.adjustments")
+      == `[{"triggered_by":"d","margin_when_tested":-5.0000,"follows":[],"seller":"p1","buyer":"d","price_before":8000000.00,"change":-805031.45,"price_after":7194968.55},{"triggered_by":"d","margin_when_tested":-5.0000,"follows":[],"seller":"p2","buyer":"d","price_before":7900000.00,"change":-794968.55,"price_after":7105031.45}]`
+    expect reply.json_at("report.companies.4.after.profit") == "600000.00"
+    expect reply.json_at("report.conflicts") == "[]"
+  })
+}
+
+test "a share stops at its limit, and the others take the excess" with scenarios {
+  with_server(() => {
+    ann = set_up_firm().ann.client
+    one = ann.post("/analyses", trading_group(["p1 d 8000000 5", "p2 d 7900000"], pro_rata))
+    expect summary(one) == "d: p1>d -400000.00, d: p2>d -1200000.00"
+    expect one.json_at("report.adjustments.0.lowest_price") == "7600000.00"
+    expect one.json_at("report.adjustments.0.highest_price") == "8400000.00"
+
+    options = `"allocation":"pro_rata","max_change":10,`
+    both = ann.post("/analyses", trading_group(["p1 d 8000000 10.125", "p2 d 7900000"], options))
+    expect summary(both) == "d: p1>d -810000.00, d: p2>d -790000.00"
+    for path in ["report.adjustments.0", "report.adjustments.1"] {
+      expect both.json_at("{path}.price_after") == both.json_at("{path}.lowest_price")
+    }
+  })
+}
+
+test "three trades do together what none can do alone" with scenarios {
+  with_server(() => {
+    group = trading_group(three_suppliers, pro_rata, 20_400_000)
+    expect summary(set_up_firm().ann.client.post("/analyses", group))
+      == "d: p1>d -333333.34, d: p2>d -333333.33, d: p3>d -333333.33"
+  })
+}
+
+test "a fixed sale counts in its trade's price, but not in its share" with scenarios {
+  with_server(() => {
+    reply = set_up_firm().ann.client.post("/analyses", trading_group(partly_fixed, pro_rata))
+    expect summary(reply) == "d: p2>d -1200000.00, d: p1>d -400000.00"
+    expect reply.json_at("report.adjustments.1")
+      == `{"triggered_by":"d","margin_when_tested":-5.0000,"follows":[],"seller":"p1","buyer":"d","price_before":10000000.00,"change":-400000.00,"price_after":9600000.00,"lowest_price":9000000.00}`
+  })
+}
+
+test "sales do what purchases can't" with scenarios {
+  with_server(() => {
+    group = trading_group(["p1 d 10000000 10", "d p2 4000000"], pro_rata)
+    reply = set_up_firm().ann.client.post("/analyses", group)
+    expect summary(reply) == "d: p1>d -1000000.00, d: d>p2 618556.70"
+    expect reply.json_at("report.companies.4.after.revenue") == "20618556.70"
+    expect reply.json_at("report.companies.4.after.costs") == "20000000.00"
+  })
+}
+
+test "an effect is passed along the chain, and shared there" with scenarios {
+  sales: List<Str> = ["p1 h 6000000", "p2 h 2000000", "h d 5000000", "p1 d 9000000 0"]
+  with_server(() => {
+    reply = set_up_firm().ann.client.post("/analyses", trading_group(sales, pro_rata, 20_500_000))
+    expect summary(reply) == "d: h>d -1100000.00, h: p1>h -800250.00, h: p2>h -266750.00"
+    for path in ["report.adjustments.1", "report.adjustments.2"] {
+      expect reply.json_at("{path}.margin_when_tested") == "-8.9888"
+      expect reply.json_at("{path}.follows") == `["d"]`
+    }
+  })
+}
+
+test "a company is followed once, though both of its sides reached the next" with scenarios {
+  with_server(() => {
+    group = trading_group(["p1 h 6000000", "h d 5000000 10", "d h 2000000"], pro_rata)
+    reply = set_up_firm().ann.client.post("/analyses", group)
+    expect summary(reply) == "d: h>d -500000.00, d: d>h 1134020.62, h: p1>h -1619020.62"
+    expect reply.json_at("report.adjustments.2.follows") == `["d"]`
+  })
+}
+
 fn bad_field(reply: Reply) -> Text { "{reply.status()} {reply.text_at("field")}" }
 
 test "a max_change is from 0 to 1,000, to four places" with scenarios {
@@ -1006,6 +1084,16 @@ test "a max_change is from 0 to 1,000, to four places" with scenarios {
       group = trading_group(["p1 d 8000000 {good}"], "\"max_change\":{good},")
       expect ann.post("/analyses", group).status() == 201
     }
+  })
+}
+
+test "an allocation is largest, which is the default, or pro_rata" with scenarios {
+  with_server(() => {
+    ann = set_up_firm().ann.client
+    expect bad_field(ann.post("/analyses", trading_group([], `"allocation":"even",`)))
+      == "400 allocation"
+    group = trading_group(["p1 d 8000000", "p2 d 7900000"], `"allocation":"largest",`)
+    expect summary(ann.post("/analyses", group)) == "d: p1>d -1600000.00"
   })
 }
 

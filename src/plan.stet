@@ -11,9 +11,17 @@ import json { Json }
 import ./ledger { Ledger, Trade }
 import ./money { Books }
 import ./range { Range }
+import ./sharing { Allocation }
 
-// Each company's trades, with the largest first.
-type Network { trades: List<List<Trade>>, all: ProofOnly<List<Trade>> }
+// Each company's `trades` have the largest first, and `submitted` has them in their own order.
+type Network {
+  trades: List<List<Trade>>,
+  submitted: List<List<Trade>>,
+  allocation: Allocation,
+  all: ProofOnly<List<Trade>>,
+}
+  claim @submitted.size == @trades.size
+  claim every company, own in @submitted { own == @all.filter(it => it.has(company)) }
   claim every company, own in @trades {
     every it in own { it.has(company) and @all.has(it) }
   }
@@ -24,16 +32,18 @@ type Network { trades: List<List<Trade>>, all: ProofOnly<List<Trade>> }
       and @trades[it.buyer].has(it)
   }
 
-fn Network.new(company_count: Size, trades: [Trade]) -> Network {
+fn Network.new(company_count: Size, trades: [Trade], allocation: Allocation) -> Network {
   claim result.trades.size == company_count and result.all == trades
+  claim result.allocation == allocation
 
-  var by_company = List.filled(company_count, List<Trade>())
-  for trade in trades.sorted_by(it => -it.size().units) {
-    by_company[trade.seller].push(trade)
-    by_company[trade.buyer].push(trade)
+  var submitted = List.filled(company_count, List<Trade>())
+  for trade in trades {
+    submitted[trade.seller].push(trade)
+    submitted[trade.buyer].push(trade)
   }
 
-  Network { trades: by_company, all: proof_only(trades) }
+  by_size = submitted.map(own => own.sorted_by(it => -it.size().units))
+  Network { trades: by_size, submitted, allocation, all: proof_only(trades) }
 }
 
 // Lists `starts`, and then everyone whom trades connect to them. The next is always the one who has
@@ -111,7 +121,8 @@ fn Network.adjust_inward(self, edit ledger: Ledger, order: [Size], detours: [Siz
   }
 }
 
-// An outlier adjusts the largest trade that it can, with someone whose turn is still to come.
+// An outlier adjusts the largest trade that it can, with someone whose turn is still to come. With
+// `pro_rata`, it first tries all of those trades together.
 fn Network.take_turn(self, edit ledger: Ledger, company: Size, has_had_turn: [Bool]) {
   claim ledger.follows(old ledger)
   claim if adjusts_only(old ledger, @all) { adjusts_only(ledger, @all) }
@@ -132,6 +143,11 @@ fn Network.take_turn(self, edit ledger: Ledger, company: Size, has_had_turn: [Bo
   }
 
   if not ledger.is_outlier(company) { return }
+  if @allocation is :pro_rata {
+    inward = @submitted[company].filter(it => not has_had_turn[it.partner_of(company)])
+    if sharing.share(edit ledger, company, inward) { return }
+  }
+
   for at, trade in @trades[company] {
     invariant identical(ledger, old ledger)
     invariant every it in @trades[company][..at] {
@@ -380,13 +396,18 @@ fn Network.conflicts(self, ledger: Ledger) -> List<Conflict> {
 
 pub data Outcome { ledger: Ledger, conflicts: List<Conflict> }
 
-pub fn settle(opening: [Books], ranges: [Range?], trades: [Trade]) -> Outcome {
+pub fn settle(
+  opening: [Books],
+  ranges: [Range?],
+  trades: [Trade],
+  allocation: Allocation = :largest,
+) -> Outcome {
   claim result.ledger.opening == opening and result.ledger.ranges == ranges
   claim result.settles(trades)
 
   var ledger = Ledger(opening, ranges)
   movable = trades.filter(it => not it.is_fixed())
-  network = Network(opening.size, movable)
+  network = Network(opening.size, movable, allocation)
   companies = List.filled_by(opening.size, i => Size(i))
   near_principals = network.outward_from(companies.filter(it => ranges[it] is none))
   detours = network.useful_detours(ledger, near_principals)
@@ -403,5 +424,5 @@ pub fn settle(opening: [Books], ranges: [Range?], trades: [Trade]) -> Outcome {
   prove is_line_up(near_principals, principals(ledger), movable)
     and has_passed_along(ledger, near_principals, movable)
 
-  Outcome { conflicts: Network(opening.size, trades).conflicts(ledger), ledger }
+  Outcome { conflicts: Network(opening.size, trades, allocation).conflicts(ledger), ledger }
 }

@@ -187,7 +187,12 @@ test "a principal lets everyone who is connected to it end in range" (
 // The rest compares the plan with a slow model of the rules in NOTES.md, for what isn't proved: the
 // order of the companies, which price each one changes, and groups that have no principal. It only
 // shares `Range.accepts` with the code, and that has its own claims.
-data Case { opening: List<Books>, ranges: List<Range?>, trades: List<Trade> }
+data Case {
+  opening: List<Books>,
+  ranges: List<Range?>,
+  trades: List<Trade>,
+  allocation: Allocation = :largest,
+}
 
 // Every company has its own size and range. Sales come in a few sizes, so that some of them tie.
 fn draw_case(seed: u64) -> Case {
@@ -256,25 +261,83 @@ fn Model.trades_of(self, company: Int) -> List<Trade> {
     .sorted_by(it => -size_of(it))
 }
 
-// The model as it would be once the company had reached its median by this trade.
-fn Model.adjusted(self, company: Int, trade: Trade) -> Model? {
-  if not @is_out(company) or @made.any(it => it.0 == other_side(trade, company)) { return none }
-  share = 1_000_000 - (try @case.ranges[company]).median.units
+// The change to its sales, or else its purchases, that gives a tested company its median.
+fn Model.needed(self, company: Int, sells: Bool) -> Int {
+  share = 1_000_000 - (@case.ranges[company] else panic("it's tested")).median.units
   (revenue, costs) = (@books[company].revenue.units, @books[company].costs.units)
-  change = if company == trade.seller {
+  if sells {
     (2_000_000 * costs + share) / (2 * share) - revenue
   } else {
     (2 * revenue * share + 1_000_000) / 2_000_000 - costs
   }
+}
 
+fn is_allowed(trade: Trade, change: Int) -> Bool {
   price = trade.amount.units + change
-  if price < (trade.limits?.lowest.units else 1) { return none }
-  if trade.limits?.highest is some(highest) and price > highest.units { return none }
+  price >= (trade.limits?.lowest.units else 1)
+    and price <= (trade.limits?.highest?.units else price)
+}
+
+fn Model.change_price(edit self, company: Int, trade: Trade, change: Int) {
+  @books[trade.seller].revenue += Money.units(change)
+  @books[trade.buyer].costs += Money.units(change)
+  @made.push((company, trade, change))
+}
+
+// The model as it would be once the company had reached its median by this trade.
+fn Model.adjusted(self, company: Int, trade: Trade) -> Model? {
+  if not @is_out(company) or @made.any(it => it.0 == other_side(trade, company)) { return none }
+  change = @needed(company, company == trade.seller)
+  if not is_allowed(trade, change) { return none }
   var next = copy self
-  next.books[trade.seller].revenue += Money.units(change)
-  next.books[trade.buyer].costs += Money.units(change)
-  next.made.push((company, trade, change))
+  next.change_price(company, trade, change)
   next
+}
+
+// Each trade's change, when they share as much of `needed` as they can.
+fn model_shares(side: [Trade], needed: Int) -> List<(Trade, Int)> {
+  if side.is_empty() { return [] }
+  weight = side.sum(size_of)
+  sign = needed.sign()
+
+  // The first whose exact share is too much stops at its limit, and the others start again.
+  over =
+    side.find_where(it => not is_allowed(it, sign * (needed.abs() * size_of(it)).ceil_div(weight)))
+  if over is some(at) {
+    limits = side[at].limits
+    limit = if sign < 0 {
+      limits?.lowest else 0.01
+    } else {
+      limits?.highest else panic("it was over")
+    }
+
+    most = limit.units - side[at].amount.units
+    return model_shares(side.filter(it => it != side[at]), needed - most) + [(side[at], most)]
+  }
+
+  spare = needed.abs() - side.sum(it => needed.abs() * size_of(it) / weight)
+  lucky = side.sorted_by(it => -(needed.abs() * size_of(it) % weight)).first_items(spare)
+  side.map(it => (it, needed * size_of(it) / weight + (if lucky.has(it) { sign } else { 0 })))
+}
+
+// The model as it would be once the company had shared among these trades, given largest first.
+fn Model.shared(self, company: Int, trades: [Trade]) -> Model? {
+  if not @is_out(company) { return none }
+  sells_first = (try trades.first()).seller == company
+  var next = copy self
+  for sells in [sells_first, not sells_first] {
+    needed = next.needed(company, sells)
+    side = @case.trades.filter(it => trades.has(it) and (it.seller == company) == sells)
+    shares = model_shares(side, needed)
+    for trade in trades {
+      change = shares.sum(it => if it.0 == trade { it.1 } else { 0 })
+      if change != 0 { next.change_price(company, trade, change) }
+    }
+
+    if shares.sum(it => it.1) == needed { return next }
+  }
+
+  none
 }
 
 fn Model.line_from(self, starts: [Int]) -> List<Int> {
@@ -301,7 +364,12 @@ fn Model.passed_along(self, line: [Int], detours: [Int] = []) -> Model {
   for at, company in reverse line {
     if detours.has(company) and model.adjusted_with_room(company) is some(next) { model = next }
     inward = model.trades_of(company).filter(it => line[..at].has(other_side(it, company)))
-    if inward.filter_map(it => model.adjusted(company, it)).first() is some(next) { model = next }
+    adjusted = match @case.allocation {
+      :largest => inward.filter_map(it => model.adjusted(company, it)).first()
+      :pro_rata => model.shared(company, inward)
+    }
+
+    if adjusted is some(next) { model = next }
   }
 
   model
@@ -358,7 +426,8 @@ fn Outcome.has_obstacle(self, obstacle: Obstacle) -> Bool {
 }
 
 fn checked_against_model(case: Case) -> Outcome {
-  (outcome, model) = (settle(case.opening, case.ranges, case.trades), model_plan(case))
+  (outcome, model) =
+    (settle(case.opening, case.ranges, case.trades, case.allocation), model_plan(case))
   expect outcome.ledger.adjustments.map(it => (Int(it.company), it.trade, it.change.units))
     == model.made
   expect outcome.ledger.books == model.books
@@ -375,6 +444,23 @@ test "the plan agrees with the model when prices are limited" {
   expect outcomes.count(it => it.has_obstacle(:price_limits)) > 100
   expect outcomes.count(it => it.ledger.adjustments.any(made => made.trade.limits is not none))
     > 500
+}
+
+test "the plan agrees with the model when adjustments are shared" {
+  outcomes = List.filled_by(4_000, seed => {
+    case = Case { ..draw_case(u64(seed)), allocation: :pro_rata }
+    checked_against_model(if seed % 4 == 0 { case } else { with_limits(case, u64(seed)) })
+  })
+
+  on_both_sides = outcomes.count(outcome => {
+    made = outcome.ledger.adjustments
+    made.any(it => {
+      it.company == it.trade.seller
+        and made.any(other => other.company == other.trade.buyer == it.company)
+    })
+  })
+
+  expect on_both_sides > 100
 }
 
 test "the model's cases include every obstacle that needs no limits, and effects that are passed on" {
@@ -406,7 +492,7 @@ fn with_one_outlier(take case: Case, seed: u64) -> Case {
 
 // This doesn't look at how a plan is chosen.
 test "a lone outlier causes no conflict if one change of price would leave everyone in range" {
-  is_limited = each(false, true)
+  (is_limited, allocation) = (each(false, true), each(Allocation.all))
   var clearable = 0
   for seed in 0..20_000 {
     var case = with_one_outlier(draw_case(u64(seed)), u64(seed))
@@ -416,7 +502,7 @@ test "a lone outlier causes no conflict if one change of price would leave every
     if tries.any(
       tried => List.filled_by(case.opening.size, i => tried.is_out(i)).all(it => not it)
     ) {
-      expect settle(case.opening, case.ranges, case.trades).conflicts == []
+      expect settle(case.opening, case.ranges, case.trades, allocation).conflicts == []
       clearable += 1
     }
   }

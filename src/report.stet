@@ -127,7 +127,7 @@ pub fn analyze(state: State, group: Group) -> Report {
   trades = group.trades()
   found = benchmarks.for_group(state, group)
   opening = group.companies.map(it => it.books())
-  outcome = plan.settle(opening, found.targets.map(it => it?.range), trades)
+  outcome = plan.settle(opening, found.targets.map(it => it?.range), trades, group.allocation)
   Outcome { ledger, conflicts } = outcome
   report = Report {
     total_profit_before: opening.sum(it => it.profit()),
