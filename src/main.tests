@@ -950,14 +950,17 @@ fn stuck(obstacle: Str, limited: Str = "") -> Text {
   "\{\"company\":\"d\",\"obstacle\":\"{obstacle}\",\"partners\":[]{listed}}"
 }
 
+const pro_rata = `"allocation":"pro_rata",`
+
 test "a conflict says if only limits are in the way" with scenarios {
+  allocation = each("", pro_rata)
   with_server(() => {
     ann = set_up_firm().ann.client
-    tight = trading_group(["p1 d 8000000", "p2 d 7900000"], `"max_change":10,`)
+    tight = trading_group(["p1 d 8000000", "p2 d 7900000"], "{allocation}\"max_change\":10,")
     expect summary(ann.post("/analyses", tight)) == stuck("price_limits", `["p1","p2"]`)
-    fee = trading_group(["p1 d 1000 50"], costs: 17_000_000)
+    fee = trading_group(["p1 d 1000 50"], allocation, 17_000_000)
     expect summary(ann.post("/analyses", fee)) == stuck("price_limits", `["p1"]`)
-    fixed = trading_group(["p1 d 8000000 0"])
+    fixed = trading_group(["p1 d 8000000 0"], allocation)
     expect summary(ann.post("/analyses", fixed)) == stuck("price_limits", `["p1"]`)
   })
 }
@@ -983,14 +986,16 @@ test "limits aren't blamed if every price would fall to zero anyway" with scenar
 }
 
 test "a company that limits keep from passing an effect on has a conflict" with scenarios {
+  allocation = each("", pro_rata)
   with_server(() => {
-    group = example_group.replace(`"amount": 700000`, `"amount": 700000, "max_change": 2`)
+    group = "\{{allocation}{example_group[1..]}".replace(
+      `"amount": 700000`,
+      `"amount": 700000, "max_change": 2`,
+    )
     expect summary(set_up_firm().ann.client.post("/analyses", group))
       == `shop: hub>shop -20000.00, {"company":"hub","obstacle":"opposing_targets","partners":["shop"],"limited":["factory"]}`
   })
 }
-
-const pro_rata = `"allocation":"pro_rata",`
 
 test "two suppliers share an adjustment in proportion" with scenarios {
   with_server(() => {
@@ -1025,6 +1030,15 @@ test "three trades do together what none can do alone" with scenarios {
     group = trading_group(three_suppliers, pro_rata, 20_400_000)
     expect summary(set_up_firm().ann.client.post("/analyses", group))
       == "d: p1>d -333333.34, d: p2>d -333333.33, d: p3>d -333333.33"
+  })
+}
+
+test "limits that stop the trades together leave a conflict, and no partial adjustment"
+    with scenarios {
+  with_server(() => {
+    group = trading_group(three_suppliers, `"allocation":"pro_rata","max_change":30,`, 20_400_000)
+    expect summary(set_up_firm().ann.client.post("/analyses", group))
+      == stuck("price_limits", `["p1","p2","p3"]`)
   })
 }
 

@@ -319,6 +319,10 @@ fn as_judged(ledger: Ledger, trade: Trade) -> Trade {
   if trade.limits is none { trade } else { ledger.repriced(trade) }
 }
 
+fn works_without_limits(ledger: Ledger, company: Size, trade: Trade) -> Bool {
+  ledger.quote(company, as_judged(ledger, trade).without_limits()) is not none
+}
+
 fn Network.workable_partners(self, ledger: Ledger, company: Size) -> List<Size> {
   claim are_workable_partners(result, ledger, company, @all)
 
@@ -356,17 +360,17 @@ fn Network.limited_partners(self, company: Size) -> List<Size> {
 }
 
 fn Network.conflict_of(self, ledger: Ledger, company: Size) -> Conflict {
-  claim result.company == company and result.is_true_of(ledger, @all)
+  claim result.company == company and result.is_true_of(ledger, @all, @allocation)
 
-  own = @trades[company]
+  own = @submitted[company]
   partners = @workable_partners(ledger, company)
   obstacle: Obstacle = if own.is_empty() {
     :no_internal_sales
   } else if not partners.is_empty() {
     :opposing_targets
-  } else if own.any(
-    it => ledger.quote(company, as_judged(ledger, it).without_limits()) is not none
-  ) {
+  } else if own.any(it => works_without_limits(ledger, company, it)) {
+    :price_limits
+  } else if @allocation is :pro_rata and sharing.is_stopped_by_limits(ledger, company, own) {
     :price_limits
   } else {
     :no_workable_price
@@ -381,7 +385,7 @@ fn Network.conflicts(self, ledger: Ledger) -> List<Conflict> {
   }
 
   claim every it in result {
-    it.company < ledger.books.size and it.is_true_of(ledger, @all)
+    it.company < ledger.books.size and it.is_true_of(ledger, @all, @allocation)
   }
 
   var conflicts = List<Conflict>()
@@ -403,7 +407,7 @@ pub fn settle(
   allocation: Allocation = :largest,
 ) -> Outcome {
   claim result.ledger.opening == opening and result.ledger.ranges == ranges
-  claim result.settles(trades)
+  claim result.settles(trades, allocation)
 
   var ledger = Ledger(opening, ranges)
   movable = trades.filter(it => not it.is_fixed())

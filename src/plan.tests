@@ -134,6 +134,18 @@ fn sellers_obstacle(costs: Amount) -> Obstacle {
   outcome.conflicts[0].obstacle
 }
 
+test "limits aren't blamed if all the trades together could reach the median within them" {
+  // Company 1 needs 30 off its costs. It may only use the principal, as company 2 is behind it.
+  opening = [Money(800), 990, 960].map(costs => Books { revenue: 1000, costs })
+  limits = Limits { size: 20, lowest: 2, highest: 38 }
+  trades = [
+    Trade { seller: 0, buyer: 1, amount: 20, limits },
+    Trade { seller: 2, buyer: 1, amount: 15 },
+  ]
+  expect settle(opening, [none, some(target), some(target)], trades, :pro_rata).conflicts
+    == [Conflict { company: 1, obstacle: :no_workable_price, partners: [], limited: [0] }]
+}
+
 test "a conflict judges a limited trade from the price that it has now" {
   // The seller would need prices of 530, 530.01 and 450.
   expect sellers_obstacle(1084.80) == :opposing_targets
@@ -421,6 +433,36 @@ fn model_plan(case: Case) -> Model {
   model.with_room_used()
 }
 
+// Whether the company could get from where it ends to its median, by these trades together.
+fn Model.could_share(self, company: Int, trades: [Trade]) -> Bool {
+  movable = trades.filter(it => size_of(it) > 0)
+  fresh = Model { case: Case { ..@case, trades: movable }, books: @books, made: [] }
+  fresh.shared(company, fresh.trades_of(company)) is not none
+}
+
+fn Model.obstacle(self, company: Int) -> Obstacle {
+  own = @case.trades.filter(it => it.seller == company or it.buyer == company)
+  if own.is_empty() { return :no_internal_sales }
+  now = own.map(trade => {
+    moved = @made.sum(it => if it.1 == trade { it.2 } else { 0 })
+    Trade { ..trade, amount: trade.amount + Money.units(moved) }
+  })
+
+  var is_limits = false
+  for at, submitted in own {
+    trade = if submitted.limits is none { submitted } else { now[at] }
+    change = @needed(company, company == trade.seller)
+    if is_allowed(trade, change) { return :opposing_targets }
+    if trade.amount.units + change > 0 { is_limits = true }
+  }
+
+  if @case.allocation is :pro_rata and not @could_share(company, now) {
+    if @could_share(company, now.map(it => Trade { ..it, limits: none })) { is_limits = true }
+  }
+
+  if is_limits { :price_limits } else { :no_workable_price }
+}
+
 fn Outcome.has_obstacle(self, obstacle: Obstacle) -> Bool {
   @conflicts.any(it => it.obstacle == obstacle)
 }
@@ -431,6 +473,7 @@ fn checked_against_model(case: Case) -> Outcome {
   expect outcome.ledger.adjustments.map(it => (Int(it.company), it.trade, it.change.units))
     == model.made
   expect outcome.ledger.books == model.books
+  for it in outcome.conflicts { expect it.obstacle == model.obstacle(it.company) }
   outcome
 }
 

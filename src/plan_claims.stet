@@ -4,7 +4,7 @@ part of plan
 // Only the given trades are adjusted, effects are passed along to the principals, and just those
 // who end out of range have a conflict, which is true and which no trade could clear. The claims on
 // Ledger hold too.
-pub spec fn Outcome.settles(self, trades: [Trade]) -> Bool {
+pub spec fn Outcome.settles(self, trades: [Trade], allocation: Allocation) -> Bool {
   movable = trades.filter(it => not it.is_fixed())
   adjusts_only(@ledger, trades)
     and any order: List<Size> {
@@ -14,7 +14,7 @@ pub spec fn Outcome.settles(self, trades: [Trade]) -> Bool {
       @conflicts.any(it => it.company == company) == @ledger.is_out_of_range(company)
     }
     and every it in @conflicts {
-      it.company < @ledger.books.size and it.is_true_of(@ledger, trades)
+      it.company < @ledger.books.size and it.is_true_of(@ledger, trades, allocation)
     }
     and every it in trades {
       is_blocked(@ledger, it.seller, as_judged(@ledger, it))
@@ -27,13 +27,13 @@ spec fn adjusts_only(ledger: Ledger, trades: [Trade]) -> Bool {
 }
 
 // The partners are those with whom there's a workable price, and the obstacle follows from that.
-spec fn Conflict.is_true_of(self, ledger: Ledger, trades: [Trade]) -> Bool {
+spec fn Conflict.is_true_of(self, ledger: Ledger, trades: [Trade], allocation: Allocation) -> Bool {
   are_workable_partners(@partners, ledger, @company, trades)
     and are_limited_partners(@limited, @company, trades)
     and (@obstacle is :no_internal_sales) == (every it in trades { not it.has(@company) })
     and (@obstacle is :opposing_targets) == (@partners.size > 0)
     and (@obstacle is :price_limits)
-      == (@partners.size == 0 and would_work_without_limits(ledger, @company, trades))
+      == (@partners.size == 0 and would_work_without_limits(ledger, @company, trades, allocation))
 }
 
 spec fn are_workable_partners(
@@ -69,10 +69,17 @@ spec fn are_limited_partners(partners: [Size], company: Size, trades: [Trade]) -
     and every at in 1..partners.size { partners[at - 1] < partners[at] }
 }
 
-spec fn would_work_without_limits(ledger: Ledger, company: Size, trades: [Trade]) -> Bool {
+spec fn would_work_without_limits(
+  ledger: Ledger,
+  company: Size,
+  trades: [Trade],
+  allocation: Allocation,
+) -> Bool {
   any it in trades {
     it.has(company) and ledger.has_workable_price(company, as_judged(ledger, it).without_limits())
   }
+    or (allocation is :pro_rata
+      and sharing.is_stopped_by_limits(ledger, company, trades.filter(it => it.has(company))))
 }
 
 // If the company is out of range, there's a reason why this trade can't bring it to its median.

@@ -112,7 +112,7 @@ pub fn analyze(state: State, group: Group) -> Report {
   // What the reader sees is a ledger that has been settled, so all that's proved of one applies.
   claim if succeeds {
     any outcome: Outcome {
-      outcome.settles(group.trades()) and result.shows(outcome, group)
+      outcome.settles(group.trades(), group.allocation) and result.shows(outcome, group)
     }
   }
 

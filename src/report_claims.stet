@@ -145,7 +145,7 @@ proof fn figures_are_explained(report: Report, outcome: Outcome, group: Group) {
 
 proof fn prices_were_submitted(report: Report, outcome: Outcome, group: Group, trades: [Trade]) {
   require report.shows(outcome, group),
-    outcome.settles(trades),
+    outcome.settles(trades, group.allocation),
     every it in trades { group.is_trade(it) }
   claim report.adjusts_submitted_sales(group)
   claim report.keeps_prices_within_limits(group)
@@ -157,6 +157,8 @@ proof fn triggers_were_outliers(report: Report, outcome: Outcome, group: Group) 
 }
 
 proof fn outliers_are_named(report: Report, outcome: Outcome, group: Group, trades: [Trade]) {
-  require report.shows(outcome, group), outcome.settles(trades), group.has_distinct_ids()
+  require report.shows(outcome, group),
+    outcome.settles(trades, group.allocation),
+    group.has_distinct_ids()
   claim report.names_every_outlier()
 }

@@ -65,6 +65,14 @@ fn moves_to_median(ledger: Ledger, company: Size, trades: [Trade]) -> Moves? {
   none
 }
 
+// Whether all the company's trades together could take it from where it is to its median, but for
+// their limits.
+pub fn is_stopped_by_limits(ledger: Ledger, company: Size, own: [Trade]) -> Bool {
+  trades = own.map(it => ledger.repriced(it))
+  moves_to_median(ledger, company, trades) is none
+    and moves_to_median(ledger, company, trades.map(it => it.without_limits())) is not none
+}
+
 // Shares a side's move among its trades, and lists the largest trade first.
 fn share_out(ledger: Ledger, company: Size, side: [Trade], move: Int) -> List<Adjustment> {
   parts = side.map(it => Part { size: it.size().units, room: room(ledger, company, it, move > 0) })
