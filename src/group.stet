@@ -1,6 +1,6 @@
 // What an analyst submits, and the checks that its accounts and its sales agree.
 import json { Json }
-import ./ledger { Limits, Trade }
+import ./ledger { Limits, Trade, are_distinct }
 import ./money { Amount, Books, Money, Percent, max_amount, whole }
 import ./refusals { misfit }
 import ./sharing { Allocation }
@@ -192,6 +192,8 @@ pub fn Group.trades(self) -> List<Trade> {
   claim if succeeds {
     every trade in result { @is_trade(trade) }
   }
+
+  claim if succeeds { are_distinct(result) }
 
   // No sale is left out.
   claim if succeeds {

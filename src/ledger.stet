@@ -19,6 +19,15 @@ pub data Trade { seller: Size, buyer: Size, amount: Amount, limits: Limits? = no
   where seller != buyer and amount > 0,
     limits is not some(it) or 0 < it.lowest <= amount <= (it.highest else amount)
 
+pub spec fn Trade.is_between(self, pair: (Size, Size)) -> Bool {
+  @seller == pair.0 and @buyer == pair.1
+}
+
+// There's at most one from any seller to any buyer.
+pub spec fn are_distinct(trades: [Trade]) -> Bool {
+  every pair: (Size, Size) { trades.count(it => it.is_between(pair)) <= 1 }
+}
+
 // What trades are compared by.
 pub fn Trade.size(self) -> Amount { @limits?.size else @amount }
 
@@ -145,11 +154,7 @@ pub spec fn costs_from_others(all: [Adjustment], company: Int) -> Int {
 }
 
 pub spec fn changes_each_price_once(all: [Adjustment]) -> Bool {
-  every seller: Size {
-    every buyer: Size {
-      all.count(it => it.trade.seller == seller and it.trade.buyer == buyer) <= 1
-    }
-  }
+  every pair: (Size, Size) { all.count(it => it.trade.is_between(pair)) <= 1 }
 }
 
 // A principal has no range. A company is settled once it has triggered an adjustment, and its books
@@ -355,6 +360,10 @@ pub fn Ledger.adjust_together(edit self, company: Size, entries: [Adjustment]) -
     @adjustments == old @adjustments + entries and not @is_out_of_range(company)
   } else {
     identical(self, old self)
+  }
+
+  claim every other, books in @books {
+    books == (old @books)[other] or any it in entries { it.trade.has(other) }
   }
 
   if not @is_outlier(company) or entries.any(it => @is_settled[it.trade.partner_of(company)]) {

@@ -8,7 +8,7 @@
 part plan_claims
 
 import json { Json }
-import ./ledger { Ledger, Trade }
+import ./ledger { Ledger, Trade, are_distinct }
 import ./money { Books }
 import ./range { Range }
 import ./sharing { Allocation }
@@ -20,7 +20,7 @@ type Network {
   allocation: Allocation,
   all: ProofOnly<List<Trade>>,
 }
-  claim @submitted.size == @trades.size
+  claim @submitted.size == @trades.size and are_distinct(@all)
   claim every company, own in @submitted { own == @all.filter(it => it.has(company)) }
   claim every company, own in @trades {
     every it in own { it.has(company) and @all.has(it) }
@@ -33,6 +33,7 @@ type Network {
   }
 
 fn Network.new(company_count: Size, trades: [Trade], allocation: Allocation) -> Network {
+  proved require are_distinct(trades)
   claim result.trades.size == company_count and result.all == trades
   claim result.allocation == allocation
 
@@ -406,6 +407,7 @@ pub fn settle(
   trades: [Trade],
   allocation: Allocation = :largest,
 ) -> Outcome {
+  proved require are_distinct(trades)
   claim result.ledger.opening == opening and result.ledger.ranges == ranges
   claim result.settles(trades, allocation)
 

@@ -2,7 +2,7 @@
 //
 // A side is a company's sales, or else its purchases.
 import json { Json }
-import ./ledger { Adjustment, Ledger, Trade, change_to_median }
+import ./ledger { Adjustment, Ledger, Trade, are_distinct, change_to_median }
 import ./money { Amount, Books, Money, max_amount }
 import ./split { Part, split }
 
@@ -33,16 +33,22 @@ fn side_of(company: Size, trades: [Trade], is_seller: Bool) -> List<Trade> {
   trades.filter(it => (company == it.seller) == is_seller)
 }
 
-// How far each side moves, in cents.
-data Moves { sales_first: Bool, first: Int, second: Int }
+// The side that has the largest trade moves first.
+fn sells_first(company: Size, trades: [Trade]) -> Bool {
+  trades.max_by(it => it.size()) is some(largest) and largest.seller == company
+}
 
-// The side that has the largest trade moves first, and the other only if that can move no further.
-// Returns none if they can't give the company its median together.
-fn moves_to_median(ledger: Ledger, company: Size, trades: [Trade]) -> Moves? {
+// The books that these trades together would leave the company with, or none if they can't give it
+// its median. The second side only moves if the first can move no further.
+fn books_at_median(ledger: Ledger, company: Size, trades: [Trade]) -> Books? {
+  claim if result is some(books) {
+    ledger.ranges.get(company) is some(some(range)) and range.is_at_median(books)
+  }
+
   range = try ledger.ranges[company]
-  sales_first = company == (try trades.max_by(it => it.size())).seller
-  var books = ledger.books[company], moved = [0, 0]
-  for at, is_seller in [sales_first, not sales_first] {
+  first = sells_first(company, trades)
+  var books = ledger.books[company]
+  for is_seller in [first, not first] {
     // With no such change, the side would have to rise by more than any amount.
     needed = change_to_median(range, books, is_seller)?.units else Int.max_value()
     rises = needed > 0
@@ -50,16 +56,9 @@ fn moves_to_median(ledger: Ledger, company: Size, trades: [Trade]) -> Moves? {
       side_of(company, trades, is_seller).sum(it => room(ledger, company, it, rises)),
       room_between(side_total(books, is_seller), 0, max_amount, rises),
     )
-    moved[at] = needed.clamp(-most, most)
-    if is_seller {
-      books.revenue += Money.units(moved[at])
-    } else {
-      books.costs += Money.units(moved[at])
-    }
-
-    if moved[at] == needed and range.is_at_median(books) {
-      return Moves { sales_first, first: moved[0], second: moved[1] }
-    }
+    change = Money.units(needed.clamp(-most, most))
+    if is_seller { books.revenue += change } else { books.costs += change }
+    if change.units == needed and range.is_at_median(books) { return books }
   }
 
   none
@@ -69,29 +68,56 @@ fn moves_to_median(ledger: Ledger, company: Size, trades: [Trade]) -> Moves? {
 // their limits.
 pub fn is_stopped_by_limits(ledger: Ledger, company: Size, own: [Trade]) -> Bool {
   trades = own.map(it => ledger.repriced(it))
-  moves_to_median(ledger, company, trades) is none
-    and moves_to_median(ledger, company, trades.map(it => it.without_limits())) is not none
+  books_at_median(ledger, company, trades) is none
+    and books_at_median(ledger, company, trades.map(it => it.without_limits())) is not none
 }
 
-// Shares a side's move among its trades, and lists the largest trade first.
-fn share_out(ledger: Ledger, company: Size, side: [Trade], move: Int) -> List<Adjustment> {
-  parts = side.map(it => Part { size: it.size().units, room: room(ledger, company, it, move > 0) })
-  cents = split(move.abs(), parts)
-  entries = List.filled_by(side.size, at => Adjustment {
-    company,
-    trade: side[at],
-    change: Money.units(if move > 0 { cents[at] } else { -cents[at] }),
-    before: ledger.books[company],
-  })
+// Shares a change of `total` cents among a side's trades, and lists the largest trade first.
+fn share_out(ledger: Ledger, company: Size, side: [Trade], total: Int) -> List<Adjustment> {
+  claim result.sum(it => it.change.units) == total
+  claim every it in result {
+    it.company == company
+      and it.before == ledger.books[company]
+      and side.has(it.trade)
+      and it.trade.may_change_by(it.change.units)
+  }
 
-  entries.filter(it => it.change != 0).sorted_by(it => -it.trade.size().units)
+  claim every pair: (Size, Size) {
+    result.count(it => it.trade.is_between(pair)) <= side.count(it => it.is_between(pair))
+  }
+
+  parts = side.map(it => Part { size: it.size().units, room: room(ledger, company, it, total > 0) })
+  cents = split(total.abs(), parts)
+  var entries = List<Adjustment>()
+  for at, trade in side {
+    if cents[at] == 0 { continue }
+    change = Money.units(if total > 0 { cents[at] } else { -cents[at] })
+    entries.push(Adjustment { company, trade, change, before: ledger.books[company] })
+  }
+
+  entries.sort_by(it => -it.trade.size().units)
+  entries
 }
 
 // Brings an outlier to its median by these trades together, which are in the order that they were
 // submitted, and aren't fixed. Returns false, and changes nothing, if they can't do that.
 pub fn share(edit ledger: Ledger, company: Size, trades: [Trade]) -> Bool {
-  Moves { sales_first, first, second } = moves_to_median(ledger, company, trades) else return false
-  entries = share_out(ledger, company, side_of(company, trades, sales_first), first)
-    + share_out(ledger, company, side_of(company, trades, not sales_first), second)
+  proved require are_distinct(trades) and every it in trades { it.has(company) }
+  claim ledger.follows(old ledger)
+  claim if result { not ledger.is_out_of_range(company) } else { identical(ledger, old ledger) }
+  claim every it in ledger.adjustments {
+    (old ledger).adjustments.has(it) or (it.company == company and trades.has(it.trade))
+  }
+
+  claim every other, books in ledger.books {
+    books == (old ledger).books[other] or any it in trades { it.has(other) }
+  }
+
+  before = ledger.books[company]
+  after = books_at_median(ledger, company, trades) else return false
+  (rise_in_sales, rise_in_purchases) = (after.revenue - before.revenue, after.costs - before.costs)
+  sales = share_out(ledger, company, side_of(company, trades, true), rise_in_sales.units)
+  purchases = share_out(ledger, company, side_of(company, trades, false), rise_in_purchases.units)
+  entries = if sells_first(company, trades) { sales + purchases } else { purchases + sales }
   ledger.adjust_together(company, entries)
 }
