@@ -117,14 +117,15 @@ pub spec fn Group.is_trade(self, trade: Trade) -> Bool {
     and trade.amount > 0
     and trade.amount.units
       == total_sold(@sales, @companies[trade.seller].id, @companies[trade.buyer].id)
-    and @are_limits_of(
-      @sales_between(@companies[trade.seller].id, @companies[trade.buyer].id),
-      trade.limits?.lowest,
-      trade.limits?.highest,
-    )
-    and trade.is_fixed()
-      == @sales_between(@companies[trade.seller].id, @companies[trade.buyer].id)
-        .all(it => @is_fixed(it))
+    and @has_own_limits(trade)
+}
+
+pub spec fn Group.has_own_limits(self, trade: Trade) -> Bool {
+  seller = @companies.get(trade.seller) else return false
+  buyer = @companies.get(trade.buyer) else return false
+  sales = @sales_between(seller.id, buyer.id)
+  @are_limits_of(sales, trade.limits?.lowest, trade.limits?.highest)
+    and trade.is_fixed() == sales.all(it => @is_fixed(it))
 }
 
 fn Group.positions(self) -> Map<Text, Size> {
@@ -183,6 +184,35 @@ fn Group.limits_of(self, sales: [Sale]) -> Limits? {
     lowest: max(lowest, 0.01),
     highest: if has_highest { min(highest, max_amount) } else { none },
   }
+}
+
+fn Group.with_limits(self, trades: [Trade]) -> List<Trade> {
+  claim result.size == trades.size
+  claim every at, it in result {
+    it.seller == trades[at].seller
+      and it.buyer == trades[at].buyer
+      and it.amount == trades[at].amount
+      and @has_own_limits(it)
+  }
+
+  by_ids = @sales.group_by(it => (Text(it.seller), Text(it.buyer)))
+  var limited = List<Trade>()
+  for at, trade in trades {
+    invariant limited.size == at
+    invariant every i, it in limited {
+      it.seller == trades[i].seller
+        and it.buyer == trades[i].buyer
+        and it.amount == trades[i].amount
+        and @has_own_limits(it)
+    }
+
+    (seller, buyer) = (@companies[trade.seller].id, @companies[trade.buyer].id)
+    sales = by_ids.get((Text(seller), Text(buyer))) else panic("a trade has a sale")
+    prove sales.size > 0 and identical(sales, @sales_between(seller, buyer))
+    limited.push(Trade { ..trade, limits: @limits_of(sales) })
+  }
+
+  limited
 }
 
 // Adds up the sales into one trade for each seller and buyer. Fails with 422 if they don't fit the
@@ -253,10 +283,26 @@ pub fn Group.trades(self) -> List<Trade> {
     totals.get_or_insert((seller, buyer), 0) += sale.amount
   }
 
-  by_ids = @sales.group_by(it => (Text(it.seller), Text(it.buyer)))
-  totals.map(((seller, buyer), amount) => {
-    ids = (Text(@companies[seller].id), Text(@companies[buyer].id))
-    sales = by_ids.get(ids) else panic("a trade has a sale")
-    Trade { seller, buyer, amount, limits: @limits_of(sales) }
-  })
+  trades = totals.map((pair, amount) => Trade { seller: pair.0, buyer: pair.1, amount })
+  prove every i in 0..trades.size {
+    every j in 0..i {
+      trades[i].seller != trades[j].seller or trades[i].buyer != trades[j].buyer
+    }
+  }
+
+  limited = @with_limits(trades)
+  proof differ_in_pairs(limited)
+  limited
+}
+
+proof fn differ_in_pairs(trades: [Trade]) {
+  require every i in 0..trades.size {
+    every j in 0..i {
+      trades[i].seller != trades[j].seller or trades[i].buyer != trades[j].buyer
+    }
+  }
+
+  claim are_distinct(trades)
+
+  if trades.size > 0 { differ_in_pairs(trades[..trades.size - 1]) }
 }

@@ -313,6 +313,12 @@ pub fn Ledger.adjust(edit self, company: Size, trade: Trade) -> Bool {
   }
 
   quote = @quote(company, trade) else return false
+  prove every it in @adjustments { not trade.has(it.company) }
+  prove revenue_from_others(@adjustments, company)
+    == @adjustments.sum(it => it.added_revenue(company))
+  prove costs_from_others(@adjustments, company) == @adjustments.sum(it => it.added_costs(company))
+  prove @ranges[company] is some(range)
+    and range.is_at_median(if company == trade.seller { quote.seller } else { quote.buyer })
   @adjustments.push(Adjustment { company, trade, change: quote.change, before: @books[company] })
   @books[trade.seller] = quote.seller
   @books[trade.buyer] = quote.buyer
@@ -370,8 +376,49 @@ pub fn Ledger.adjust_together(edit self, company: Size, entries: [Adjustment]) -
     return false
   }
 
+  spec earlier = @adjustments
+  prove not @is_settled[company] and entries.size > 0
+  prove every it in earlier {
+    it.company != company and every new in entries { not new.trade.has(it.company) }
+  }
+
+  prove revenue_from_others(earlier, company) == earlier.sum(it => it.added_revenue(company))
+  prove costs_from_others(earlier, company) == earlier.sum(it => it.added_costs(company))
   post(edit @books, entries)
+  prove @ranges[company] is some(range) and range.is_at_median(@books[company])
+  prove every it in earlier {
+    is_justified(
+      it,
+      @ranges[it.company],
+      @opening[it.company],
+      @books[it.company],
+      earlier + entries,
+    )
+  } by {
+    leave_alone(earlier, entries, it.company)
+    prove @books[it.company] == (old @books)[it.company]
+  }
+
+  prove every it in entries {
+    is_justified(
+      it,
+      @ranges[it.company],
+      @opening[it.company],
+      @books[it.company],
+      earlier + entries,
+    )
+  } by {
+    leave_alone(earlier, entries, company)
+  }
+
   @adjustments.extend(entries)
   @is_settled[company] = true
   true
+}
+
+// A company's own entries, and those that don't touch it, add nothing to the effects of others.
+proof fn leave_alone(earlier: [Adjustment], entries: [Adjustment], company: Size) {
+  require every it in entries { it.company == company or not it.trade.has(company) }
+  claim revenue_from_others(earlier + entries, company) == revenue_from_others(earlier, company)
+  claim costs_from_others(earlier + entries, company) == costs_from_others(earlier, company)
 }

@@ -353,14 +353,26 @@ fn Network.workable_partners(self, ledger: Ledger, company: Size) -> List<Size> 
 fn Network.limited_partners(self, company: Size) -> List<Size> {
   claim are_limited_partners(result, company, @all)
 
-  var partners =
-    @trades[company].filter(it => it.limits is not none).map(it => it.partner_of(company))
+  var partners = List<Size>()
+  for at, trade in @trades[company] {
+    invariant every it in @trades[company][..at] {
+      if it.limits is not none { partners.has(it.partner_of(company)) }
+    }
+
+    invariant every partner in partners {
+      any it in @trades[company] { it.partner_of(company) == partner and it.limits is not none }
+    }
+
+    if trade.limits is not none { partners.push(trade.partner_of(company)) }
+  }
+
   partners.sort()
   partners.dedup()
   partners
 }
 
 fn Network.conflict_of(self, ledger: Ledger, company: Size) -> Conflict {
+  require company < ledger.books.size
   claim result.company == company and result.is_true_of(ledger, @all, @allocation)
 
   own = @submitted[company]
@@ -416,6 +428,8 @@ pub fn settle(
   network = Network(opening.size, movable, allocation)
   companies = List.filled_by(opening.size, i => Size(i))
   near_principals = network.outward_from(companies.filter(it => ranges[it] is none))
+  prove principals(ledger) == companies.filter(it => ranges[it] is none)
+  prove is_line_up(near_principals, principals(ledger), movable)
   detours = network.useful_detours(ledger, near_principals)
   network.adjust_inward(edit ledger, near_principals, detours)
   spec passed_along = ledger
@@ -427,6 +441,7 @@ pub fn settle(
     chance_is_kept(passed_along, ledger, it, near_principals[..at], movable)
   }
 
+  prove principals(ledger) == principals(passed_along)
   prove is_line_up(near_principals, principals(ledger), movable)
     and has_passed_along(ledger, near_principals, movable)
 

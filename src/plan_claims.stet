@@ -75,11 +75,13 @@ spec fn would_work_without_limits(
   trades: [Trade],
   allocation: Allocation,
 ) -> Bool {
+  own = trades.filter(it => it.has(company))
   any it in trades {
     it.has(company) and ledger.has_workable_price(company, as_judged(ledger, it).without_limits())
   }
     or (allocation is :pro_rata
-      and sharing.is_stopped_by_limits(ledger, company, trades.filter(it => it.has(company))))
+      and own.size <= Size.max_items()
+      and sharing.is_stopped_by_limits(ledger, company, own))
 }
 
 // If the company is out of range, there's a reason why this trade can't bring it to its median.

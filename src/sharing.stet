@@ -2,7 +2,9 @@
 //
 // A side is a company's sales, or else its purchases.
 import json { Json }
-import ./ledger { Adjustment, Ledger, Trade, are_distinct, change_to_median }
+import ./ledger {
+  Adjustment, Ledger, Trade, are_distinct, change_to_median, changes_each_price_once,
+}
 import ./money { Amount, Books, Money, max_amount }
 import ./split { Part, split }
 
@@ -20,6 +22,10 @@ fn room_between(amount: Amount, lowest: Amount, highest: Amount, rises: Bool) ->
 
 // How many cents the price can move, within its own limits and those on the partner's amounts.
 fn room(ledger: Ledger, company: Size, trade: Trade, rises: Bool) -> Int {
+  claim every cents in 1..=result {
+    trade.may_change_by(if rises { cents } else { -cents })
+  }
+
   if trade.is_fixed() { return 0 }
   (lowest, highest) = (trade.limits?.lowest else 0.01, trade.limits?.highest else max_amount)
   partners_total = side_total(ledger.books[trade.partner_of(company)], company != trade.seller)
@@ -72,16 +78,17 @@ pub fn is_stopped_by_limits(ledger: Ledger, company: Size, own: [Trade]) -> Bool
     and books_at_median(ledger, company, trades.map(it => it.without_limits())) is not none
 }
 
+spec fn is_entry_for(it: Adjustment, ledger: Ledger, company: Size, side: [Trade]) -> Bool {
+  it.company == company
+    and ledger.books.get(company) == it.before
+    and side.has(it.trade)
+    and it.trade.may_change_by(it.change.units)
+}
+
 // Shares a change of `total` cents among a side's trades, and lists the largest trade first.
 fn share_out(ledger: Ledger, company: Size, side: [Trade], total: Int) -> List<Adjustment> {
   claim result.sum(it => it.change.units) == total
-  claim every it in result {
-    it.company == company
-      and it.before == ledger.books[company]
-      and side.has(it.trade)
-      and it.trade.may_change_by(it.change.units)
-  }
-
+  claim every it in result { is_entry_for(it, ledger, company, side) }
   claim every pair: (Size, Size) {
     result.count(it => it.trade.is_between(pair)) <= side.count(it => it.is_between(pair))
   }
@@ -90,6 +97,13 @@ fn share_out(ledger: Ledger, company: Size, side: [Trade], total: Int) -> List<A
   cents = split(total.abs(), parts)
   var entries = List<Adjustment>()
   for at, trade in side {
+    invariant entries.sum(it => it.change.units)
+      == if total > 0 { cents[..at].sum() } else { -cents[..at].sum() }
+    invariant every it in entries { is_entry_for(it, ledger, company, side) }
+    invariant every pair: (Size, Size) {
+      entries.count(it => it.trade.is_between(pair)) <= side[..at].count(it => it.is_between(pair))
+    }
+
     if cents[at] == 0 { continue }
     change = Money.units(if total > 0 { cents[at] } else { -cents[at] })
     entries.push(Adjustment { company, trade, change, before: ledger.books[company] })
@@ -118,6 +132,68 @@ pub fn share(edit ledger: Ledger, company: Size, trades: [Trade]) -> Bool {
   (rise_in_sales, rise_in_purchases) = (after.revenue - before.revenue, after.costs - before.costs)
   sales = share_out(ledger, company, side_of(company, trades, true), rise_in_sales.units)
   purchases = share_out(ledger, company, side_of(company, trades, false), rise_in_purchases.units)
+  prove every it in sales {
+    is_entry_for(it, ledger, company, trades) and it.trade.seller == company
+  }
+
+  prove every it in purchases {
+    is_entry_for(it, ledger, company, trades) and it.trade.buyer == company
+  }
+
+  prove every pair: (Size, Size) {
+    sales.count(it => it.trade.is_between(pair)) + purchases.count(it => it.trade.is_between(pair))
+      <= 1
+  } by {
+    sides_add_up(company, trades, pair)
+  }
+
+  proof sides_are_shares(ledger, company, trades, sales, purchases, after)
   entries = if sells_first(company, trades) { sales + purchases } else { purchases + sales }
+  prove every it in entries { it.company == company and trades.has(it.trade) }
   ledger.adjust_together(company, entries)
+}
+
+// The rest only helps the proofs.
+proof fn sides_are_shares(
+  ledger: Ledger,
+  company: Size,
+  trades: [Trade],
+  sales: [Adjustment],
+  purchases: [Adjustment],
+  after: Books,
+) {
+  require ledger.ranges.get(company) is some(some(range)) and range.is_at_median(after)
+  require every it in sales {
+    is_entry_for(it, ledger, company, trades) and it.trade.seller == company
+  }
+
+  require every it in purchases {
+    is_entry_for(it, ledger, company, trades) and it.trade.buyer == company
+  }
+
+  require after.revenue.units
+    == ledger.books[company].revenue.units + sales.sum(it => it.change.units)
+  require after.costs.units
+    == ledger.books[company].costs.units + purchases.sum(it => it.change.units)
+  require every pair: (Size, Size) {
+    sales.count(it => it.trade.is_between(pair)) + purchases.count(it => it.trade.is_between(pair))
+      <= 1
+  }
+
+  claim ledger.are_shares(company, sales + purchases)
+  claim ledger.are_shares(company, purchases + sales)
+
+  prove sales.sum(it => it.added_revenue(company)) == sales.sum(it => it.change.units)
+  prove sales.sum(it => it.added_costs(company)) == 0
+  prove purchases.sum(it => it.added_revenue(company)) == 0
+  prove purchases.sum(it => it.added_costs(company)) == purchases.sum(it => it.change.units)
+  prove changes_each_price_once(sales + purchases) and changes_each_price_once(purchases + sales)
+}
+
+proof fn sides_add_up(company: Size, trades: [Trade], pair: (Size, Size)) {
+  claim trades.filter(it => (company == it.seller) == true).count(it => it.is_between(pair))
+      + trades.filter(it => (company == it.seller) == false).count(it => it.is_between(pair))
+    == trades.count(it => it.is_between(pair))
+
+  if trades.size > 0 { sides_add_up(company, trades[..trades.size - 1], pair) }
 }

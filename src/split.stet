@@ -16,9 +16,22 @@ pub fn split(total: Int, parts: [Part]) -> List<Int> {
   var shares = List.filled(parts.size, 0), weights = parts.map(it => it.size)
   var left = total, weight = weights.sum()
   loop {
+    invariant are_stopped_or_open(parts, shares, weights)
+    invariant left == total - shares.sum() >= 0 and weight == weights.sum()
+
     weight_before = weight
     for at, part in parts {
+      invariant are_stopped_or_open(parts, shares, weights)
+      invariant left == total - shares.sum() >= 0 and weight == weights.sum() <= weight_before
+      invariant if weight == weight_before {
+        every i in 0..at {
+          weights[i] == 0 or left * weights[i] < parts[i].room * weight
+        }
+      }
+
       if weights[at] > 0 and i128(left) * part.size >= i128(part.room) * weight {
+        prove part.size <= weight
+        prove part.room <= left
         (shares[at], weights[at]) = (part.room, 0)
         left -= part.room
         weight -= part.size
@@ -28,7 +41,27 @@ pub fn split(total: Int, parts: [Part]) -> List<Int> {
     if weight == weight_before { break }
   }
 
+  prove if weight == 0 { shares == parts.map(it => it.room) }
   if weight == 0 { return shares }
   rest = decimal.split_by_weights(left, weights) else panic("some part has weight")
-  List.filled_by(parts.size, at => shares[at] + rest[at])
+  prove every at, it in parts {
+    0 <= rest[at] <= (if weights[at] == 0 { 0 } else { it.room })
+  }
+
+  for at, more in rest {
+    invariant shares.size == parts.size and shares.sum() == total - left + rest[..at].sum()
+    invariant every i, it in parts {
+      0 <= shares[i] <= it.room and (i < at or shares[i] + rest[i] <= it.room)
+    }
+
+    shares[at] += more
+  }
+
+  shares
+}
+
+spec fn are_stopped_or_open(parts: [Part], shares: [Int], weights: [Int]) -> Bool {
+  shares.size == weights.size == parts.size and every at, it in parts {
+    (shares[at] == it.room and weights[at] == 0) or (shares[at] == 0 and weights[at] == it.size)
+  }
 }
