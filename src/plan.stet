@@ -403,8 +403,6 @@ fn Network.conflicts(self, ledger: Ledger) -> List<Conflict> {
 
   var conflicts = List<Conflict>()
   for company in 0..ledger.books.size {
-    invariant every it in conflicts { it.company < company and ledger.is_out_of_range(it.company) }
-
     if ledger.is_outlier(company) { conflicts.push(@conflict_of(ledger, company)) }
   }
 

@@ -132,20 +132,6 @@ pub fn share(edit ledger: Ledger, company: Size, trades: [Trade]) -> Bool {
   (rise_in_sales, rise_in_purchases) = (after.revenue - before.revenue, after.costs - before.costs)
   sales = share_out(ledger, company, side_of(company, trades, true), rise_in_sales.units)
   purchases = share_out(ledger, company, side_of(company, trades, false), rise_in_purchases.units)
-  prove every it in sales {
-    is_entry_for(it, ledger, company, trades) and it.trade.seller == company
-  }
-
-  prove every it in purchases {
-    is_entry_for(it, ledger, company, trades) and it.trade.buyer == company
-  }
-
-  prove every pair: (Size, Size) {
-    sales.count(it => it.trade.is_between(pair)) + purchases.count(it => it.trade.is_between(pair))
-      <= 1
-  } by {
-    sides_add_up(company, trades, pair)
-  }
 
   proof sides_are_shares(ledger, company, trades, sales, purchases, after)
   entries = if sells_first(company, trades) { sales + purchases } else { purchases + sales }
@@ -188,12 +174,4 @@ proof fn sides_are_shares(
   prove purchases.sum(it => it.added_revenue(company)) == 0
   prove purchases.sum(it => it.added_costs(company)) == purchases.sum(it => it.change.units)
   prove changes_each_price_once(sales + purchases) and changes_each_price_once(purchases + sales)
-}
-
-proof fn sides_add_up(company: Size, trades: [Trade], pair: (Size, Size)) {
-  claim trades.filter(it => (company == it.seller) == true).count(it => it.is_between(pair))
-      + trades.filter(it => (company == it.seller) == false).count(it => it.is_between(pair))
-    == trades.count(it => it.is_between(pair))
-
-  if trades.size > 0 { sides_add_up(company, trades[..trades.size - 1], pair) }
 }

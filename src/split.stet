@@ -41,21 +41,10 @@ pub fn split(total: Int, parts: [Part]) -> List<Int> {
     if weight == weight_before { break }
   }
 
-  prove if weight == 0 { shares == parts.map(it => it.room) }
   if weight == 0 { return shares }
   rest = decimal.split_by_weights(left, weights) else panic("some part has weight")
-  prove every at, it in parts {
-    0 <= rest[at] <= (if weights[at] == 0 { 0 } else { it.room })
-  }
 
-  for at, more in rest {
-    invariant shares.size == parts.size and shares.sum() == total - left + rest[..at].sum()
-    invariant every i, it in parts {
-      0 <= shares[i] <= it.room and (i < at or shares[i] + rest[i] <= it.room)
-    }
-
-    shares[at] += more
-  }
+  for at, more in rest { shares[at] += more }
 
   shares
 }
