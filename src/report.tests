@@ -1,8 +1,11 @@
 import error
+import random
 import ./comparable { Comparable, YearAccounts }
-import ./group { Company, Sale }
+import ./group { Company, MaxChange, Sale }
 import ./method { Method }
+import ./money { Percent }
 import ./screens { Exclusion, RuleSet }
+import ./sharing { Allocation }
 
 // In 2026 the firms' margins are 1% to 5%, and in 2025 they're two points higher. The rule set
 // "all" gives 2% to 4% in Germany, 1.5% to 4.5% in France, and 3% to 5% in the US, which pools both
@@ -139,4 +142,67 @@ test "a report's adjustments explain its figures" (
     expect it.price_before == sold.sum(sale => Money.units(sale.amount.units))
       and it.price_after > 0
   }
+}
+
+fn draw_limit(edit rng: random.Rng) -> MaxChange? {
+  units = [0, 1, 33_333, 250_000, 1_000_000, 10_000_000].get(rng.below(10))
+  MaxChange.of(Percent.units(try units))
+}
+
+// Five companies whose amounts are a few dollars, or else close to the limit on amounts.
+fn draw_group(seed: u64, allocation: Allocation) -> Group {
+  var rng = random.new(seed), sales = List<Sale>()
+  most = [1_000, 999_999_999_999_999][rng.below(2)]
+  companies = List.filled_by(5, at => Company {
+    ..if rng.below(4) == 0 {
+      Company { ..principal, id: "c{at}" }
+    } else {
+      tested("c{at}", "DE", 0)
+    },
+    revenue: Money.units(most - rng.below(most / 8)),
+    costs: Money.units(most - rng.below(most / 8)),
+  })
+
+  for _ in 0..12 {
+    (seller, buyer) = (rng.below(5), rng.below(5))
+    amount = Money.units(1 + rng.below(most / 14))
+    max_change = draw_limit(edit rng)
+    if seller != buyer {
+      sales.push(Sale { seller: "c{seller}", buyer: "c{buyer}", amount, max_change })
+    }
+  }
+
+  Group { name: "Acme", year: 2026, companies, sales, max_change: draw_limit(edit rng), allocation }
+}
+
+// This reads only the submission and the report, as the other party to a contract would.
+test "no price moves further than its sales allow, and each outlier that moves one ends at 3%" {
+  (state, allocation) = (reference_data(), each(Allocation.all))
+  var checked = 0
+  for seed in 0..1_500 {
+    group = draw_group(u64(seed), allocation)
+    report = analyze(state, group)
+    expect report.companies.sum(it => it.after.profit) == report.total_profit_before
+    for it in report.adjustments {
+      sold = group.sales.filter(sale => sale.seller == it.seller and sale.buyer == it.buyer)
+      allowed = sold.sum(sale => {
+        amount = i128(sale.amount.units)
+        leeway = match sale.max_change else group.max_change {
+          some(percent) => amount * percent.units / 1_000_000
+          none => amount << 64
+        }
+
+        if it.change < 0 { min(leeway, amount) } else { leeway }
+      })
+
+      expect 0 < it.change.units.abs() <= allowed and it.price_after > 0
+      expect Set.of(it.follows).size == it.follows.size and not it.follows.has(it.triggered_by)
+      expect it.margin_when_tested is some(margin) and not 2 <= margin <= 4
+      after = report.companies.first_where(company => company.id == it.triggered_by)?.after
+      expect after is some(end) and (100 * end.profit.units - 3 * end.revenue.units).abs() < 100
+      checked += 1
+    }
+  }
+
+  expect checked > 1_000
 }

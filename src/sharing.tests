@@ -1,4 +1,5 @@
 import ./ledger { Limits }
+import ./money { Margin }
 import ./range { Range }
 
 const target = Range { lower: 2, median: 4, upper: 6 }
@@ -72,4 +73,25 @@ test "purchases do the rest if a cent of sales steps over the median" {
 
 test "a company that's within its range shares nothing" {
   expect shared(Books { revenue: 1000, costs: 980 }, [buys(1, 300), buys(2, 100)]) == ""
+}
+
+test "whatever the median and the amounts, sharing reaches the median or changes nothing" (
+  median: Margin,
+  outside: [Books; 3],
+  amounts: [Amount; 4],
+) {
+  prices = amounts.map(it => Money.units(it.units / 4 + 1))
+  trades = [buys(1, prices[0]), sells(1, prices[1]), buys(2, prices[2]), sells(2, prices[3])]
+  opening = List.filled_by(3, at => Books {
+    revenue: max(outside[at].revenue, trades.filter(it => it.seller == at).sum(it => it.amount)),
+    costs: max(outside[at].costs, trades.filter(it => it.buyer == at).sum(it => it.amount)),
+  })
+
+  range = Range { lower: median, median, upper: median }
+  var ledger = Ledger(opening, [some(range), none, none])
+  if share(edit ledger, 0, trades) {
+    expect range.is_at_median(ledger.books[0])
+  } else {
+    expect ledger.books == opening
+  }
 }

@@ -101,6 +101,20 @@ def largest_group():
     return {"name": "Largest", "year": 2026, "companies": companies, "sales": sales}
 
 
+def with_shared_limits(group):
+    """Some trades are too tight to take their share, so the excess is shared again."""
+    sales = [dict(sale, max_change=rng.randrange(300_000) / 10_000) for sale in group["sales"]]
+    return dict(group, allocation="pro_rata", sales=sales)
+
+
+def check_limits(group, report):
+    limits = {(sale["seller"], sale["buyer"]): sale["max_change"] for sale in group["sales"]}
+    assert len(report["adjustments"]) > COMPANIES
+    for it in report["adjustments"]:
+        limit = Decimal(str(limits.pop((it["seller"], it["buyer"]))))
+        assert 0 < abs(it["change"]) <= it["price_before"] * limit / 100
+
+
 def check(group, report):
     total = sum(company["revenue"] - company["costs"] for company in group["companies"])
     assert sum(company["after"]["profit"] for company in report["companies"]) == total
@@ -123,6 +137,10 @@ try:
     analysis = call("POST", "/analyses", 201, group, key="largest")
     check(group, analysis["report"])
     assert call("POST", "/analyses", 201, group, key="largest") == analysis
+    limited = with_shared_limits(group)
+    report = call("POST", "/analyses", 201, limited)["report"]
+    check(limited, report)
+    check_limits(limited, report)
     group["companies"][-1]["rule_set"] = f"r{SEARCHES}"
     assert call("POST", "/analyses", 422, group)["error"] == "too_many_searches"
 
