@@ -41,6 +41,21 @@ The range is 2.5% to 4%, with a median of 3%. The shop earns 1%, so the price th
 cut by 20,000. That pushes the hub below its range, so the price that the hub pays the factory is cut
 by 19,400.
 
+    api /analyses --json @example/shared-group.json
+
+That group limits its prices, and shares an adjustment among trades:
+
+    "allocation": "pro_rata",
+    "max_change": 20,
+    "sales": [
+      {"seller": "mill", "buyer": "depot", "amount": 8000000, "max_change": 5},
+      {"seller": "works", "buyer": "depot", "amount": 7900000}
+    ]
+
+The depot needs 1,600,000 off its costs. The mill's share would be about half, but stops at 5% of its
+price, which is 400,000. The works' price is cut by the other 1,200,000, within the group's 20%. Without
+`pro_rata` neither trade could take it all, and the depot would get the conflict `price_limits`.
+
 ## Routes
 
 | Route | Who | What |
@@ -88,16 +103,39 @@ Activities and countries aren't checked.
 **A group's companies** each have a `rule_set` to be tested by, or else `"principal": true`. A
 principal isn't tested, and keeps what profit is left. Revenue and costs include internal trade.
 
+**A sale's `max_change`** is how far its price may rise or fall, as a percentage of its amount from 0
+to 1,000, rounded down to the cent. The group's applies to sales that have none. An unlimited sale may
+rise by any amount, and no sale falls by more than its amount. A *trade* is all the sales from one seller
+to one buyer. It may move by the sum of what they may, and its price stays above zero. An adjustment
+shows `lowest_price` if any of the trade's sales is limited, and `highest_price` if they all are. A sale
+whose `max_change` is 0 is *fixed*, and doesn't count in the *size* by which trades are compared.
+
+**A group's `allocation`** is `largest` by default, and an outlier then changes one trade. With
+`pro_rata`, it shares its adjustment among all its trades that lead toward a principal, or toward the
+company that takes what's left.
+- It starts with its purchases or its sales, whichever have the largest of those trades, and turns to
+  the other side only when the first can move no further.
+- A side's shares are in proportion to size. One that reaches a limit stops there, and the others share
+  the excess. They're rounded toward zero, and the cents left over go to the largest remainders.
+- If those trades can't give it the median, it makes no partial adjustment. It may still change one
+  trade, with a partner who would be in range afterward.
+- Each changed trade is an entry in `adjustments`. They're together, the first side first and then by
+  size, and have the same `triggered_by`, `margin_when_tested` and `follows`.
+
 **A report's conflicts** name each company that ends outside its range, and the `obstacle`. A trade
 has a *workable price* if the price that gives the company its median, to the nearest cent, is above
-zero and leaves both sides' amounts within their limits.
+zero, is within the trade's limits, and leaves both sides' amounts within theirs.
 - `opposing_targets`: it has a workable price with each of the listed `partners`, but that would leave
   the partner out of range, or move one that has been brought to its median.
-- `no_workable_price`: none of its trades has one.
+- `price_limits`: none of its trades has one, and only `max_change` stops one of them from having one
+  or, with `pro_rata`, stops all of them together from reaching the median.
+- `no_workable_price`: none of its trades has one, and that isn't just because of `max_change`.
 - `no_internal_sales`: it doesn't trade with the group.
 
-A conflict describes the prices in that report. The company may have begun inside its range, and other
-prices may exist that would clear it.
+`limited` lists the partners with whom the company has a limited sale, if there are any.
+
+A conflict describes the prices in that report, with one exception that's first in NOTES.md. The company
+may have begun inside its range, and other prices may exist that would clear it.
 
 ## What's proved, and what isn't
 
@@ -107,14 +145,17 @@ prices may exist that would clear it.
   another's costs, and nothing else changes their figures.
 - Each adjusted price is of sales that were submitted, and its `price_before` is their total. No price
   is adjusted twice, or falls to zero.
-- A company triggers an adjustment only if it's outside its range without it, and then ends less than
-  a cent from the median profit.
+- No adjustment takes a price outside the limits of its sales, and a wholly fixed trade never changes.
+  `lowest_price` and `highest_price` are those limits, and are shown just when they apply.
+- A company triggers an adjustment, shared or not, only if it's outside its range without it, and then
+  ends less than a cent from the median profit.
 - The companies that have a conflict are exactly those that end outside their range, and each
-  conflict's obstacle and partners are as described above. So no outlier is left that has a workable
-  price with a principal, or with a partner that has room and hasn't triggered an adjustment itself.
-- Effects are passed along the chain. The companies that trades connect to a principal are lined up
-  so that each of the tested ones trades with someone ahead of it. One is left out of range only if it
-  had no workable price with anyone ahead of it.
+  conflict's obstacle, `partners` and `limited` are as described above, apart from two steps that are
+  only tested, below. So no outlier is left that has a workable price with a principal, or with a
+  partner that has room and hasn't triggered an adjustment itself.
+- Effects are passed along the chain. The companies that trades connect to a principal, leaving out
+  wholly fixed trades, are lined up so that each of the tested ones trades with someone ahead of it.
+  One is left out of range only if it had no workable price with anyone ahead of it.
 - Each company's range is what its own country's method makes of exactly the firms that are listed as
   accepted, in a search by its own rule set over that country's years. The same goes for
   `GET /benchmark`. Each method's quartiles follow its definition, to four places.
@@ -150,6 +191,10 @@ just as they would if the analysis didn't exist. That says nothing of timing.
 - Which line-up is used, which of several workable prices is changed, and who takes what's left in a
   group with no principal. Those are compared with a slow model, on companies of different sizes and
   ranges. Nothing shows that a plan has the fewest conflicts possible.
+- A trade's size, that an adjustment is shared whenever it can be, how large each share is, and the
+  order of its entries. The slow model covers the last three. Also that `follows` has no repeats.
+- Two steps in naming an obstacle: finding the price that a partner has left a limited trade at, and
+  whether limits are what stop all of a company's trades together. The model covers those too.
 - That a group with one outlier gets no conflict, if one change of price would leave everyone in range.
 - Reading a request, turning a report into JSON, and saving and sending it. That includes the names of
   screens and comparables, the codes and fields of refusals, and that no conflict is listed twice.

@@ -392,6 +392,7 @@ test "a senior adviser's change is saved or refused cleanly, while they're being
 const example_comparables: Str = embed "../example/comparables.json"
 const example_rules: Str = embed "../example/rule-set.json"
 const example_group: Str = embed "../example/group.json"
+const example_shared_group: Str = embed "../example/shared-group.json"
 
 // A member who has logged in. `path` is where an administrator finds them.
 data Colleague { client: TestClient, path: Text }
@@ -1079,6 +1080,16 @@ test "a company is followed once, though both of its sides reached the next" wit
     reply = set_up_firm().ann.client.post("/analyses", group)
     expect summary(reply) == "d: h>d -500000.00, d: d>h 1134020.62, h: p1>h -1619020.62"
     expect reply.json_at("report.adjustments.2.follows") == `["d"]`
+  })
+}
+
+test "README.md's shared adjustment is as it says" with scenarios {
+  with_server(() => {
+    ann = set_up_firm().ann.client
+    expect summary(ann.post("/analyses", example_shared_group))
+      == "depot: mill>depot -400000.00, depot: works>depot -1200000.00"
+    expect summary(ann.post("/analyses", example_shared_group.replace("pro_rata", "largest")))
+      == `{"company":"depot","obstacle":"price_limits","partners":[],"limited":["mill","works"]}`
   })
 }
 
