@@ -54,6 +54,8 @@
   company that has the largest trade with someone already in it.
 - A side of a shared adjustment also stops when the company's own revenue or costs reach the limit on
   amounts. If the median is -100% or less, a cent of sales can step over it, and purchases do the rest.
+- Shared trades have to reach the median to the nearest cent of price, as one trade does. If their
+  limits stop them a cent short, nothing is adjusted.
 - For `price_limits`, "all its trades" includes those that are fixed or lead away from a principal.
 - If that would end in conflicts, each outlier is tried, from the far end of the chain, with its
   largest trade whose partner would be in range afterward. It keeps that one if fewer are left out.
