@@ -1,11 +1,11 @@
 # Notes
 
 ## Open questions
-- **Should a conflict judge an unlimited trade from its adjusted price?** It's judged from the price
-  that was submitted, even if the partner has moved it since. Say that a partner raised a fee from 100
-  to 600, and the company now needs 400 off it. It gets `no_workable_price`, where rule 4 would have
-  `opposing_targets`. That's kept because a group without limits has to get the report that it always
-  did. A trade with a limited sale is judged from its adjusted price.
+- **Where should a small share go if the largest trade can't take it?** The ticket for `min_share` adds
+  every small share to the side's largest trade. That could take its price outside its limits or down
+  to zero, against rules 12 and 3, or take its partner past the limit on amounts. So small shares move
+  whole, the smallest first, for as long as they fit. The rest stay on their own trades, with entries
+  under `min_share`. They aren't offered to the next largest trade.
 
 ## Rules that must always hold
 1. Adjusting prices never changes the group's total profit: what one company gains, its trading
@@ -24,6 +24,7 @@
 10. No requests, in any order or at once, leave the service without an enabled administrator.
 11. A rule set is never saved with an exclusion that names no stored comparable.
 12. No adjustment takes a price outside its limits, so a wholly fixed trade never changes.
+13. Moving small shares doesn't change the total of a side's shares.
 
 ## Other rules
 - Principals take the other side of adjustments, even into a loss.
@@ -56,6 +57,11 @@
   amounts. If the median is -100% or less, a cent of sales can step over it, and purchases do the rest.
 - Shared trades have to reach the median to the nearest cent of price, as one trade does. If their
   limits stop them a cent short, nothing is adjusted.
+- A share under `min_share` goes to the largest of the trades that share on its side, so never to one
+  that's fixed or leads away from a principal. It goes there even if that pushes the partner out of
+  range.
+- A conflict judges every trade from its adjusted price. A report that was saved before this rule may
+  have judged an unlimited trade from its submitted price.
 - For `price_limits`, "all its trades" includes those that are fixed or lead away from a principal.
 - If that would end in conflicts, each outlier is tried, from the far end of the chain, with its
   largest trade whose partner would be in range afterward. It keeps that one if fewer are left out.
