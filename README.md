@@ -134,8 +134,8 @@ zero, is within the trade's limits, and leaves both sides' amounts within theirs
 
 `limited` lists the partners with whom the company has a limited sale, if there are any.
 
-A conflict describes the prices in that report, with one exception that's first in NOTES.md. The company
-may have begun inside its range, and other prices may exist that would clear it.
+A conflict judges every trade from its adjusted price. The company may have begun inside its range,
+and other prices may exist that would clear it.
 
 ## What's proved, and what isn't
 
@@ -193,8 +193,8 @@ just as they would if the analysis didn't exist. That says nothing of timing.
   ranges. Nothing shows that a plan has the fewest conflicts possible.
 - A trade's size, that an adjustment is shared whenever it can be, how large each share is, and the
   order of its entries. The slow model covers the last three. Also that `follows` has no repeats.
-- Two steps in naming an obstacle: finding the price that a partner has left a limited trade at, and
-  whether limits are what stop all of a company's trades together. The model covers those too.
+- Two steps in naming an obstacle: finding the price that a partner has left a trade at, and whether
+  limits are what stop all of a company's trades together. The model covers those too.
 - That a group with one outlier gets no conflict, if one change of price would leave everyone in range.
 - Reading a request, turning a report into JSON, and saving and sending it. That includes the names of
   screens and comparables, the codes and fields of refusals, and that no conflict is listed twice.

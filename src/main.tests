@@ -998,6 +998,14 @@ test "a company that limits keep from passing an effect on has a conflict" with 
   })
 }
 
+test "a conflict judges an unlimited trade from its adjusted price" with scenarios {
+  group = `{"name":"Acme","year":2026,"companies":[{"id":"a","country":"DE","revenue":1000,"costs":1455,"rule_set":"distributors"},{"id":"b","country":"DE","revenue":5000,"costs":4750,"rule_set":"distributors"}],"sales":[{"seller":"a","buyer":"b","amount":100}]}`
+  with_server(() => {
+    expect summary(set_up_firm().ann.client.post("/analyses", group))
+      == `a: a>b 500.00, {"company":"b","obstacle":"opposing_targets","partners":["a"]}`
+  })
+}
+
 test "two suppliers share an adjustment in proportion" with scenarios {
   with_server(() => {
     group = trading_group(["p1 d 8000000", "p2 d 7900000"], pro_rata)

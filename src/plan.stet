@@ -314,14 +314,9 @@ pub data Conflict {
   limited: List<Size> = [],
 }
 
-// A partner may have used up some of a trade's limits, so a conflict judges it from its new price.
-// NOTES.md says why an unlimited trade isn't judged that way.
-fn as_judged(ledger: Ledger, trade: Trade) -> Trade {
-  if trade.limits is none { trade } else { ledger.repriced(trade) }
-}
-
+// A partner may have moved a trade's price, so a conflict judges it from the price that it has now.
 fn works_without_limits(ledger: Ledger, company: Size, trade: Trade) -> Bool {
-  ledger.quote(company, as_judged(ledger, trade).without_limits()) is not none
+  ledger.quote(company, ledger.repriced(trade).without_limits()) is not none
 }
 
 fn Network.workable_partners(self, ledger: Ledger, company: Size) -> List<Size> {
@@ -330,7 +325,7 @@ fn Network.workable_partners(self, ledger: Ledger, company: Size) -> List<Size> 
   var partners = List<Size>()
   for at, trade in @trades[company] {
     invariant every it in @trades[company][..at] {
-      if ledger.has_workable_price(company, as_judged(ledger, it)) {
+      if ledger.has_workable_price(company, ledger.repriced(it)) {
         partners.has(it.partner_of(company))
       }
     }
@@ -338,11 +333,11 @@ fn Network.workable_partners(self, ledger: Ledger, company: Size) -> List<Size> 
     invariant every partner in partners {
       any it in @trades[company] {
         it.partner_of(company) == partner
-          and ledger.has_workable_price(company, as_judged(ledger, it))
+          and ledger.has_workable_price(company, ledger.repriced(it))
       }
     }
 
-    if ledger.quote(company, as_judged(ledger, trade)) is not none {
+    if ledger.quote(company, ledger.repriced(trade)) is not none {
       partners.push_unique(trade.partner_of(company))
     }
   }

@@ -153,6 +153,19 @@ test "a conflict judges a limited trade from the price that it has now" {
   expect sellers_obstacle(1008) == :price_limits
 }
 
+test "a conflict doesn't offer a price that the partner's cut has used up" {
+  // The buyer's cut leaves a price of 10. The seller needs 9.99 off it, or else 10.
+  (costs, expected) = each(
+    (Money(1027.21), Conflict { company: 0, obstacle: :opposing_targets, partners: [1] }),
+    (Money(1027.20), Conflict { company: 0, obstacle: :no_workable_price, partners: [] }),
+  )
+  opening = [Books { revenue: 1110, costs }, Books { revenue: 1000, costs: 990 }]
+  narrow = Range { lower: 4, median: 4, upper: 4 }
+  outcome =
+    settle(opening, [some(narrow), some(narrow)], [Trade { seller: 0, buyer: 1, amount: 40 }])
+  expect steps(outcome) == "1: 0>1 -30.00" and outcome.conflicts == [expected]
+}
+
 type Company = Size where it < 6
 type NearRange = Amount where 920 <= it <= 1000
 type Price = Amount where 0.01 <= it <= 100
@@ -449,8 +462,7 @@ fn Model.obstacle(self, company: Int) -> Obstacle {
   })
 
   var is_limits = false
-  for at, submitted in own {
-    trade = if submitted.limits is none { submitted } else { now[at] }
+  for trade in now {
     change = @needed(company, company == trade.seller)
     if is_allowed(trade, change) { return :opposing_targets }
     if trade.amount.units + change > 0 { is_limits = true }

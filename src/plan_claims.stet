@@ -17,8 +17,8 @@ pub spec fn Outcome.settles(self, trades: [Trade], allocation: Allocation) -> Bo
       it.company < @ledger.books.size and it.is_true_of(@ledger, trades, allocation)
     }
     and every it in trades {
-      is_blocked(@ledger, it.seller, as_judged(@ledger, it))
-        and is_blocked(@ledger, it.buyer, as_judged(@ledger, it))
+      is_blocked(@ledger, it.seller, @ledger.repriced(it))
+        and is_blocked(@ledger, it.buyer, @ledger.repriced(it))
     }
 }
 
@@ -43,7 +43,7 @@ spec fn are_workable_partners(
   trades: [Trade],
 ) -> Bool {
   every it in trades {
-    if it.has(company) and ledger.has_workable_price(company, as_judged(ledger, it)) {
+    if it.has(company) and ledger.has_workable_price(company, ledger.repriced(it)) {
       partners.has(it.partner_of(company))
     }
   }
@@ -51,7 +51,7 @@ spec fn are_workable_partners(
       any it in trades {
         it.has(company)
           and it.partner_of(company) == partner
-          and ledger.has_workable_price(company, as_judged(ledger, it))
+          and ledger.has_workable_price(company, ledger.repriced(it))
       }
     }
 }
@@ -77,7 +77,7 @@ spec fn would_work_without_limits(
 ) -> Bool {
   own = trades.filter(it => it.has(company))
   any it in trades {
-    it.has(company) and ledger.has_workable_price(company, as_judged(ledger, it).without_limits())
+    it.has(company) and ledger.has_workable_price(company, ledger.repriced(it).without_limits())
   }
     or (allocation is :pro_rata
       and own.size <= Size.max_items()
