@@ -49,6 +49,20 @@ pub fn split(total: Int, parts: [Part]) -> List<Int> {
   shares
 }
 
+// Adds each share that's under `least` to that of the largest part, with ties to the earlier one.
+// The largest never goes over its room. So shares move whole, the smallest first, while they fit.
+pub fn move_small_shares(edit shares: List<Int>, parts: [Part], least: Int) {
+  largest = parts.find_max_by(it => it.size) else return
+  small =
+    List.filled_by(parts.size, at => Size(at)).filter(at => at != largest and shares[at] < least)
+  for at in small.sorted_by(it => shares[it]) {
+    if shares[largest] + shares[at] <= parts[largest].room {
+      shares[largest] += shares[at]
+      shares[at] = 0
+    }
+  }
+}
+
 spec fn are_stopped_or_open(parts: [Part], shares: [Int], weights: [Int]) -> Bool {
   shares.size == weights.size == parts.size and every at, it in parts {
     (shares[at] == it.room and weights[at] == 0) or (shares[at] == 0 and weights[at] == it.size)

@@ -47,3 +47,27 @@ test "no part takes more than its room, and one with room to spare takes its pro
     }
   }
 }
+
+// Each part is its size, its room and its share.
+fn moved(least: Int, parts: [(Int, Int, Int)]) -> List<Int> {
+  var found = parts.map(it => it.2)
+  move_small_shares(edit found, parts.map(((size, room, _)) => Part { size, room }), least)
+  found
+}
+
+test "each share that's under the least goes to the largest part, and an equal one stays" {
+  expect moved(5, [(3, 99, 3), (50, 99, 50), (4, 99, 4), (5, 99, 5)]) == [0, 57, 0, 5]
+  expect moved(0, [(3, 99, 3), (50, 99, 50)]) == [3, 50] and moved(5, []) == []
+}
+
+test "the largest part is by size, or else the earlier, and keeps its share however small" {
+  expect moved(5, [(1, 99, 1), (2, 99, 2), (2, 99, 2)]) == [0, 5, 0]
+  expect moved(5, [(8, 99, 40), (9, 3, 2), (1, 1, 1)]) == [40, 3, 0]
+}
+
+test "small shares move whole, the smallest first and then the earlier, while there's room" {
+  expect moved(5, [(50, 59, 50), (4, 99, 4), (3, 99, 3), (2, 99, 2)]) == [59, 0, 0, 0]
+  expect moved(5, [(50, 58, 50), (4, 99, 4), (3, 99, 3), (2, 99, 2)]) == [55, 4, 0, 0]
+  expect moved(5, [(50, 55, 50), (3, 99, 3), (3, 99, 3)]) == [53, 0, 3]
+  expect moved(5, [(50, 50, 50), (20, 99, 20), (3, 99, 3)]) == [50, 20, 3]
+}
