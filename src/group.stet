@@ -37,6 +37,7 @@ pub data Group {
   sales: Sales,
   max_change: MaxChange? = none,
   allocation: Allocation = :largest,
+  min_share: Amount = 0,
 }
 
 pub Group is Json

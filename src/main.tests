@@ -1101,6 +1101,95 @@ test "README.md's shared adjustment is as it says" with scenarios {
   })
 }
 
+fn sparing(min_share: Str) -> Text { "{pro_rata}\"min_share\":{min_share}," }
+
+const with_minor_fee: List<Str> = ["p1 d 8000000", "p2 d 7990000", "p3 d 10000"]
+
+test "a share under min_share goes to the largest trade, and an equal one stays" with scenarios {
+  all_three = "d: p1>d -800000.00, d: p2>d -799000.00, d: p3>d -1000.00"
+  with_server(() => {
+    ann = set_up_firm().ann.client
+    for (options, expected) in [
+      (Text(pro_rata), all_three),
+      (sparing("0"), all_three),
+      (sparing("1000"), all_three),
+      (sparing("1000.01"), "d: p1>d -801000.00, d: p2>d -799000.00"),
+    ] {
+      reply = ann.post("/analyses", trading_group(with_minor_fee, options))
+      expect summary(reply) == expected
+      expect reply.json_at("report.companies.4.after.profit") == "600000.00"
+    }
+  })
+}
+
+test "the largest trade keeps its own share, and min_share does nothing without pro_rata"
+    with scenarios {
+  with_server(() => {
+    ann = set_up_firm().ann.client
+    expect summary(ann.post("/analyses", trading_group(with_minor_fee, sparing("2000000"))))
+      == "d: p1>d -1600000.00"
+    given = trading_group(with_minor_fee, `"allocation":"largest","min_share":2000000,`)
+    without = trading_group(with_minor_fee, `"allocation":"largest",`)
+    expect ann.post("/analyses", given).json_at("report")
+      == ann.post("/analyses", without).json_at("report")
+  })
+}
+
+test "of two trades as large, the one submitted first takes a small share" with scenarios {
+  with_server(() => {
+    group = trading_group(["p3 d 20000", "p2 d 7990000", "p1 d 7990000"], sparing("5000"))
+    expect summary(set_up_firm().ann.client.post("/analyses", group))
+      == "d: p2>d -801000.00, d: p1>d -799000.00"
+  })
+}
+
+test "each small share is judged alone" with scenarios {
+  with_server(() => {
+    group = trading_group(["p1 d 15930000", "p2 d 40000", "p3 d 30000"], sparing("5000"))
+    expect summary(set_up_firm().ann.client.post("/analyses", group)) == "d: p1>d -1600000.00"
+  })
+}
+
+test "a small rise in a sale's price moves too" with scenarios {
+  sales: List<Str> = ["d p1 6000000", "d p2 3980000", "d p3 20000"]
+  with_server(() => {
+    ann = set_up_firm().ann.client
+    expect summary(ann.post("/analyses", trading_group(sales, pro_rata)))
+      == "d: d>p1 989690.72, d: d>p2 656494.85, d: d>p3 3298.97"
+    expect summary(ann.post("/analyses", trading_group(sales, sparing("5000"))))
+      == "d: d>p1 992989.69, d: d>p2 656494.85"
+  })
+}
+
+fn group_with_hub(options: Str) -> Text {
+  trading_group(["p1 h 18000000", "p1 d 15990000", "h d 10000"], options)
+    .replace(`"revenue":10000000,"costs":9700000`, `"revenue":20000000,"costs":19500000`)
+}
+
+test "no effect is passed along from a share that has moved" with scenarios {
+  with_server(() => {
+    ann = set_up_firm().ann.client
+    expect summary(ann.post("/analyses", group_with_hub(pro_rata)))
+      == "d: p1>d -1599000.00, d: h>d -1000.00, h: p1>h -100970.00"
+    spared = ann.post("/analyses", group_with_hub(sparing("5000")))
+    expect summary(spared) == "d: p1>d -1600000.00"
+    expect spared.json_at("report.companies.3.after") == spared.json_at("report.companies.3.before")
+  })
+}
+
+test "a small share stays if it would take the largest trade past its limit" with scenarios {
+  with_server(() => {
+    ann = set_up_firm().ann.client
+    for (limit, expected) in [
+      ("10.0125", "d: p1>d -801000.00, d: p2>d -799000.00"),
+      ("10.0124", "d: p1>d -800000.00, d: p2>d -799000.00, d: p3>d -1000.00"),
+    ] {
+      group = trading_group(["p1 d 8000000 {limit}", "p2 d 7990000", "p3 d 10000"], sparing("5000"))
+      expect summary(ann.post("/analyses", group)) == expected
+    }
+  })
+}
+
 fn bad_field(reply: Reply) -> Text { "{reply.status()} {reply.text_at("field")}" }
 
 test "a max_change is from 0 to 1,000, to four places" with scenarios {
@@ -1127,6 +1216,19 @@ test "an allocation is largest, which is the default, or pro_rata" with scenario
       == "400 allocation"
     group = trading_group(["p1 d 8000000", "p2 d 7900000"], `"allocation":"largest",`)
     expect summary(ann.post("/analyses", group)) == "d: p1>d -1600000.00"
+  })
+}
+
+test "a min_share is an amount" with scenarios {
+  with_server(() => {
+    ann = set_up_firm().ann.client
+    for bad in ["-1", "0.001", "10000000000000", "true"] {
+      expect bad_field(ann.post("/analyses", trading_group(with_minor_fee, sparing(bad))))
+        == "400 min_share"
+    }
+
+    largest = trading_group(with_minor_fee, sparing("9999999999999.99"))
+    expect summary(ann.post("/analyses", largest)) == "d: p1>d -1600000.00"
   })
 }
 

@@ -9,7 +9,7 @@ part plan_claims
 
 import json { Json }
 import ./ledger { Ledger, Trade, are_distinct }
-import ./money { Books }
+import ./money { Amount, Books }
 import ./range { Range }
 import ./sharing { Allocation }
 
@@ -18,6 +18,7 @@ type Network {
   trades: List<List<Trade>>,
   submitted: List<List<Trade>>,
   allocation: Allocation,
+  min_share: Amount,
   all: ProofOnly<List<Trade>>,
 }
   claim @submitted.size == @trades.size and are_distinct(@all)
@@ -32,7 +33,12 @@ type Network {
       and @trades[it.buyer].has(it)
   }
 
-fn Network.new(company_count: Size, trades: [Trade], allocation: Allocation) -> Network {
+fn Network.new(
+  company_count: Size,
+  trades: [Trade],
+  allocation: Allocation,
+  min_share: Amount,
+) -> Network {
   proved require are_distinct(trades)
   claim result.trades.size == company_count and result.all == trades
   claim result.allocation == allocation
@@ -44,7 +50,7 @@ fn Network.new(company_count: Size, trades: [Trade], allocation: Allocation) -> 
   }
 
   by_size = submitted.map(own => own.sorted_by(it => -it.size().units))
-  Network { trades: by_size, submitted, allocation, all: proof_only(trades) }
+  Network { trades: by_size, submitted, allocation, min_share, all: proof_only(trades) }
 }
 
 // Lists `starts`, and then everyone whom trades connect to them. The next is always the one who has
@@ -146,7 +152,7 @@ fn Network.take_turn(self, edit ledger: Ledger, company: Size, has_had_turn: [Bo
   if not ledger.is_outlier(company) { return }
   if @allocation is :pro_rata {
     inward = @submitted[company].filter(it => not has_had_turn[it.partner_of(company)])
-    if sharing.share(edit ledger, company, inward) { return }
+    if sharing.share(edit ledger, company, inward, @min_share) { return }
   }
 
   for at, trade in @trades[company] {
@@ -411,6 +417,7 @@ pub fn settle(
   ranges: [Range?],
   trades: [Trade],
   allocation: Allocation = :largest,
+  min_share: Amount = 0,
 ) -> Outcome {
   proved require are_distinct(trades)
   claim result.ledger.opening == opening and result.ledger.ranges == ranges
@@ -418,7 +425,7 @@ pub fn settle(
 
   var ledger = Ledger(opening, ranges)
   movable = trades.filter(it => not it.is_fixed())
-  network = Network(opening.size, movable, allocation)
+  network = Network(opening.size, movable, allocation, min_share)
   companies = List.filled_by(opening.size, i => Size(i))
   near_principals = network.outward_from(companies.filter(it => ranges[it] is none))
   prove principals(ledger) == companies.filter(it => ranges[it] is none)
@@ -438,5 +445,8 @@ pub fn settle(
   prove is_line_up(near_principals, principals(ledger), movable)
     and has_passed_along(ledger, near_principals, movable)
 
-  Outcome { conflicts: Network(opening.size, trades, allocation).conflicts(ledger), ledger }
+  Outcome {
+    conflicts: Network(opening.size, trades, allocation, min_share).conflicts(ledger),
+    ledger,
+  }
 }

@@ -127,7 +127,8 @@ pub fn analyze(state: State, group: Group) -> Report {
   trades = group.trades()
   found = benchmarks.for_group(state, group)
   opening = group.companies.map(it => it.books())
-  outcome = plan.settle(opening, found.targets.map(it => it?.range), trades, group.allocation)
+  ranges = found.targets.map(it => it?.range)
+  outcome = plan.settle(opening, ranges, trades, group.allocation, group.min_share)
   Outcome { ledger, conflicts } = outcome
   report = Report {
     total_profit_before: opening.sum(it => it.profit()),

@@ -6,7 +6,7 @@ import ./ledger {
   Adjustment, Ledger, Trade, are_distinct, change_to_median, changes_each_price_once,
 }
 import ./money { Amount, Books, Money, max_amount }
-import ./split { Part, split }
+import ./split { Part, move_small_shares, split }
 
 pub type Allocation = largest | pro_rata
 pub Allocation is Json
@@ -86,7 +86,13 @@ spec fn is_entry_for(it: Adjustment, ledger: Ledger, company: Size, side: [Trade
 }
 
 // Shares a change of `total` cents among a side's trades, and lists the largest trade first.
-fn share_out(ledger: Ledger, company: Size, side: [Trade], total: Int) -> List<Adjustment> {
+fn share_out(
+  ledger: Ledger,
+  company: Size,
+  side: [Trade],
+  total: Int,
+  min_share: Amount,
+) -> List<Adjustment> {
   claim result.sum(it => it.change.units) == total
   claim every it in result { is_entry_for(it, ledger, company, side) }
   claim every pair: (Size, Size) {
@@ -94,7 +100,8 @@ fn share_out(ledger: Ledger, company: Size, side: [Trade], total: Int) -> List<A
   }
 
   parts = side.map(it => Part { size: it.size().units, room: room(ledger, company, it, total > 0) })
-  cents = split(total.abs(), parts)
+  var cents = split(total.abs(), parts)
+  move_small_shares(edit cents, parts, min_share.units)
   var entries = List<Adjustment>()
   for at, trade in side {
     invariant entries.sum(it => it.change.units)
@@ -115,7 +122,7 @@ fn share_out(ledger: Ledger, company: Size, side: [Trade], total: Int) -> List<A
 
 // Brings an outlier to its median by these trades together, which are in the order that they were
 // submitted, and aren't fixed. Returns false, and changes nothing, if they can't do that.
-pub fn share(edit ledger: Ledger, company: Size, trades: [Trade]) -> Bool {
+pub fn share(edit ledger: Ledger, company: Size, trades: [Trade], min_share: Amount = 0) -> Bool {
   proved require are_distinct(trades) and every it in trades { it.has(company) }
   claim ledger.follows(old ledger)
   claim if result { not ledger.is_out_of_range(company) } else { identical(ledger, old ledger) }
@@ -130,8 +137,9 @@ pub fn share(edit ledger: Ledger, company: Size, trades: [Trade]) -> Bool {
   before = ledger.books[company]
   after = books_at_median(ledger, company, trades) else return false
   (rise_in_sales, rise_in_purchases) = (after.revenue - before.revenue, after.costs - before.costs)
-  sales = share_out(ledger, company, side_of(company, trades, true), rise_in_sales.units)
-  purchases = share_out(ledger, company, side_of(company, trades, false), rise_in_purchases.units)
+  (sold, bought) = (side_of(company, trades, true), side_of(company, trades, false))
+  sales = share_out(ledger, company, sold, rise_in_sales.units, min_share)
+  purchases = share_out(ledger, company, bought, rise_in_purchases.units, min_share)
 
   proof sides_are_shares(ledger, company, trades, sales, purchases, after)
   entries = if sells_first(company, trades) { sales + purchases } else { purchases + sales }

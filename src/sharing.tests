@@ -18,9 +18,15 @@ fn Trade.within(self, leeway: Amount) -> Trade {
 
 // Company 0 shares among these trades with two principals, the first of which has `partner`'s
 // books.
-fn shared(own: Books, trades: [Trade], partner: Books = principal, range: Range = target) -> Text {
+fn shared(
+  own: Books,
+  trades: [Trade],
+  partner: Books = principal,
+  range: Range = target,
+  min_share: Amount = 0,
+) -> Text {
   var ledger = Ledger([own, partner, principal], [some(range), none, none])
-  expect share(edit ledger, 0, trades) == (ledger.adjustments.size > 0)
+  expect share(edit ledger, 0, trades, min_share) == (ledger.adjustments.size > 0)
   ledger.adjustments.map(it => "{it.trade.seller}>{it.trade.buyer} {it.change}").join(", ")
 }
 
@@ -71,6 +77,27 @@ test "purchases do the rest if a cent of sales steps over the median" {
     == "0>1 10.00, 2>0 -0.01"
 }
 
+test "a small share doesn't move from one side to the other" {
+  trades = [buys(1, 300).within(29), sells(1, 100), sells(2, 25)]
+  expect shared(low, trades) == "1>0 -29.00, 0>1 0.83, 0>2 0.21"
+  expect shared(low, trades, min_share: 5) == "1>0 -29.00, 0>1 1.04"
+}
+
+test "a small share goes to the largest trade by size, and not by price" {
+  mostly_fixed = Trade { ..buys(1, 900), limits: Limits { size: 10, lowest: 890, highest: 910 } }
+  expect shared(low, [mostly_fixed, buys(2, 290)], min_share: 2) == "2>0 -30.00"
+}
+
+test "a small share stays if the largest trade's price would fall to zero" {
+  expect shared(low, [buys(1, 30.01), buys(2, 1)], min_share: 5) == "1>0 -30.00"
+  expect shared(low, [buys(1, 30), buys(2, 1)], min_share: 5) == "1>0 -29.03, 2>0 -0.97"
+}
+
+test "a small share stays if the largest trade's partner would pass the limit on amounts" {
+  full = Books { revenue: 1000, costs: max_amount - 31.24 }
+  expect shared(low, [sells(1, 490), sells(2, 10)], full, min_share: 5) == "0>1 30.63, 0>2 0.62"
+}
+
 test "a company that's within its range shares nothing" {
   expect shared(Books { revenue: 1000, costs: 980 }, [buys(1, 300), buys(2, 100)]) == ""
 }
@@ -79,6 +106,7 @@ test "whatever the median and the amounts, sharing reaches the median or changes
   median: Margin,
   outside: [Books; 3],
   amounts: [Amount; 4],
+  min_share: Amount,
 ) {
   prices = amounts.map(it => Money.units(it.units / 4 + 1))
   trades = [buys(1, prices[0]), sells(1, prices[1]), buys(2, prices[2]), sells(2, prices[3])]
@@ -89,7 +117,7 @@ test "whatever the median and the amounts, sharing reaches the median or changes
 
   range = Range { lower: median, median, upper: median }
   var ledger = Ledger(opening, [some(range), none, none])
-  if share(edit ledger, 0, trades) {
+  if share(edit ledger, 0, trades, min_share) {
     expect range.is_at_median(ledger.books[0])
   } else {
     expect ledger.books == opening
