@@ -217,6 +217,7 @@ data Case {
   ranges: List<Range?>,
   trades: List<Trade>,
   allocation: Allocation = :largest,
+  min_share: Amount = 0,
 }
 
 // Every company has its own size and range. Sales come in a few sizes, so that some of them tie.
@@ -345,6 +346,17 @@ fn model_shares(side: [Trade], needed: Int) -> List<(Trade, Int)> {
   side.map(it => (it, needed * size_of(it) / weight + (if lucky.has(it) { sign } else { 0 })))
 }
 
+// The shares of a side, in the order submitted, once the small ones have moved where they can.
+fn model_moves(side: [Trade], shares: [(Trade, Int)], min_share: Amount) -> List<(Trade, Int)> {
+  largest = side.first_where(it => side.all(other => size_of(other) <= size_of(it))) else return []
+  own = side.map(trade => (trade, shares.sum(it => if it.0 == trade { it.1 } else { 0 })))
+  var moving =
+    own.filter(it => it.0 != largest and it.1.abs() < min_share.units).sorted_by(it => it.1.abs())
+  kept = own.sum(it => if it.0 == largest { it.1 } else { 0 })
+  while not is_allowed(largest, kept + moving.sum(it => it.1)) { _ = moving.pop() }
+  own.filter(it => not moving.has(it)) + moving.map(it => (largest, it.1))
+}
+
 // The model as it would be once the company had shared among these trades, given largest first.
 fn Model.shared(self, company: Int, trades: [Trade]) -> Model? {
   if not @is_out(company) { return none }
@@ -353,7 +365,7 @@ fn Model.shared(self, company: Int, trades: [Trade]) -> Model? {
   for sells in [sells_first, not sells_first] {
     needed = next.needed(company, sells)
     side = @case.trades.filter(it => trades.has(it) and (it.seller == company) == sells)
-    shares = model_shares(side, needed)
+    shares = model_moves(side, model_shares(side, needed), @case.min_share)
     for trade in trades {
       change = shares.sum(it => if it.0 == trade { it.1 } else { 0 })
       if change != 0 { next.change_price(company, trade, change) }
@@ -480,8 +492,10 @@ fn Outcome.has_obstacle(self, obstacle: Obstacle) -> Bool {
 }
 
 fn checked_against_model(case: Case) -> Outcome {
-  (outcome, model) =
-    (settle(case.opening, case.ranges, case.trades, case.allocation), model_plan(case))
+  (outcome, model) = (
+    settle(case.opening, case.ranges, case.trades, case.allocation, case.min_share),
+    model_plan(case),
+  )
   expect outcome.ledger.adjustments.map(it => (Int(it.company), it.trade, it.change.units))
     == model.made
   expect outcome.ledger.books == model.books
@@ -518,6 +532,26 @@ test "the plan agrees with the model when adjustments are shared" {
   expect on_both_sides > 100
 }
 
+test "the plan agrees with the model when small shares are moved" {
+  var changed = 0, left_small = 0
+  for seed in 0..4_000 {
+    var case = Case { ..draw_case(u64(seed)), allocation: :pro_rata }
+    if seed % 4 > 0 { case = with_limits(case, u64(seed)) }
+    min_share: Amount = Money([2, 15, 1000][seed % 3])
+    made = checked_against_model(Case { ..case, min_share }).ledger.adjustments
+    if made != settle(case.opening, case.ranges, case.trades, :pro_rata).ledger.adjustments {
+      changed += 1
+    }
+
+    // A side's largest trade comes first, so a small share after it is one that couldn't move.
+    for side in made.chunks_by(it => (it.company, it.company == it.trade.seller)) {
+      left_small += side[1..].count(it => it.change.units.abs() < min_share.units)
+    }
+  }
+
+  expect changed > 100 and left_small > 20
+}
+
 test "the model's cases include every obstacle that needs no limits, and effects that are passed on" {
   outcomes = List.filled_by(2_000, seed => checked_against_model(draw_case(u64(seed))))
   for obstacle in Obstacle.all {
@@ -548,6 +582,7 @@ fn with_one_outlier(take case: Case, seed: u64) -> Case {
 // This doesn't look at how a plan is chosen.
 test "a lone outlier causes no conflict if one change of price would leave everyone in range" {
   (is_limited, allocation) = (each(false, true), each(Allocation.all))
+  min_share: Amount = if allocation is :pro_rata { Money(each(0, 15)) } else { 0 }
   var clearable = 0
   for seed in 0..20_000 {
     var case = with_one_outlier(draw_case(u64(seed)), u64(seed))
@@ -557,7 +592,7 @@ test "a lone outlier causes no conflict if one change of price would leave every
     if tries.any(
       tried => List.filled_by(case.opening.size, i => tried.is_out(i)).all(it => not it)
     ) {
-      expect settle(case.opening, case.ranges, case.trades, allocation).conflicts == []
+      expect settle(case.opening, case.ranges, case.trades, allocation, min_share).conflicts == []
       clearable += 1
     }
   }

@@ -3,7 +3,7 @@ import random
 import ./comparable { Comparable, YearAccounts }
 import ./group { Company, MaxChange, Sale }
 import ./method { Method }
-import ./money { Percent }
+import ./money { Percent, max_amount }
 import ./screens { Exclusion, RuleSet }
 import ./sharing { Allocation }
 
@@ -178,9 +178,10 @@ fn draw_group(seed: u64, allocation: Allocation) -> Group {
 // This reads only the submission and the report, as the other party to a contract would.
 test "no price moves further than its sales allow, and each outlier that moves one ends at 3%" {
   (state, allocation) = (reference_data(), each(Allocation.all))
+  min_share: Amount = each(Money(0), 0.25, max_amount)
   var checked = 0
   for seed in 0..1_500 {
-    group = draw_group(u64(seed), allocation)
+    group = Group { ..draw_group(u64(seed), allocation), min_share }
     report = analyze(state, group)
     expect report.companies.sum(it => it.after.profit) == report.total_profit_before
     for it in report.adjustments {

@@ -141,6 +141,11 @@ try:
     report = call("POST", "/analyses", 201, limited)["report"]
     check(limited, report)
     check_limits(limited, report)
+    sparing = dict(limited, min_share=9_999_999_999_999.99)
+    spared = call("POST", "/analyses", 201, sparing)["report"]
+    check(sparing, spared)
+    check_limits(sparing, spared)
+    assert len(spared["adjustments"]) < len(report["adjustments"])
     group["companies"][-1]["rule_set"] = f"r{SEARCHES}"
     assert call("POST", "/analyses", 422, group)["error"] == "too_many_searches"
 
