@@ -52,6 +52,7 @@ pub fn split(total: Int, parts: [Part]) -> List<Int> {
 // Adds each share that's under `least` to that of the largest part, with ties to the earlier one.
 // The largest never goes over its room. So shares move whole, the smallest first, while they fit.
 pub fn move_small_shares(edit shares: List<Int>, parts: [Part], least: Int) {
+  if least == 0 { return }  // A plan is tried many times over, so this case has to cost nothing.
   largest = parts.find_max_by(it => it.size) else return
   small =
     List.filled_by(parts.size, at => Size(at)).filter(at => at != largest and shares[at] < least)
