@@ -6,6 +6,8 @@
 //   claims on `Ledger` rule those out.
 // - A price leaves the limits of its sales, or a shared adjustment misses the median. See the
 //   claims on `Ledger`, and `Report.keeps_prices_within_limits` in src/report_claims.stet.
+// - Moving small shares changes a side's total, or takes the largest trade past its limits. See the
+//   claims on `split.move_small_shares`.
 // - A company is left out of range and nobody is told, or is told a false reason, or it still has a
 //   price that would clear it. See `Outcome.settles` in src/plan_claims.stet.
 // - A lone outlier causes a conflict that another of its prices would avoid. That's only tested, in

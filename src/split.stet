@@ -52,16 +52,48 @@ pub fn split(total: Int, parts: [Part]) -> List<Int> {
 // Adds each share that's under `least` to that of the largest part, with ties to the earlier one.
 // The largest never goes over its room. So shares move whole, the smallest first, while they fit.
 pub fn move_small_shares(edit shares: List<Int>, parts: [Part], least: Int) {
+  proved require are_within_room(shares, parts)
+  claim are_within_room(shares, parts) and shares.sum() == (old shares).sum()
+  claim if least == 0 { shares == old shares }
+
+  // Only a small share leaves its part, and only the largest part gains.
+  claim every at, it in old shares {
+    is_largest(parts, at) or shares[at] == it or (it < least and shares[at] == 0)
+  }
+
+  // A small share is only left if the largest has no room for it.
+  claim every largest, part in parts {
+    every at, it in shares {
+      if is_largest(parts, largest) and at != largest and 0 < it < least {
+        shares[largest] + it > part.room
+      }
+    }
+  }
+
   if least == 0 { return }  // A plan is tried many times over, so this case has to cost nothing.
   largest = parts.find_max_by(it => it.size) else return
   small =
     List.filled_by(parts.size, at => Size(at)).filter(at => at != largest and shares[at] < least)
-  for at in small.sorted_by(it => shares[it]) {
+  smallest_first = small.sorted_by(it => shares[it])
+  for done, at in smallest_first {
+    invariant every it in smallest_first[..done] {
+      shares[it] == 0 or shares[largest] + shares[it] > parts[largest].room
+    }
+
     if shares[largest] + shares[at] <= parts[largest].room {
       shares[largest] += shares[at]
       shares[at] = 0
     }
   }
+}
+
+spec fn are_within_room(shares: [Int], parts: [Part]) -> Bool {
+  shares.size == parts.size and every at, it in parts { 0 <= shares[at] <= it.room }
+}
+
+spec fn is_largest(parts: [Part], at: Int) -> Bool {
+  own = parts.get(at) else return false
+  every i, it in parts { it.size < own.size or (it.size == own.size and at <= i) }
 }
 
 spec fn are_stopped_or_open(parts: [Part], shares: [Int], weights: [Int]) -> Bool {
