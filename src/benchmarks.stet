@@ -73,6 +73,8 @@ pub fn for_group(state: State, group: Group) -> GroupTargets {
   var targets = List<Target?>(), searches = List<Search>()
   for at, company in group.companies {
     invariant targets.size == at and searches.size <= at
+
+    // This is why a later company may reuse an earlier one's search.
     invariant every it in searches { it.is_true_of(state) }
 
     rule_set = company.rule_set else {
