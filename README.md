@@ -122,6 +122,19 @@ company that takes what's left.
 - Each changed trade is an entry in `adjustments`. They're together, the first side first and then by
   size, and have the same `triggered_by`, `margin_when_tested` and `follows`.
 
+**A group's `min_share`** is an amount, 0 by default, that spares analysts the smallest credit notes.
+Once a side's shares are worked out, each that's less than `min_share`, ignoring its sign, is added to
+the share of that side's largest trade. Its own trade doesn't change, has no entry and passes no effect
+on. So with a `min_share` of 5,000, shares of -800,000, -799,000 and -1,000 become -801,000 and -799,000.
+- The largest is by size, and a tie goes to the trade submitted first. It keeps its own share, however
+  small.
+- Each share is judged alone, and one that equals `min_share` stays. Nothing moves between purchases
+  and sales.
+- The largest trade still keeps within its limits, above zero, and within the limit on its partner's
+  amounts. If the small shares don't all fit, they move whole, the smallest first and then in the order
+  submitted. **The rest stay where they are,** so a report can have an entry under `min_share`.
+- An adjustment of one trade is made whatever its amount. So with `largest`, `min_share` does nothing.
+
 **A report's conflicts** name each company that ends outside its range, and the `obstacle`. A trade
 has a *workable price* if the price that gives the company its median, to the nearest cent, is above
 zero, is within the trade's limits, and leaves both sides' amounts within theirs.
@@ -171,6 +184,12 @@ Those proofs end at the report's value in memory, which is still refused if it's
 They cover the calls that return, so they don't rule out a panic or a request that runs out of time,
 and they take the store's word for its rows.
 
+**Proved of the step that moves a side's small shares:** their total doesn't change, and nothing moves
+if `min_share` is 0. Only a share under `min_share` leaves its trade, it leaves whole, and only the
+largest trade gains. A small share stays on another trade only if it's more than the room that the
+largest has left. That step is given `min_share` and each trade's size and room, and it's only tested
+that those are the right ones.
+
 **Proved of every route,** given that sign-in finds the right member and role:
 - Only senior advisers change the comparables, the rule sets and the methods.
 - A rule set is added or changed only if each id that it excludes is a stored comparable's.
@@ -193,6 +212,7 @@ just as they would if the analysis didn't exist. That says nothing of timing.
   ranges. Nothing shows that a plan has the fewest conflicts possible.
 - A trade's size, that an adjustment is shared whenever it can be, how large each share is, and the
   order of its entries. The slow model covers the last three. Also that `follows` has no repeats.
+- Which small shares move when they don't all fit, and that `min_share` does nothing with `largest`.
 - Two steps in naming an obstacle: finding the price that a partner has left a trade at, and whether
   limits are what stop all of a company's trades together. The model covers those too.
 - That a group with one outlier gets no conflict, if one change of price would leave everyone in range.
