@@ -73,6 +73,8 @@ price, which is 400,000. The works' price is cut by the other 1,200,000, within 
 | `GET /analyses`, `GET`, `DELETE /analyses/:id` | author or senior adviser | |
 | `GET /healthz` | anyone | |
 
+An administrator may do all that a senior adviser may, and so can read and delete every analysis.
+
 A list takes `limit` and `from`, which is the last page's `next`. For a day, a write can be retried
 safely under an `idempotency-key` header. A retried analysis gets its saved report, or 404 if that has
 been deleted. An error has an `error` code, a `message` and often a `field`. Amounts have two decimal
@@ -153,69 +155,82 @@ and other prices may exist that would clear it.
 ## What's proved, and what isn't
 
 **Proved of every report,** for any submission and any stored reference data:
-- It opens with the submitted accounts. The group's total profit doesn't change, and both totals are
-  the sums of the companies' profits. Each adjustment adds the same amount to one company's revenue and
-  another's costs, and nothing else changes their figures.
+- It opens with the submitted accounts. Each adjustment adds the same amount to one company's revenue
+  and another's costs, and nothing else changes their figures.
+- The group's total profit doesn't change, and both totals are the sums of the companies' profits.
 - Each adjusted price is of sales that were submitted, and its `price_before` is their total. No price
   is adjusted twice, or falls to zero.
 - No adjustment takes a price outside the limits of its sales, and a wholly fixed trade never changes.
   `lowest_price` and `highest_price` are those limits, and are shown just when they apply.
-- A company triggers an adjustment, shared or not, only if it's outside its range without it, and then
-  ends less than a cent from the median profit.
-- The companies that have a conflict are exactly those that end outside their range, and each
-  conflict's obstacle, `partners` and `limited` are as described above, apart from two steps that are
-  only tested, below. So no outlier is left that has a workable price with a principal, or with a
-  partner that has room and hasn't triggered an adjustment itself.
-- Effects are passed along the chain. The companies that trades connect to a principal, leaving out
-  wholly fixed trades, are lined up so that each of the tested ones trades with someone ahead of it.
-  One is left out of range only if it had no workable price with anyone ahead of it.
+- A company triggers an adjustment, shared or not, only if it would otherwise be outside its range. It
+  then ends less than a cent from the median profit.
+- The companies that have a conflict are exactly those that end outside their range.
+- A conflict's `partners` are just those with whom the company has a workable price, and its `limited`
+  is right. It says `opposing_targets` or `no_internal_sales` just when that's true. Choosing between
+  the other two obstacles is only tested.
+- No company is left out of range while it has a workable price with a principal, or with a partner
+  that would be in range afterward and hasn't triggered an adjustment itself.
+- Effects are passed along the chain to the principals. That is, the companies that are connected to a
+  principal can be lined up so that each tested one trades with someone ahead of it. One is left out of
+  range only if it had no workable price with anyone ahead of it. Wholly fixed trades connect nobody,
+  and for companies that aren't connected to a principal, passing effects along is only tested.
 - Each company's range is what its own country's method makes of exactly the firms that are listed as
   accepted, in a search by its own rule set over that country's years. The same goes for
   `GET /benchmark`. Each method's quartiles follow its definition, to four places.
 - A search lists every stored comparable once, and nothing else. A firm is accepted with its pooled
   margin if it passes every screen, and otherwise rejected with the `step` of the first that it fails.
-- Each margin is right to four places, and `below`, `within` and `above` follow from it. A company is
-  never called below or above its range unless its exact margin is.
-- A group whose accounts and sales don't agree gets no report. One that does agree is analyzed, if each
-  tested company has revenue, a stored method, a stored rule set and enough comparables, and the
-  companies times the comparables are at most 300,000.
+- Each margin is right to four places. A company is `within` its range just when that margin is, or its
+  profit is less than a cent from the median. It's never called `below` or `above` unless its exact
+  margin is.
+- A group gets no report if it's inconsistent: an id is used twice, a sale isn't between two of its
+  companies, a company's internal sales or purchases exceed its accounts, or a tested company has no
+  revenue.
+- Any other group is analyzed, if each tested company has a stored method, a stored rule set and enough
+  comparables, and the number of companies times the number of comparables is at most 300,000.
 
-Those proofs end at the report's value in memory, which is still refused if it's over 40 MB as JSON.
-They cover the calls that return, so they don't rule out a panic or a request that runs out of time,
-and they take the store's word for its rows.
+What those proofs leave out:
+- The rules on conflicts and on who's left out of range judge a trade from its adjusted price. Finding
+  that price is only tested.
+- A workable price is a change to one trade. So they don't show that a conflict couldn't be cleared by
+  changing several, even with `pro_rata`.
+- They end before the report is turned into JSON, and it's still refused if that's over 40 MB.
+- They don't rule out a panic or a request that runs out of time, and they trust the store to return
+  what was saved.
 
-**Proved of the step that moves a side's small shares:** their total doesn't change, and nothing moves
-if `min_share` is 0. Only a share under `min_share` leaves its trade, it leaves whole, and only the
-largest trade gains. A small share stays on another trade only if it's more than the room that the
-largest has left. That step is given `min_share` and each trade's size and room, and it's only tested
-that those are the right ones.
+**Proved of the step that moves a side's small shares:**
+- The side's total doesn't change, and nothing moves if `min_share` is 0.
+- Only a share under `min_share` leaves its trade. It leaves whole, and goes to the largest trade.
+- A small share stays on another trade only if the largest has no room left for it.
 
-**Proved of every route,** given that sign-in finds the right member and role:
+It's only tested that a report goes through that step, with the group's `min_share` and each trade's
+true size and room.
+
+**Proved of every route,** given that sign-in finds the right member and role. "Senior adviser" includes
+administrators. The first three rules are also checked on every write.
 - Only senior advisers change the comparables, the rule sets and the methods.
 - A rule set is added or changed only if each id that it excludes is a stored comparable's.
 - A saved analysis is never edited. It's saved in its author's name, with its report, and only they or
-  a senior adviser can remove it. These three rules are also checked on every write.
-- Only its author or a senior adviser can have a saved analysis opened.
+  a senior adviser can remove it.
+- A saved analysis is opened only for its author or a senior adviser.
 - A member's role, password or `disabled` is changed only by someone else, who is an enabled
-  administrator at that moment. So an administrator is always left, given that the accounts library
-  edits just the member that it's asked to. That leaves out a member's own `POST /password` and the
-  `ADMIN_` settings, which the library handles itself.
+  administrator at that moment. So an administrator is always left. This trusts the accounts library to
+  edit just the member that it's asked to, and leaves out a member's own `POST /password` and the
+  `ADMIN_` settings.
 
 It's also proved that the functions behind `GET` and `DELETE /analyses/:id` refuse another analyst
 just as they would if the analysis didn't exist. That says nothing of timing.
 
 **Checked on every write,** and not proved: there are at most 10,000 comparables.
 
-**Only tested:**
-- Which line-up is used, which of several workable prices is changed, and who takes what's left in a
-  group with no principal. Those are compared with a slow model, on companies of different sizes and
-  ranges. Nothing shows that a plan has the fewest conflicts possible.
-- A trade's size, that an adjustment is shared whenever it can be, how large each share is, and the
-  order of its entries. The slow model covers the last three. Also that `follows` has no repeats.
+**Only tested,** besides what's named above:
+- The order in which companies are lined up, which of several workable prices is changed, and who takes
+  what's left in a group with no principal. Nothing shows that a plan has the fewest conflicts possible.
+- That `largest` changes just one trade, and when and among which trades `pro_rata` shares.
+- A trade's size, how large each share is, the order of the entries, and that `follows` has no repeats.
 - Which small shares move when they don't all fit, and that `min_share` does nothing with `largest`.
-- Two steps in naming an obstacle: finding the price that a partner has left a trade at, and whether
-  limits are what stop all of a company's trades together. The model covers those too.
-- That a group with one outlier gets no conflict, if one change of price would leave everyone in range.
+- That a group with one outlier gets no conflict, if one change of price would bring it to its median
+  and leave everyone else in range. Reaching the range isn't enough: a company whose limits stop it
+  short of the median isn't adjusted at all.
 - Reading a request, turning a report into JSON, and saving and sending it. That includes the names of
   screens and comparables, the codes and fields of refusals, and that no conflict is listed twice.
 - That putting a rule set back unchanged is refused, if a comparable that it excludes has been deleted.
@@ -226,3 +241,6 @@ just as they would if the analysis didn't exist. That says nothing of timing.
 - That an administrator's change to a member is made, and that the member loses what was taken away,
   including their old password and tokens.
 - That a retried analysis gets its saved report, whatever its size, and never a deleted one.
+
+The tests compare adjustments and obstacles with a slow model, on companies of different sizes and
+ranges.
