@@ -1232,6 +1232,83 @@ test "a min_share is an amount" with scenarios {
   })
 }
 
+const benchmark_for_2026 = "/benchmark?rule_set=distributors&country=DE&year=2026"
+
+// A distributor like the example's, with a revenue of 2,000,000 and these costs in each of `years`.
+fn firm_with(name: Str, years: [Int], costs: Int = 1_960_000) -> Text {
+  accounts = years.map(year => "\{\"year\":{year},\"revenue\":2000000,\"costs\":{costs}}")
+  `{"name":"NAME","country":"DE","activity":"distribution","largest_holding":10,"accounts":[ACCOUNTS]}`
+    .replace("NAME", name)
+    .replace("ACCOUNTS", accounts.join(","))
+}
+
+// Each of `firms` is an id and a comparable's JSON.
+fn import_firms(senior: TestClient, firms: [(Text, Text)]) -> Reply {
+  items = firms.map(((id, firm)) => "\{\"id\":\"{id}\",{firm[1..]}")
+  senior.post("/comparables", "\{\"items\":[{items.join(",")}]}")
+}
+
+// A stored comparable's years and their costs, as in "2026 1960000.00, 2027 1950000.00".
+fn costs_by_year(client: TestClient, id: Str) -> Text {
+  firm = client.get("/comparables/{id}")
+  years = List.filled_by(firm.int_at("accounts.size"), at => {
+    "{firm.int_at("accounts.{at}.year")} {firm.json_at("accounts.{at}.costs")}"
+  })
+
+  years.join(", ")
+}
+
+test "an import adds or replaces the years that it names, and a PUT replaces them all"
+    with scenarios {
+  with_server(() => {
+    root = set_up_firm().root.client
+    new_year = import_firms(root, [
+      ("alt", firm_with("Alt Handel GmbH", [2027])),
+      ("berg", firm_with("Berg Vertrieb AG", [2027])),
+    ])
+    expect new_year.status() == 204
+    expect root.get(benchmark_for_2026).json_at("range")
+      == `{"lower":2.5000,"median":3.0000,"upper":4.0000}`
+    expect costs_by_year(root, "alt") == "2026 1960000.00, 2027 1960000.00"
+    expect costs_by_year(root, "berg") == "2026 1950000.00, 2027 1960000.00"
+
+    expect import_firms(root, [("alt", firm_with("Alt AG", [2026], 1_950_000))]).status() == 204
+    expect costs_by_year(root, "alt") == "2026 1950000.00, 2027 1960000.00"
+    expect root.get("/comparables/alt").text_at("name") == "Alt AG"
+
+    expect root.put("/comparables/alt", firm_with("Alt AG", [2027])).status() == 200
+    expect costs_by_year(root, "alt") == "2027 1960000.00"
+  })
+}
+
+test "an import that would give a comparable over 30 years changes nothing" with scenarios {
+  thirty_years = List.filled_by(30, at => 1997 + at)
+  renamed = (Text("berg"), firm_with("Berg SE", [2026]))
+  with_server(() => {
+    root = set_up_firm().root.client
+    expect root.put("/comparables/alt", firm_with("Alt", thirty_years)).status() == 200
+    before = root.get("/comparables").body
+    refused = import_firms(root, [renamed, ("alt", firm_with("Alt", [2027]))])
+    expect refusal(refused) == "422 too_many_years"
+    expect refused.text_at("field") == "items[1].accounts"
+    expect root.get("/comparables").body == before
+    expect import_firms(root, [renamed, ("alt", firm_with("Alt", [2026]))]).status() == 204
+  })
+}
+
+test "two imports of different years at once keep both" with scenarios {
+  with_server(() => {
+    Firm { root, adam, .. } = set_up_firm()
+    advisers = [root.client, adam.client]
+    statuses = simulate(only: [], () => tasks.map_index(2, i => {
+      import_firms(advisers[i], [("alt", firm_with("Alt", [2025 + 2 * i]))]).status()
+    }))
+
+    expect statuses == [204, 204]
+    expect costs_by_year(root.client, "alt") == "2025 1960000.00, 2026 1960000.00, 2027 1960000.00"
+  })
+}
+
 fn with_stocked_server(scenario: fn()) {
   with_server(() => {
     store_reference_data(hire("sue", "senior_adviser"))
