@@ -6,7 +6,7 @@ import server/http { Request, Response, SignedIn }
 import server/store { Table }
 import server/verbs { Verbs }
 import ./access
-import ./comparable { Comparable }
+import ./comparable { Comparable, YearAccounts }
 import ./method { Method }
 import ./paging { Page, Wanted }
 import ./refusals { misfit }
@@ -111,19 +111,47 @@ data NewComparable { id: Code, firm: format.Flat<Comparable> }
 type Batch = List<NewComparable> where it.size <= 1_000, "must have at most 1,000 comparables"
 data Import is Json { items: Batch }
 
-// Adds or replaces each comparable, or else none of them.
-fn import_comparables(senior: Senior, request: Request, sent: Import) -> Response {
-  change(senior, request, state => {
-    var seen = Set<Text>()
-    for at, item in sent.items {
-      if seen.has(item.id) {
-        fail misfit("items[{at}].id", "is used twice", "duplicate_comparable")
-      }
+spec fn has_accounts(firms: Table<Text, Comparable>, id: Text, accounts: YearAccounts) -> Bool {
+  firms.row(id) is some(firm) and firm.accounts.has(accounts)
+}
 
-      seen.add(item.id)
-      state.comparables.put(item.id, item.firm.value)
+spec fn names_year(items: [NewComparable], id: Text, year: Int) -> Bool {
+  any item in items {
+    item.id == id and any it in item.firm.value.accounts { it.year == year }
+  }
+}
+
+fn import_into(edit firms: Table<Text, Comparable>, items: [NewComparable]) {
+  // An import never removes or changes a year's accounts that it doesn't name.
+  claim every id: Text {
+    every it: YearAccounts {
+      names_year(items, id, it.year)
+        or has_accounts(firms, id, it) == has_accounts(old firms, id, it)
+    }
+  }
+
+  // It stores all those that it does name.
+  claim if succeeds {
+    every item in items {
+      every it in item.firm.value.accounts { has_accounts(firms, item.id, it) }
+    }
+  }
+
+  var seen = Set<Text>()
+  for at, item in items {
+    if seen.has(item.id) {
+      fail misfit("items[{at}].id", "is used twice", "duplicate_comparable")
     }
 
+    seen.add(item.id)
+    firms.put(item.id, item.firm.value)
+  }
+}
+
+// Saves every comparable, or else none of them.
+fn import_comparables(senior: Senior, request: Request, sent: Import) -> Response {
+  change(senior, request, state => {
+    import_into(edit state.comparables, sent.items)
     http.empty(204)
   })
 }
