@@ -25,6 +25,7 @@
 11. A rule set is never saved with an exclusion that names no stored comparable.
 12. No adjustment takes a price outside its limits, so a wholly fixed trade never changes.
 13. Moving small shares doesn't change the total of a side's shares.
+14. An import never removes or changes a year's accounts that it doesn't name.
 
 ## Other rules
 - Principals take the other side of adjustments, even into a loss.
@@ -44,6 +45,8 @@
 - A comparable's margin is its total profit over its total revenue for the pooled years. It has none
   without revenue, or if it lost over a million times its revenue.
 - An excluded id that no comparable could have, such as one with a space, gets 400 and not 422.
+- An imported item that itself lists over 30 years gets 400, and not `too_many_years`. A new comparable's
+  years, like those of a `PUT`, stay in the order that they were sent.
 - One comparable is enough for a range, except by the `exclusive` method, which needs three. A group
   is refused if a tested company has no range or no revenue.
 - A company is tested after the effects of those farther along the chain have reached it. One that

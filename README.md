@@ -67,7 +67,7 @@ price, which is 400,000. The works' price is cut by the other 1,200,000, within 
 | `POST /members/:id/password` | administrator | Sets another member's `password`, and ends all their tokens |
 | `GET /countries`, `/rule-sets`, `/comparables` | any member | Add `/:id` for one |
 | `PUT`, `DELETE` on those with `/:id` | senior adviser | See below |
-| `POST /comparables` | senior adviser | Adds or replaces up to 1,000 `items` |
+| `POST /comparables` | senior adviser | Imports up to 1,000 `items`, each a comparable with its `id` |
 | `GET /benchmark?rule_set=&country=&year=` | any member | A range, with the accepted and rejected firms |
 | `POST /analyses` | any member | Analyzes a group, and saves the report |
 | `GET /analyses`, `GET`, `DELETE /analyses/:id` | author or senior adviser | |
@@ -80,6 +80,11 @@ safely under an `idempotency-key` header. A retried analysis gets its saved repo
 been deleted. An error has an `error` code, a `message` and often a `field`. Amounts have two decimal
 places. A margin is profit as a percentage of revenue, to four places. A report leaves out a field
 that doesn't apply, such as a principal's `target`.
+
+**An import** saves all of its comparables or none. For one that's stored, it adds or replaces the years
+of `accounts` that are sent, keeps the others, and leaves them in order of year. The other fields are
+replaced. If that would make over 30 years, it gets 422 `too_many_years`, and the `field` is the first
+such item's, as in `items[1].accounts`. `PUT` replaces a whole comparable, so use that to remove a year.
 
 **A country** has the `years` of comparables' accounts to pool (1 to 10, and 1 by default), and a way
 to find `quartiles`: `inclusive` or `exclusive` as in a spreadsheet, Tukey's `hinges`, or the US `irs`.
@@ -204,6 +209,9 @@ What those proofs leave out:
 
 It's only tested that a report goes through that step, with the group's `min_share` and each trade's
 true size and room.
+
+**Proved of the step that stores an import:** it never removes or changes a year's accounts that it
+doesn't name, and if it succeeds, it has stored all those that it does. When it's refused is only tested.
 
 **Proved of every route,** given that sign-in finds the right member and role. "Senior adviser" includes
 administrators. The first three rules are also checked on every write.

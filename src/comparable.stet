@@ -7,8 +7,11 @@ pub type Share = Percent where 0 <= it <= 100
 
 pub data YearAccounts { year: Year, revenue: Amount, costs: Amount }
 
+const max_years = 30
+
 pub type History = List<YearAccounts>
-  where it.size <= 30 and has_distinct_years(it), "must have at most 30 years, each of them once"
+  where it.size <= max_years and has_distinct_years(it),
+    "must have at most 30 years, each of them once"
 
 fn has_distinct_years(accounts: [YearAccounts]) -> Bool {
   accounts.all(one => accounts.count(other => other.year == one.year) == 1)
@@ -24,3 +27,17 @@ pub data Comparable {
 }
 
 pub Comparable is Json
+
+// The firm that was sent, with the stored years that it doesn't name too. Returns none if that's
+// over 30 years.
+pub fn Comparable.updated_by(self, sent: Comparable) -> Comparable? {
+  claim if result is some(firm) {
+    firm == Comparable { ..sent, accounts: firm.accounts }
+      and firm.accounts.map(it => it.year).is_sorted()
+  }
+
+  kept = @accounts.filter(stored => sent.accounts.all(it => it.year != stored.year))
+  accounts = (kept + sent.accounts).sorted_by(it => it.year)
+  if accounts.size > max_years { return none }
+  Comparable { ..sent, accounts }
+}

@@ -16,6 +16,7 @@
 //   the claims on `RuleSet.apply` and `benchmarks.for_group`.
 // - A report shows anything but what was submitted and worked out. See the claims on
 //   `report.analyze`.
+// - An import erases accounts that it doesn't name. See the claims on `reference.import_into`.
 // - An analyst changes the reference data, a rule set is saved with an exclusion that names no
 //   stored comparable, or anyone edits a saved report. `State.rules` is proved for every route, and
 //   is checked again at each write.

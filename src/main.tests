@@ -1296,6 +1296,21 @@ test "an import that would give a comparable over 30 years changes nothing" with
   })
 }
 
+test "an import leaves years in order, and is refused at the first firm with too many"
+    with scenarios {
+  with_server(() => {
+    root = set_up_firm().root.client
+    expect root.put("/comparables/alt", firm_with("Alt", [2026, 2023], 1)).status() == 200
+    expect import_firms(root, [("alt", firm_with("Alt", [2027, 2024], 2))]).status() == 204
+    expect costs_by_year(root, "alt") == "2023 1.00, 2024 2.00, 2026 1.00, 2027 2.00"
+
+    earlier = firm_with("Old", List.filled_by(30, at => 1990 + at))
+    refused = import_firms(root, [("new", earlier), ("costa", earlier), ("berg", earlier)])
+    expect bad_field(refused) == "422 items[1].accounts"
+    expect root.get("/comparables/new").status() == 404
+  })
+}
+
 test "two imports of different years at once keep both" with scenarios {
   with_server(() => {
     Firm { root, adam, .. } = set_up_firm()

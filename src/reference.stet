@@ -144,7 +144,14 @@ fn import_into(edit firms: Table<Text, Comparable>, items: [NewComparable]) {
     }
 
     seen.add(item.id)
-    firms.put(item.id, item.firm.value)
+    sent = item.firm.value
+    firm = match firms.get(item.id) {
+      some(stored) => stored.updated_by(sent)
+        else fail misfit("items[{at}].accounts", "would make over 30 years", "too_many_years")
+      none => sent
+    }
+
+    firms.put(item.id, firm)
   }
 }
 

@@ -65,6 +65,14 @@ def store_reference_data():
         call("PUT", f"/rule-sets/r{number}", 201, {"screens": screens})
 
 
+def import_over_full_histories():
+    """Each of these firms already has 30 years."""
+    items = [comparable(number) for number in range(1_000)]
+    call("POST", "/comparables", 204, {"items": items})
+    items[-1]["accounts"][-1]["year"] = 2027
+    assert call("POST", "/comparables", 422, {"items": items})["field"] == "items[999].accounts"
+
+
 def save_longest_exclusions():
     """These fill a request's 64 KiB, and only the last id is unknown."""
     screens = [
@@ -129,6 +137,7 @@ server = start()
 try:
     headers["authorization"] = "Bearer " + call("POST", "/login", 200, LOGIN)["token"]
     store_reference_data()
+    import_over_full_histories()
     save_longest_exclusions()
     set_longest_password()
     assert len(call("GET", "/comparables?limit=200", 200)["items"]) > 0
