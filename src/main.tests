@@ -1324,6 +1324,59 @@ test "two imports of different years at once keep both" with scenarios {
   })
 }
 
+// `d` needs 20,000 off its costs, and `h1` and `h2` each have room for some 15,000. `ids` says who
+// is in the group.
+fn small_group(ids: [Str], sales: [Str], options: Str, h2_costs: Int = 960_000) -> Text {
+  companies = ids.map(id => {
+    costs = if id == "d" { 990_000 } else if id == "h2" { h2_costs } else { 960_000 }
+    figures: Text = if id == "p" {
+      `"revenue":50000000,"costs":40000000,"principal":true`
+    } else {
+      "\"revenue\":1000000,\"costs\":{costs},\"rule_set\":\"distributors\""
+    }
+
+    "\{\"id\":\"{id}\",\"country\":\"DE\",{figures}}"
+  })
+
+  `{OPTIONS"name":"Acme","year":2026,"companies":[COMPANIES],"sales":[SALES]}`
+    .replace("OPTIONS", options)
+    .replace("COMPANIES", companies.join(","))
+    .replace("SALES", sales_json(sales))
+}
+
+// `h2` buys less from the principal than it sells to `d`, so it's behind `d` in the line-up.
+fn group_with_two_hubs(options: Str, h2_costs: Int = 960_000) -> Text {
+  sales: List<Str> = ["p h1 900000", "p h2 390000", "h1 d 400000 3", "h2 d 400000 3"]
+  small_group(["p", "h1", "h2", "d"], sales, options, h2_costs)
+}
+
+const even_cuts = "d: h1>d -10000.00, d: h2>d -10000.00"
+
+test "an outlier shares with a supplier behind it, if both suppliers have room" with scenarios {
+  with_server(() => {
+    ann = set_up_firm().ann.client
+    reply = ann.post("/analyses", group_with_two_hubs(pro_rata))
+    expect summary(reply) == even_cuts
+    expect [1, 2, 3].map(at => reply.json_at("report.companies.{at}.after.margin"))
+      == ["3.0303", "3.0303", "3.0000"]
+
+    for group in [group_with_two_hubs(""), group_with_two_hubs(pro_rata, h2_costs: 970_000)] {
+      expect summary(ann.post("/analyses", group)) == stuck("price_limits", `["h1","h2"]`)
+    }
+  })
+}
+
+test "with no principal, two suppliers share what neither has room for" with scenarios {
+  ids: List<Str> = ["h1", "h2", "d"]
+  sales: List<Str> = ["h1 d 400000", "h2 d 400000"]
+  with_server(() => {
+    ann = set_up_firm().ann.client
+    expect summary(ann.post("/analyses", small_group(ids, sales, pro_rata))) == even_cuts
+    expect summary(ann.post("/analyses", small_group(ids, sales, "")))
+      == `d: h1>d -20000.00, {"company":"h1","obstacle":"opposing_targets","partners":["d"]}`
+  })
+}
+
 fn with_stocked_server(scenario: fn()) {
   with_server(() => {
     store_reference_data(hire("sue", "senior_adviser"))
