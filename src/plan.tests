@@ -387,12 +387,23 @@ fn Model.line_from(self, starts: [Int]) -> List<Int> {
   }
 }
 
+fn Model.shared_with_room(self, company: Int) -> Model? {
+  open = @trades_of(company).filter(trade => @made.all(it => it.0 != other_side(trade, company)))
+  next = try @shared(company, open)
+  for other, books in next.books {
+    if books != @books[other] and next.is_out(other) { return none }
+  }
+
+  next
+}
+
 fn Model.adjusted_with_room(self, company: Int) -> Model? {
   with_room = @trades_of(company).filter_map(trade => {
     next = try @adjusted(company, trade)
     if next.is_out(other_side(trade, company)) { none } else { next }
   })
 
+  if with_room.is_empty() and @case.allocation is :pro_rata { return @shared_with_room(company) }
   with_room.first()
 }
 
@@ -598,4 +609,59 @@ test "a lone outlier causes no conflict if one change of price would leave every
   }
 
   expect clearable > 1_000
+}
+
+// Each company trades with many others, so that several partners often have room between them.
+fn draw_sharing_case(seed: u64, min_share: Amount) -> Case {
+  var rng = random.new(seed + 1)
+  var case = Case { ..draw_case(seed), allocation: :pro_rata, min_share }
+  for seller in 0..case.opening.size {
+    for buyer in 0..case.opening.size {
+      is_new = seller != buyer and case.trades.all(it => it.seller != seller or it.buyer != buyer)
+      if is_new and rng.below(3) == 0 {
+        case.trades.push(Trade { seller, buyer, amount: Money(10 + rng.below(30)) })
+      }
+    }
+  }
+
+  if seed % 2 == 0 { case } else { with_limits(case, seed) }
+}
+
+// Nor do these two.
+test "nobody is left out of range whom sharing would clear, with every partner in range" {
+  min_share: Amount = Money(each(0, 15))
+  var conflicts = 0
+  for seed in 0..4_000 {
+    case = draw_sharing_case(u64(seed), min_share)
+    ledger = settle(case.opening, case.ranges, case.trades, :pro_rata, min_share).ledger
+    made = ledger.adjustments.map(it => (Int(it.company), it.trade, it.change.units))
+    end = Model { case, books: ledger.books, made }
+    for company in 0..end.books.size {
+      expect end.shared_with_room(company) is none
+      if end.is_out(company) { conflicts += 1 }
+    }
+  }
+
+  expect conflicts > 1_000
+}
+
+test "a lone outlier causes no conflict if sharing would leave everyone in range" {
+  min_share: Amount = Money(each(0, 15))
+  var clearable = 0
+  for seed in 0..10_000 {
+    case = with_one_outlier(draw_sharing_case(u64(seed), min_share), u64(seed))
+    start = Model { case, books: case.opening, made: [] }
+    tried = start.shared(0, start.trades_of(0)) else continue
+    if List.filled_by(case.opening.size, i => tried.is_out(i)).has(true) { continue }
+    expect settle(case.opening, case.ranges, case.trades, :pro_rata, min_share).conflicts == []
+    clearable += 1
+  }
+
+  expect clearable > 500
+}
+
+test "the plan agrees with the model when there are many partners to share with" {
+  for seed in 0..2_000 {
+    _ = checked_against_model(draw_sharing_case(u64(seed), Money([0, 2, 15][seed % 3])))
+  }
 }
