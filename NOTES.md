@@ -1,11 +1,7 @@
 # Notes
 
 ## Open questions
-- **Where should a small share go if the largest trade can't take it?** The ticket for `min_share` adds
-  every small share to the side's largest trade. That could take its price outside its limits or down
-  to zero, against rules 12 and 3, or take its partner past the limit on amounts. So small shares move
-  whole, the smallest first, for as long as they fit. The rest stay on their own trades, with entries
-  under `min_share`. They aren't offered to the next largest trade.
+None.
 
 ## Rules that must always hold
 1. Adjusting prices never changes the group's total profit: what one company gains, its trading
@@ -26,6 +22,7 @@
 12. No adjustment takes a price outside its limits, so a wholly fixed trade never changes.
 13. Moving small shares doesn't change the total of a side's shares.
 14. An import never removes or changes a year's accounts that it doesn't name.
+15. Sharing that uses partners' room never leaves one of those partners out of range.
 
 ## Other rules
 - Principals take the other side of adjustments, even into a loss.
@@ -53,7 +50,10 @@
   they push out of range is adjusted in turn, and one that they bring into range isn't.
 - An outlier changes the price of its largest trade that leads toward a principal, or of the next
   largest if that can't work. With `pro_rata`, it first tries sharing among all of those. Failing
-  that, it uses one trade with any partner that would be in range afterward.
+  that, it uses its partners' room: one trade with a partner that would be in range afterward, or
+  else with `pro_rata`, all its trades with those that haven't triggered an adjustment.
+- A partner's room is judged when it's used, from all of that adjustment's entries together. Another
+  company's later adjustment can still move that partner, as it can anyone who hasn't triggered one.
 - A trade leads toward a principal if the partner is ahead in the line-up. The next in line is the
   company that has the largest trade with someone already in it.
 - A side of a shared adjustment also stops when the company's own revenue or costs reach the limit on
@@ -61,13 +61,13 @@
 - Shared trades have to reach the median to the nearest cent of price, as one trade does. If their
   limits stop them a cent short, nothing is adjusted.
 - A share under `min_share` goes to the largest of the trades that share on its side, so never to one
-  that's fixed or leads away from a principal. It goes there even if that pushes the partner out of
-  range.
+  that's fixed. It goes there even if that pushes the partner out of range, and sharing that needs that
+  partner's room then isn't made. One that doesn't fit isn't offered to the next largest trade.
 - A conflict judges every trade from its adjusted price. A report that was saved before this rule may
   have judged an unlimited trade from its submitted price.
 - For `price_limits`, "all its trades" includes those that are fixed or lead away from a principal.
 - If that would end in conflicts, each outlier is tried, from the far end of the chain, with its
-  largest trade whose partner would be in range afterward. It keeps that one if fewer are left out.
+  partners' room first. It keeps to that if fewer are left out.
 - A company that has been brought to its median isn't moved again.
 - Where connected companies have no principal, each is tried as the one that takes what's left,
   largest revenue first. The first plan that ends with the fewest out of range is kept.

@@ -124,8 +124,12 @@ company that takes what's left.
   the other side only when the first can move no further.
 - A side's shares are in proportion to size. One that reaches a limit stops there, and the others share
   the excess. They're rounded toward zero, and the cents left over go to the largest remainders.
-- If those trades can't give it the median, it makes no partial adjustment. It may still change one
-  trade, with a partner who would be in range afterward.
+- If those trades can't give it the median, it makes no partial adjustment. Then, or to avoid another's
+  conflict, it may change one trade with a partner who would be in range afterward.
+- If it finds no such trade, it tries sharing among all its trades that aren't fixed, leaving out partners
+  that have triggered an adjustment. Those shares follow the same rules, including `min_share`. They're
+  made only if they give it the median, and every partner whose figures change is then in range.
+  **No smaller set of trades is tried,** so one partner without room for its share stops them all.
 - Each changed trade is an entry in `adjustments`. They're together, the first side first and then by
   size, and have the same `triggered_by`, `margin_when_tested` and `follows`.
 

@@ -164,7 +164,7 @@ pub type Ledger {
   pub readonly opening: List<Books>,
   pub readonly books: List<Books>,
   pub readonly adjustments: List<Adjustment>,
-  is_settled: List<Bool>,
+  pub readonly is_settled: List<Bool>,
 }
   claim @ranges.size == @books.size == @opening.size == @is_settled.size
   claim total_profit(@books) == total_profit(@opening)
@@ -339,6 +339,13 @@ fn post(edit books: List<Books>, entries: [Adjustment]) {
     books[it.trade.seller].revenue += it.change
     books[it.trade.buyer].costs += it.change
   }
+}
+
+// The books that these entries would leave everyone with.
+pub fn Ledger.books_after(self, entries: [Adjustment]) -> List<Books> {
+  var books = copy @books
+  post(edit books, entries)
+  books
 }
 
 // Whether the entries are the company's, keep within their limits, and together give it its median.

@@ -10,8 +10,10 @@
 //   claims on `split.move_small_shares`.
 // - A company is left out of range and nobody is told, or is told a false reason, or it still has a
 //   price that would clear it. See `Outcome.settles` in src/plan_claims.stet.
-// - A lone outlier causes a conflict that another of its prices would avoid. That's only tested, in
-//   src/plan.tests.
+// - A lone outlier causes a conflict that another of its prices, or sharing among them all, would
+//   avoid. That's only tested, in src/plan.tests.
+// - Sharing that uses partners' room leaves one of them out of range. See the claims on
+//   `Network.share_room`.
 // - A comparable is dropped without a reason, or a company is tested against another's range. See
 //   the claims on `RuleSet.apply` and `benchmarks.for_group`.
 // - A report shows anything but what was submitted and worked out. See the claims on

@@ -4,7 +4,8 @@
 // from the far end inward, and an outlier adjusts a trade with a company whose turn is still to
 // come. So each is tested after the effects of those beyond it have arrived, and the work ends
 // even if the trades go round in a circle. Where that would leave a conflict, an outlier may take a
-// detour, which is to use any partner who has room for it instead. A fixed trade connects nobody.
+// detour, which is to use any partner who has room for it instead, or with `pro_rata`, all its
+// partners together. A fixed trade connects nobody.
 part plan_claims
 
 import json { Json }
@@ -249,7 +250,35 @@ fn partner_has_room(ledger: Ledger, company: Size, trade: Trade) -> Bool {
   range.accepts(if company == trade.seller { quote.buyer } else { quote.seller })
 }
 
+// An outlier shares among all its trades with those who haven't triggered an adjustment, but only
+// if every partner whose figures change would be in range afterward.
+fn Network.share_room(self, edit ledger: Ledger, company: Size) {
+  claim ledger.follows(old ledger)
+  claim if adjusts_only(old ledger, @all) { adjusts_only(ledger, @all) }
+  claim every it in ledger.adjustments { it.company == company or (old ledger).adjustments.has(it) }
+  claim every other, books in ledger.books {
+    books == (old ledger).books[other]
+      or (not ledger.is_out_of_range(other)
+        and any it in @all { it.has(company) and it.has(other) })
+  }
+
+  claim if ledger.adjustments.size == (old ledger).adjustments.size {
+    identical(ledger, old ledger)
+  }
+
+  open = @submitted[company].filter(it => not ledger.is_settled[it.partner_of(company)])
+  entries = sharing.shares(ledger, company, open, @min_share) else return
+  after = ledger.books_after(entries)
+  for it in entries {
+    partner = it.trade.partner_of(company)
+    if ledger.ranges[partner] is some(range) and not range.accepts(after[partner]) { return }
+  }
+
+  _ = ledger.adjust_together(company, entries)
+}
+
 // An outlier adjusts the largest trade that it can, with a partner who would be in range afterward.
+// With `pro_rata`, it next tries its partners' room together.
 fn Network.use_room(self, edit ledger: Ledger, company: Size) {
   require company < @trades.size
   claim ledger.follows(old ledger)
@@ -272,6 +301,8 @@ fn Network.use_room(self, edit ledger: Ledger, company: Size) {
 
     if partner_has_room(ledger, company, trade) and ledger.adjust(company, trade) { return }
   }
+
+  if @allocation is :pro_rata { @share_room(edit ledger, company) }
 }
 
 // Lets the outliers that remain use their partners' room. That can give another outlier room, so it

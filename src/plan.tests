@@ -135,8 +135,8 @@ fn sellers_obstacle(costs: Amount) -> Obstacle {
 }
 
 test "limits aren't blamed if all the trades together could reach the median within them" {
-  // Company 1 needs 30 off its costs. It may only use the principal, as company 2 is behind it.
-  opening = [Money(800), 990, 960].map(costs => Books { revenue: 1000, costs })
+  // Company 1 needs 30 off its costs. Company 2 is behind it, and has no room for a share.
+  opening = [Money(800), 990, 980].map(costs => Books { revenue: 1000, costs })
   limits = Limits { size: 20, lowest: 2, highest: 38 }
   trades = [
     Trade { seller: 0, buyer: 1, amount: 20, limits },
@@ -144,6 +144,30 @@ test "limits aren't blamed if all the trades together could reach the median wit
   ]
   expect settle(opening, [none, some(target), some(target)], trades, :pro_rata).conflicts
     == [Conflict { company: 1, obstacle: :no_workable_price, partners: [], limited: [0] }]
+}
+
+// Company 1 needs 30 off its costs, and no one price may fall that far, or rise. Companies 2 and 3
+// are behind it, and company 3's share would be 3.
+fn steps_with_minor_supplier(costs: Amount, min_share: Amount = 0) -> Text {
+  opening = [Money(800), 990, 945, costs].map(it => Books { revenue: 1000, costs: it })
+  trades = [(0, 25), (2, 20), (3, 5)].map(((seller, amount)) => {
+    price: Amount = Money(amount)
+    limits = Limits { size: price, lowest: 0.01, highest: price }
+    Trade { seller, buyer: 1, amount: price, limits }
+  })
+
+  ranges = [none, some(target), some(target), some(target)]
+  steps(settle(opening, ranges, trades, :pro_rata, min_share))
+}
+
+test "every partner that would take a share needs room, and no smaller set of them is tried" {
+  expect steps_with_minor_supplier(960) == "1: 0>1 -15.00, 1: 2>1 -12.00, 1: 3>1 -3.00"
+  expect steps_with_minor_supplier(980) == ""
+}
+
+test "a partner whose small share has moved needs no room, and may even be out of range" {
+  expect steps_with_minor_supplier(each(Money(980), 1100), min_share: 5)
+    == "1: 0>1 -18.00, 1: 2>1 -12.00"
 }
 
 test "a conflict judges a limited trade from the price that it has now" {

@@ -120,8 +120,33 @@ fn share_out(
   entries
 }
 
-// Brings an outlier to its median by these trades together, which are in the order that they were
-// submitted, and aren't fixed. Returns false, and changes nothing, if they can't do that.
+// The entries by which these trades together would give the company its median, or none if they
+// can't. The trades are in the order that they were submitted, and aren't fixed.
+pub fn shares(
+  ledger: Ledger,
+  company: Size,
+  trades: [Trade],
+  min_share: Amount,
+) -> List<Adjustment>? {
+  proved require are_distinct(trades) and every it in trades { it.has(company) }
+  claim if result is some(entries) {
+    ledger.are_shares(company, entries)
+      and every it in entries { it.company == company and trades.has(it.trade) }
+  }
+
+  before = ledger.books[company]
+  after = try books_at_median(ledger, company, trades)
+  (rise_in_sales, rise_in_purchases) = (after.revenue - before.revenue, after.costs - before.costs)
+  (sold, bought) = (side_of(company, trades, true), side_of(company, trades, false))
+  sales = share_out(ledger, company, sold, rise_in_sales.units, min_share)
+  purchases = share_out(ledger, company, bought, rise_in_purchases.units, min_share)
+
+  proof sides_are_shares(ledger, company, trades, sales, purchases, after)
+  if sells_first(company, trades) { sales + purchases } else { purchases + sales }
+}
+
+// Brings an outlier to its median by those entries. Returns false, and changes nothing, if there
+// are none.
 pub fn share(edit ledger: Ledger, company: Size, trades: [Trade], min_share: Amount = 0) -> Bool {
   proved require are_distinct(trades) and every it in trades { it.has(company) }
   claim ledger.follows(old ledger)
@@ -134,16 +159,7 @@ pub fn share(edit ledger: Ledger, company: Size, trades: [Trade], min_share: Amo
     books == (old ledger).books[other] or any it in trades { it.has(other) }
   }
 
-  before = ledger.books[company]
-  after = books_at_median(ledger, company, trades) else return false
-  (rise_in_sales, rise_in_purchases) = (after.revenue - before.revenue, after.costs - before.costs)
-  (sold, bought) = (side_of(company, trades, true), side_of(company, trades, false))
-  sales = share_out(ledger, company, sold, rise_in_sales.units, min_share)
-  purchases = share_out(ledger, company, bought, rise_in_purchases.units, min_share)
-
-  proof sides_are_shares(ledger, company, trades, sales, purchases, after)
-  entries = if sells_first(company, trades) { sales + purchases } else { purchases + sales }
-  prove every it in entries { it.company == company and trades.has(it.trade) }
+  entries = shares(ledger, company, trades, min_share) else return false
   ledger.adjust_together(company, entries)
 }
 
