@@ -1377,6 +1377,58 @@ test "with no principal, two suppliers share what neither has room for" with sce
   })
 }
 
+// The `added_by` and `password_set_by` of a member's JSON, with a dash for one that's left out.
+fn origin_in(member: Str) -> Text {
+  fields = json.parse(member)
+  names = ["added_by", "password_set_by"].map(name => {
+    Text(if member.contains("\"{name}\"") { fields.at(name).text() } else { "-" })
+  })
+
+  names.join(" ")
+}
+
+fn listed_origins(admin: TestClient) -> List<Text> {
+  listed = admin.get("/members")
+  List.filled_by(listed.int_at("items.size"), at => {
+    "{listed.text_at("items.{at}.name")}: {origin_in(listed.json_at("items.{at}"))}"
+  })
+}
+
+test "every reply about a member says who added them, and who last set their password"
+    with scenarios {
+  with_server(() => {
+    root = log_in("root")
+    (ann, adam) = (colleague("ann", "analyst"), colleague("adam", "administrator"))
+    added =
+      adam.client.post("/members", `{"name":"eve","password":"eve password","role":"analyst"}`)
+    expect origin_in(added.body) == "adam adam"
+    expect set_password(adam.client, ann.path, "adam knows this").status() == 204
+    own = `{"old_password":"eve password","new_password":"only mine now"}`
+    expect origin_in(log_in("eve").post("/password", own).body) == "adam adam"
+    expect origin_in(root.patch(adam.path, disable).body) == "root root"
+
+    kill()
+    start([])
+    expect listed_origins(root)
+      == ["root: - -", "ann: root adam", "adam: root root", "eve: adam adam"]
+    expect origin_in(try_login("ann", "adam knows this").body) == "root adam"
+
+    eve_path = "/members/{added.text_at("id")}"
+    expect set_password(root, eve_path, "root knows this").status() == 204
+    expect listed_origins(root)[3] == "eve: adam root"
+  })
+}
+
+test "a login's reply has the fields that it always had" with scenarios {
+  with_server(() => {
+    reply = try_login("root", "root password")
+    expect reply.body
+      == `{"id":"ID","name":"root","role":2,"disabled":false,"invited":false,"guest":false,"unconfirmed":false,"token":"TOKEN"}`
+        .replace("ID", reply.text_at("id"))
+        .replace("TOKEN", reply.text_at("token"))
+  })
+}
+
 fn with_stocked_server(scenario: fn()) {
   with_server(() => {
     store_reference_data(hire("sue", "senior_adviser"))
