@@ -23,6 +23,7 @@ None.
 13. Moving small shares doesn't change the total of a side's shares.
 14. An import never removes or changes a year's accounts that it doesn't name.
 15. Sharing that uses partners' room never leaves one of those partners out of range.
+16. Whoever adds a member, or last set their password for them, is on record. `added_by` never changes.
 
 ## Other rules
 - Principals take the other side of adjustments, even into a loss.

@@ -21,8 +21,26 @@ member has and a new `ADMIN_PASSWORD`. That adds another administrator, who can 
 A name that's in use changes nothing, so the settings never restore a role or reset a password.
 
 **An administrator knows the passwords that they set,** and can sign in with one until its member
-replaces it by `POST /password`. So when you dismiss an administrator, also give a new password to
-any member whom they added or gave one.
+replaces it by `POST /password`. So every reply that shows a member has `added_by`, the name of the
+administrator who added them, and `password_set_by`, the last one who set their password, by adding them
+or later. A member's own change alters neither, since whoever knew the password could have made it. A
+field is left out if it isn't known, as for members from the `ADMIN_` settings, or from before these
+fields were kept.
+
+**To dismiss an administrator:**
+1. Disable them, and then save every page of `GET /members`. Do that before you set any password, which
+   overwrites `password_set_by`.
+2. Mark each member who has their name in either field. They could have signed in as any of those, so
+   also mark each member who has a marked member's name in either field, and go on until there are no
+   more. Follow every marked account, whatever its role is now.
+3. Disable each marked account that isn't a real colleague's. Give the others a new password, and check
+   their roles.
+4. Read the list again, and repeat for anyone who was added or changed in the meantime.
+
+Treat a member with no `password_set_by` as marked, unless you know who set it. Only the last password is
+on record, so someone who took over another administrator's account can use a third to hide that. So
+also check that each remaining administrator is a real colleague who can still sign in, and mark any that
+isn't or can't.
 
 ## An example
 
@@ -228,6 +246,9 @@ administrators. The first three rules are also checked on every write.
   administrator at that moment. So an administrator is always left. This trusts the accounts library to
   edit just the member that it's asked to, and leaves out a member's own `POST /password` and the
   `ADMIN_` settings.
+- A member who is added gets that administrator's name in both `added_by` and `password_set_by`, and one
+  who is given a password gets it in the second. `added_by` then never changes. This leaves out the
+  `ADMIN_` settings. That nothing else alters `password_set_by`, and that replies show both, is only tested.
 
 It's also proved that the functions behind `GET` and `DELETE /analyses/:id` refuse another analyst
 just as they would if the analysis didn't exist. That says nothing of timing.

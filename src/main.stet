@@ -27,6 +27,8 @@
 // - A member is changed by anyone but an enabled administrator, or no administrator is left. See
 //   the claims on `access.edit_member`, and those below.
 // - A dismissed member keeps the access that was taken away. That's only tested, in src/main.tests.
+// - An administrator adds a member or sets a password, and leaves no record. See the claims on
+//   `access.add_member` and `access.edit_member`, those below, and `State.rules`.
 
 import cores
 import settings
@@ -54,6 +56,9 @@ claim never uses private_rows.read_as except [access.open]
 claim never uses members.allowed_by_app except [access.edit_member]
 claim never uses members.as_staff
 claim never uses members.as_self
+
+// So the `ADMIN_` settings are the only way to add a member without a record of who did it.
+claim never uses members.add_account except [access.add_member, members.add_admin_from_env]
 
 fn add_routes(edit router: http.Router<Text>) {
   accounts.add_routes(edit router)

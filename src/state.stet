@@ -17,6 +17,11 @@ pub AnalysisIndexes is store.Indexes<Text, Private<Summary>> {
   fn add_keys(edit self, _id: Text, stored: Private<Summary>) { @author.add(stored.owner) }
 }
 
+// The names of the administrator who added a member, and of the last one who set their password.
+// Each is none if it isn't known. A member's name never changes, and is never given to another.
+pub data Origin { added_by: Text? = none, password_set_by: Text? = none }
+pub Origin is Json
+
 pub type State {
   pub countries: store.Table<Text, Method> = store.Table(),  // by country code
   pub comparables: store.Table<Text, Comparable> = store.Table(),
@@ -27,6 +32,8 @@ pub type State {
   pub analyses: store.Table<Text, Private<Summary>, store.InMemory, AnalysisIndexes> =
     store.Table(),
   pub reports: store.Table<Text, Private<Text>, store.OnDisk> = store.Table(),
+
+  pub origins: store.Table<Text, Origin> = store.Table(),  // by member's id
 }
 
 pub State is store.Tables
@@ -38,7 +45,7 @@ pub State is saved_state.Stored {
 
   fn rules(before: State, after: State, edit tx: Tx) {
     // A new table won't compile until it's listed here.
-    State { countries, comparables, rule_sets, analyses, reports } = after
+    State { countries, comparables, rule_sets, analyses, reports, origins } = after
     is_senior = tx.role >= Role.senior_adviser.rank
 
     only_seniors = tx.keeps_rule(
@@ -93,5 +100,13 @@ pub State is saved_state.Stored {
         ),
     )
     proved require are_paired
+
+    is_traceable = tx.keeps_rule(
+      "who added a member is never changed or forgotten",
+      origins.all_changes(before.origins, (_, was, now) => {
+        now is some(origin) and (was is none or was?.added_by == origin.added_by)
+      }),
+    )
+    proved require is_traceable
   }
 }

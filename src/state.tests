@@ -111,3 +111,18 @@ test "an analysis and its report are never parted" {
   expect not is_allowed(before, role, state => state.analyses.remove("1"))
   expect not is_allowed(before, role, state => state.reports.remove("1"))
 }
+
+test "who added a member is never changed or forgotten" {
+  var before = State {}
+  added = Origin { added_by: "adam", password_set_by: "adam" }
+  before.origins.put("eve", added)
+  for (origin, expected) in [
+    (Origin { ..added, password_set_by: "root" }, true),
+    (Origin { ..added, added_by: "root" }, false),
+    (Origin { ..added, added_by: none }, false),
+  ] {
+    expect is_allowed(before, :administrator, state => state.origins.put("eve", origin)) == expected
+  }
+
+  expect not is_allowed(before, :administrator, state => state.origins.remove("eve"))
+}
