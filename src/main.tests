@@ -1493,6 +1493,63 @@ test "a login's reply has the fields that it always had" with scenarios {
   })
 }
 
+fn under(client: TestClient, tag: Str) -> TestClient { client.with_header("if-match", tag) }
+
+const distributors = "/rule-sets/distributors"
+const coverage = `{"screen":"coverage","min_years":1}`
+
+test "an edit under an old tag can't undo another's" with scenarios {
+  with_server(() => {
+    Firm { root, adam, .. } = set_up_firm()
+    old_tag = root.client.get(distributors).header("etag")
+    expect adam.client.get(distributors).header("etag") == old_tag
+
+    first = under(root.client, old_tag).put(distributors, example_rules_and([exclusion(["ehn"])]))
+    expect first.status() == 200 and first.header("etag") != old_tag
+    late = under(adam.client, old_tag)
+    expect refusal(late.put(distributors, example_rules_and([coverage])))
+      == "412 precondition_failed"
+    expect late.put(distributors, example_rules_and([exclusion(["nobody"])])).status() == 412
+    expect late.delete(distributors).status() == 412
+    expect adam.client.get(benchmark_for_2026).json_at("range")
+      == `{"lower":2.3750,"median":2.7500,"upper":3.2500}`
+
+    kill()
+    start([])
+    expect under(adam.client, first.header("etag")).put(distributors, example_rules).status() == 200
+  })
+}
+
+test "of two edits at once under one tag, just one is saved" with scenarios {
+  edits = [example_rules_and([exclusion(["ehn"])]), example_rules_and([coverage])]
+  with_server(() => {
+    Firm { root, adam, .. } = set_up_firm()
+    tag = root.client.get(distributors).header("etag")
+    advisers = [under(root.client, tag), under(adam.client, tag)]
+    replies = simulate(only: [], () => {
+      tasks.map_index(2, i => advisers[i].put(distributors, edits[i]))
+    })
+
+    expect replies.map(it => it.status()).sorted() == [200, 412]
+    expect replies.first_where(it => it.status() == 200)?.body == root.client.get(distributors).body
+  })
+}
+
+test "an import or a deletion outdates just its own item's tag" with scenarios {
+  with_server(() => {
+    root = set_up_firm().root.client
+    (alt, costa) = (root.get("/comparables/alt"), root.get("/comparables/costa"))
+    expect import_firms(root, [("alt", firm_with("Alt Handel GmbH", [2027]))]).status() == 204
+    expect under(root, alt.header("etag")).put("/comparables/alt", alt.body).status() == 412
+    expect under(root, costa.header("etag")).put("/comparables/costa", costa.body).status() == 200
+
+    germany = root.get("/countries/DE")
+    expect root.delete("/countries/DE").status() == 204
+    expect under(root, germany.header("etag")).put("/countries/DE", germany.body).status() == 412
+    expect root.put("/countries/DE", germany.body).status() == 201
+  })
+}
+
 fn with_stocked_server(scenario: fn()) {
   with_server(() => {
     store_reference_data(hire("sue", "senior_adviser"))
