@@ -1550,6 +1550,82 @@ test "an import or a deletion outdates just its own item's tag" with scenarios {
   })
 }
 
+// A place for an item, and what may be saved there. Some of the rule sets differ only in order.
+data Slot { path: Text, bodies: List<Text> }
+
+fn reference_slots() -> List<Slot> {
+  methods: List<Text> = [`{"quartiles":"irs"}`, `{"quartiles":"irs","years":2}`]
+  firms: List<Text> = [firm_with("A", [2026]), firm_with("A", [2027]), firm_with("B", [2027, 2026])]
+  rules = [exclusion(["alt", "ehn"]), exclusion(["ehn", "alt"]), coverage].map(
+    screen => example_rules_and([screen])
+  )
+  [
+    Slot { path: "/countries/US", bodies: methods },
+    Slot { path: "/countries/FR", bodies: methods },
+    Slot { path: "/comparables/a", bodies: firms },
+    Slot { path: "/comparables/b", bodies: firms },
+    Slot { path: "/rule-sets/a", bodies: rules },
+    Slot { path: "/rule-sets/b", bodies: rules },
+  ]
+}
+
+// An item as a reader finds it.
+data Seen { body: Text, tag: Text }
+
+fn look_at(client: TestClient, path: Str) -> Seen? {
+  reply = client.get(path)
+  if reply.status() == 404 { none } else { Seen { body: reply.body, tag: reply.header("etag") } }
+}
+
+// This doesn't know how a tag is made.
+test "a write is saved only if the item is as its writer saw it, and only then does a tag change" (
+  seed: u64,
+) with scenarios {
+  set_time_limit(120s)
+  slots = reference_slots()
+  with_server(() => {
+    root = set_up_firm().root.client
+    var rng = random.new(seed), earlier = List.filled(slots.size, List<Seen>())
+    var before = slots.map(it => look_at(root, it.path))
+    for _ in 0..120 {
+      at = rng.below(slots.size)
+      (path, body) = (slots[at].path, slots[at].bodies[rng.below(slots[at].bodies.size)])
+      seen: Seen? = earlier[at].get(rng.below(earlier[at].size + 1))
+      writer = if seen is some(it) { under(root, it.tag) } else { root }
+      (exists, is_outdated) = (before[at] is not none, seen is not none and seen != before[at])
+      var may_change = not is_outdated
+      match rng.below(10) {
+        0 => {
+          kill()
+          start([])
+          may_change = false
+        }
+        1 => expect writer.delete(path).status()
+          == if not exists { 404 } else if is_outdated { 412 } else { 204 }
+        2..=4 if path.strip_prefix("/comparables/") is some(id) => expect import_firms(writer, [
+          (id, body),
+        ]).status() == if is_outdated { 412 } else { 204 }
+        else => {
+          reply = writer.put(path, body)
+          expect reply.status() == if is_outdated { 412 } else if exists { 200 } else { 201 }
+          if not is_outdated {
+            expect look_at(root, path) == Seen { body: reply.body, tag: reply.header("etag") }
+          }
+        }
+      }
+
+      after = slots.map(it => look_at(root, it.path))
+      for i, now in after { expect now == before[i] or (i == at and may_change) }
+      if after[at] is some(now) {
+        expect earlier[at].all(it => (it.tag == now.tag) == (it.body == now.body))
+        earlier[at].push_unique(now)
+      }
+
+      before = after
+    }
+  })
+}
+
 fn with_stocked_server(scenario: fn()) {
   with_server(() => {
     store_reference_data(hire("sue", "senior_adviser"))
