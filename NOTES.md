@@ -1,7 +1,10 @@
 # Notes
 
 ## Open questions
-None.
+- **What should `If-Match` do on an import?** The ticket for tags names only `PUT` and `DELETE`, but says
+  that no write with an outdated one changes anything (rule 17). So an import that has the header gets
+  412 unless it matches every comparable that's sent, which a new one never does. The header's 2 KB holds
+  30 tags.
 
 ## Rules that must always hold
 1. Adjusting prices never changes the group's total profit: what one company gains, its trading
@@ -24,6 +27,7 @@ None.
 14. An import never removes or changes a year's accounts that it doesn't name.
 15. Sharing that uses partners' room never leaves one of those partners out of range.
 16. Whoever adds a member, or last set their password for them, is on record. `added_by` never changes.
+17. A write with an outdated `If-Match` changes nothing.
 
 ## Other rules
 - Principals take the other side of adjustments, even into a loss.
@@ -45,6 +49,9 @@ None.
 - An excluded id that no comparable could have, such as one with a space, gets 400 and not 422.
 - An imported item that itself lists over 30 years gets 400, and not `too_many_years`. A new comparable's
   years, like those of a `PUT`, stay in the order that they were sent.
+- A tag depends only on content, so an item that's put back as it was has its old tag again. `If-Match: *`
+  matches any stored item, and a weak tag none. A `DELETE` of an item that's gone gets 404, whatever its
+  tag. A 412 comes after a 400, and before a 422. Members and analyses have no tags, and ignore the header.
 - One comparable is enough for a range, except by the `exclusive` method, which needs three. A group
   is refused if a tested company has no range or no revenue.
 - A company is tested after the effects of those farther along the chain have reached it. One that

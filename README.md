@@ -99,6 +99,12 @@ been deleted. An error has an `error` code, a `message` and often a `field`. Amo
 places. A margin is profit as a percentage of revenue, to four places. A report leaves out a field
 that doesn't apply, such as a principal's `target`.
 
+**To keep from undoing another's edit,** send back the `ETag` that a `GET` or `PUT` of one country,
+comparable or rule set returns, as `If-Match`. The tag changes just when that item's content does, by any
+route. A `PUT` or `DELETE` whose tag doesn't match gets 412 `precondition_failed`, and changes nothing. So
+does a `PUT` with the header if the item is gone. An import with the header gets 412 unless it matches
+every comparable that's sent, so list all their tags. A write without the header isn't checked.
+
 **An import** saves all of its comparables or none. For one that's stored, it adds or replaces the years
 of `accounts` that are sent, keeps the others, and leaves them in order of year. The other fields are
 replaced. If that would make over 30 years, it gets 422 `too_many_years`, and the `field` is the first
@@ -273,6 +279,7 @@ just as they would if the analysis didn't exist. That says nothing of timing.
   retries and simultaneous requests.
 - That an administrator's change to a member is made, and that the member loses what was taken away,
   including their old password and tokens.
+- That an `ETag` follows its item's content, and that a write with an outdated `If-Match` changes nothing.
 - That a retried analysis gets its saved report, whatever its size, and never a deleted one.
 
 The tests compare adjustments and obstacles with a slow model, on companies of different sizes and

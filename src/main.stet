@@ -19,6 +19,8 @@
 // - A report shows anything but what was submitted and worked out. See the claims on
 //   `report.analyze`.
 // - An import erases accounts that it doesn't name. See the claims on `reference.import_into`.
+// - A write with an outdated If-Match undoes another's edit. Each write of the reference data calls
+//   `reference.check_if_match`. That's only tested, in src/main.tests.
 // - An analyst changes the reference data, a rule set is saved with an exclusion that names no
 //   stored comparable, or anyone edits a saved report. `State.rules` is proved for every route, and
 //   is checked again at each write.

@@ -1550,6 +1550,38 @@ test "an import or a deletion outdates just its own item's tag" with scenarios {
   })
 }
 
+test "If-Match is read as HTTP says, and other conditions alone are still ignored" with scenarios {
+  with_server(() => {
+    root = set_up_firm().root.client
+    germany = root.get("/countries/DE")
+    tag = germany.header("etag")
+    for (sent, expected) in [
+      (Text("*"), 200),
+      ("\"other\", {tag}", 200),
+      ("W/{tag}", 412),
+      (tag.replace("\"", ""), 412),
+    ] {
+      expect under(root, sent).put("/countries/DE", germany.body).status() == expected
+    }
+
+    expect under(root, "*").put("/countries/FR", germany.body).status() == 412
+    expect root.with_header("if-none-match", "*").put("/countries/DE", germany.body).status() == 200
+    expect root.with_header("if-none-match", tag).get("/countries/DE").status() == 200
+  })
+}
+
+test "a retried edit gets its first reply and tag, and undoes nothing" with scenarios {
+  with_server(() => {
+    root = set_up_firm().root.client
+    writer = under(root, root.get(distributors).header("etag")).with_header("idempotency-key", "k")
+    first = writer.put(distributors, example_rules_and([coverage]))
+    later = root.put(distributors, example_rules_and([exclusion(["ehn"])]))
+    retry = writer.put(distributors, example_rules_and([coverage]))
+    expect retry.status() == 200 and retry.header("etag") == first.header("etag")
+    expect root.get(distributors).body == later.body
+  })
+}
+
 // A place for an item, and what may be saved there. Some of the rule sets differ only in order.
 data Slot { path: Text, bodies: List<Text> }
 
@@ -1636,6 +1668,7 @@ fn with_stocked_server(scenario: fn()) {
 // What's kept apart here is each analyst's work.
 fn set_up_analyst(name: Str) -> Customer {
   (analyst, spare) = (hire(name, "analyst"), log_in(name))
+  store_reference_data(log_in("sue"))  // Staff may have been sent to change it since the last one.
   expect analyst.post("/analyses", acme.replace("Acme", name)).status() == 201
   Customer {
     people: [analyst],

@@ -1,7 +1,9 @@
 // The routes for the reference data, which every member may read and senior advisers keep.
+import codec
 import error
 import format
 import json { Json }
+import sha256
 import server/http { Request, Response, SignedIn }
 import server/store { Table }
 import server/verbs { Verbs }
@@ -63,14 +65,42 @@ fn change(
   })
 }
 
-fn save<T: Json + Copy + Owned>(edit rows: Table<Text, T>, id: Str, row: T) -> Response {
-  status: http.Success = if rows.has(id) { 200 } else { 201 }
-  rows.put(id, row)
-  http.json_of(status, row)
+// A tag is a hash of the row, so no route has to remember to change it.
+fn version_of<T: Json>(row: T) -> http.Version {
+  http.Version { tag: codec.hex(sha256.sha256(json.encode(row))) }
 }
 
-fn delete<T: Copy + Owned>(edit rows: Table<Text, T>, id: Str) -> Response {
+fn tagged<T: Json>(status: http.Success, row: T) -> Response {
+  http.json_of(status, row).header("etag", version_of(row).etag())
+}
+
+// Call this in the change that writes the row, so that nobody else can write it in between.
+fn check_if_match<T: Json + Copy + Owned>(request: Request, rows: Table<Text, T>, id: Str) {
+  if request.header("if-match") is none { return }
+  if request.check_preconditions(rows.get(id).map(row => version_of(row))) is not :full {
+    fail error.new(412, "it has changed since it was read", code: "precondition_failed")
+  }
+}
+
+fn save<T: Json + Copy + Owned>(
+  request: Request,
+  edit rows: Table<Text, T>,
+  id: Str,
+  row: T,
+) -> Response {
+  check_if_match(request, rows, id)
+  status: http.Success = if rows.has(id) { 200 } else { 201 }
+  rows.put(id, row)
+  tagged(status, row)
+}
+
+fn delete<T: Json + Copy + Owned>(
+  request: Request,
+  edit rows: Table<Text, T>,
+  id: Str,
+) -> Response {
   if not rows.has(id) { fail error.not_found() }
+  check_if_match(request, rows, id)
   rows.remove(id)
   http.empty(204)
 }
@@ -79,16 +109,16 @@ fn list_countries(_: SignedIn<Text>, request: Request, wanted: Wanted) -> Page<E
   database.read(request, state => page_of(state.countries, wanted))
 }
 
-fn show_country(_: SignedIn<Text>, id: CountryCode) -> Method {
-  error.found(database.state().countries.get(id))
+fn show_country(_: SignedIn<Text>, id: CountryCode) -> Response {
+  tagged(200, error.found(database.state().countries.get(id)))
 }
 
 fn save_country(senior: Senior, request: Request, id: CountryCode, method: Method) -> Response {
-  change(senior, request, state => save(edit state.countries, id, method))
+  change(senior, request, state => save(request, edit state.countries, id, method))
 }
 
 fn delete_country(senior: Senior, request: Request, id: CountryCode) -> Response {
-  change(senior, request, state => delete(edit state.countries, id))
+  change(senior, request, state => delete(request, edit state.countries, id))
 }
 
 fn list_comparables(
@@ -99,12 +129,12 @@ fn list_comparables(
   database.read(request, state => page_of(state.comparables, wanted))
 }
 
-fn show_comparable(_: SignedIn<Text>, id: Code) -> Comparable {
-  error.found(database.state().comparables.get(id))
+fn show_comparable(_: SignedIn<Text>, id: Code) -> Response {
+  tagged(200, error.found(database.state().comparables.get(id)))
 }
 
 fn save_comparable(senior: Senior, request: Request, id: Code, firm: Comparable) -> Response {
-  change(senior, request, state => save(edit state.comparables, id, firm))
+  change(senior, request, state => save(request, edit state.comparables, id, firm))
 }
 
 data NewComparable { id: Code, firm: format.Flat<Comparable> }
@@ -158,21 +188,22 @@ fn import_into(edit firms: Table<Text, Comparable>, items: [NewComparable]) {
 // Saves every comparable, or else none of them.
 fn import_comparables(senior: Senior, request: Request, sent: Import) -> Response {
   change(senior, request, state => {
+    for item in sent.items { check_if_match(request, state.comparables, item.id) }
     import_into(edit state.comparables, sent.items)
     http.empty(204)
   })
 }
 
 fn delete_comparable(senior: Senior, request: Request, id: Code) -> Response {
-  change(senior, request, state => delete(edit state.comparables, id))
+  change(senior, request, state => delete(request, edit state.comparables, id))
 }
 
 fn list_rule_sets(_: SignedIn<Text>, request: Request, wanted: Wanted) -> Page<Entry<RuleSet>> {
   database.read(request, state => page_of(state.rule_sets, wanted))
 }
 
-fn show_rule_set(_: SignedIn<Text>, id: Code) -> RuleSet {
-  error.found(database.state().rule_sets.get(id))
+fn show_rule_set(_: SignedIn<Text>, id: Code) -> Response {
+  tagged(200, error.found(database.state().rule_sets.get(id)))
 }
 
 // A mistyped id would exclude nobody, and so give the wrong range.
@@ -191,11 +222,13 @@ fn check_exclusions(state: State, rules: RuleSet) {
 
 fn save_rule_set(senior: Senior, request: Request, id: Code, rules: RuleSet) -> Response {
   change(senior, request, state => {
+    // An outdated tag is the first thing to report. Failing after the save undoes it.
+    saved = save(request, edit state.rule_sets, id, rules)
     check_exclusions(state, rules)
-    save(edit state.rule_sets, id, rules)
+    saved
   })
 }
 
 fn delete_rule_set(senior: Senior, request: Request, id: Code) -> Response {
-  change(senior, request, state => delete(edit state.rule_sets, id))
+  change(senior, request, state => delete(request, edit state.rule_sets, id))
 }

@@ -23,9 +23,11 @@ def start():
     return server
 
 
-def call(method, path, status, body=None, key=None):
+def call(method, path, status, body=None, key=None, tag=None):
     data = None if body is None else json.dumps(body).encode()
     sent = headers if key is None else {**headers, "idempotency-key": key}
+    if tag is not None:
+        sent = {**sent, "if-match": tag}
     request = urllib.request.Request(os.environ["URL"] + path, data, sent, method=method)
     began = time.monotonic()
     try:
@@ -68,7 +70,7 @@ def store_reference_data():
 def import_over_full_histories():
     """Each of these firms already has 30 years."""
     items = [comparable(number) for number in range(1_000)]
-    call("POST", "/comparables", 204, {"items": items})
+    call("POST", "/comparables", 204, {"items": items}, tag="*")
     items[-1]["accounts"][-1]["year"] = 2027
     assert call("POST", "/comparables", 422, {"items": items})["field"] == "items[999].accounts"
 
@@ -80,6 +82,9 @@ def save_longest_exclusions():
         for at in range(50)
     ]
     call("PUT", "/rule-sets/excluding", 201, {"screens": screens})
+    call("PUT", "/rule-sets/excluding", 200, {"screens": screens}, tag="*")
+    for tag in ['"outdated"', ""]:  # A scenario's client can't send an empty header.
+        call("PUT", "/rule-sets/excluding", 412, {"screens": screens}, tag=tag)
     screens[-1]["ids"].append(long_id(COMPARABLES))
     refusal = call("PUT", "/rule-sets/excluding", 422, {"screens": screens})
     assert refusal["field"] == "screens[49].ids" and long_id(COMPARABLES) in refusal["message"]
