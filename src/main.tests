@@ -1658,6 +1658,32 @@ test "a write is saved only if the item is as its writer saw it, and only then d
   })
 }
 
+test "a report has the whole group, which gives an equal report if it's sent again" with scenarios {
+  with_server(() => {
+    ann = set_up_firm().ann.client
+    made = ann.post("/analyses", group_with_two_hubs(sparing("5000")))
+    saved = ann.get("/analyses/{made.text_at("id")}")
+    for (path, expected) in [
+      ("min_share", "5000.00"),
+      ("allocation", `"pro_rata"`),
+      (
+        "sales",
+        `[{"seller":"p","buyer":"h1","amount":900000.00},{"seller":"p","buyer":"h2","amount":390000.00},{"seller":"h1","buyer":"d","amount":400000.00,"max_change":3.0000},{"seller":"h2","buyer":"d","amount":400000.00,"max_change":3.0000}]`,
+      ),
+    ] {
+      expect saved.json_at("report.submitted.{path}") == expected
+    }
+
+    ids = List.filled_by(saved.int_at("report.submitted.companies.size"), at => {
+      saved.text_at("report.submitted.companies.{at}.id")
+    })
+
+    expect ids == ["p", "h1", "h2", "d"]
+    again = ann.post("/analyses", saved.json_at("report.submitted"))
+    expect again.json_at("report") == made.json_at("report")
+  })
+}
+
 fn with_stocked_server(scenario: fn()) {
   with_server(() => {
     store_reference_data(hire("sue", "senior_adviser"))
