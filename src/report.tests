@@ -6,6 +6,7 @@ import ./method { Method }
 import ./money { Percent, max_amount }
 import ./screens { Exclusion, RuleSet }
 import ./sharing { Allocation }
+import ./values { Title }
 
 // In 2026 the firms' margins are 1% to 5%, and in 2025 they're two points higher. The rule set
 // "all" gives 2% to 4% in Germany, 1.5% to 4.5% in France, and 3% to 5% in the US, which pools both
@@ -206,4 +207,21 @@ test "no price moves further than its sales allow, and each outlier that moves o
   }
 
   expect checked > 1_000
+}
+
+// Reads the group out of a report's JSON, as strictly as a request is read.
+fn submitted_in(report: Report) -> Group {
+  json.decode_strict<Group>(json.parse(json.encode(report)).at("submitted").json())
+}
+
+test "a report's JSON alone is enough to make the report again" (
+  seed: u64,
+  name: Title,
+  allocation: Allocation,
+  min_share: Amount,
+) {
+  (state, group) = (reference_data(), Group { ..draw_group(seed, allocation), name, min_share })
+  report = analyze(state, group)
+  expect submitted_in(report) == group
+  expect json.encode(analyze(state, submitted_in(report))) == json.encode(report)
 }
