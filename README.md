@@ -170,6 +170,10 @@ on. So with a `min_share` of 5,000, shares of -800,000, -799,000 and -1,000 beco
   submitted. **The rest stay where they are,** so a report can have an entry under `min_share`.
 - An adjustment of one trade is made whatever its amount. So with `largest`, `min_share` does nothing.
 
+**A report's `submitted`** is the whole group, with its companies and sales in their order, and its
+defaults written out. Send it to `POST /analyses` to run it again, against the reference data that's
+stored then. It counts toward a report's 40 MB. A report that was saved before this field has none.
+
 **A report's conflicts** name each company that ends outside its range, and the `obstacle`. A trade
 has a *workable price* if the price that gives the company its median, to the nearest cent, is above
 zero, is within the trade's limits, and leaves both sides' amounts within theirs.
@@ -188,6 +192,7 @@ and other prices may exist that would clear it.
 ## What's proved, and what isn't
 
 **Proved of every report,** for any submission and any stored reference data:
+- Its `submitted` is the group that was analyzed.
 - It opens with the submitted accounts. Each adjustment adds the same amount to one company's revenue
   and another's costs, and nothing else changes their figures.
 - The group's total profit doesn't change, and both totals are the sums of the companies' profits.
@@ -272,6 +277,7 @@ just as they would if the analysis didn't exist. That says nothing of timing.
   short of the median isn't adjusted at all.
 - Reading a request, turning a report into JSON, and saving and sending it. That includes the names of
   screens and comparables, the codes and fields of refusals, and that no conflict is listed twice.
+- That `submitted` is accepted again, and gives an equal report from the same reference data.
 - That putting a rule set back unchanged is refused, if a comparable that it excludes has been deleted.
 - How many comparables each method needs, and that a larger group is accepted if it shares searches.
 - That the list of analyses and the other replies don't give away another analyst's work.

@@ -250,6 +250,10 @@ test "a reader is sent the whole report" with scenarios {
         "comparable_names",
         `{"firm-1":"Firm 1","firm-2":"Firm 2","firm-3":"Firm 3","firm-4":"Firm 4","firm-5":"Firm 5","loser":"Loser"}`,
       ),
+      (
+        "submitted",
+        `{"name":"Acme","year":2026,"companies":[{"id":"hq","country":"CH","revenue":900.00,"costs":700.00,"principal":true},{"id":"shop","country":"DE","revenue":1000.00,"costs":990.00,"rule_set":"distributors","principal":false},{"id":"agent","country":"FR","revenue":200.00,"costs":180.00,"rule_set":"distributors","principal":false}],"sales":[{"seller":"hq","buyer":"shop","amount":500.00},{"seller":"hq","buyer":"shop","amount":300.00}],"allocation":"largest","min_share":0.00}`,
+      ),
     ] {
       expect shown.json_at("report.{path}") == expected
     }
@@ -1131,7 +1135,9 @@ test "the largest trade keeps its own share, and min_share does nothing without 
     given = trading_group(with_minor_fee, `"allocation":"largest","min_share":2000000,`)
     without = trading_group(with_minor_fee, `"allocation":"largest",`)
     expect ann.post("/analyses", given).json_at("report")
-      == ann.post("/analyses", without).json_at("report")
+      == ann.post("/analyses", without)
+        .json_at("report")
+        .replace(`"min_share":0.00`, `"min_share":2000000.00`)
   })
 }
 

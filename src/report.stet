@@ -50,6 +50,7 @@ pub data Report {
   conflicts: List<ConflictResult>,
   searches: List<Search>,
   comparable_names: Map<Text, Text>,
+  submitted: Group,
 }
 
 pub Report is Json
@@ -116,7 +117,8 @@ pub fn analyze(state: State, group: Group) -> Report {
     }
   }
 
-  // These say what an auditor would check, with only the submission and the report in hand.
+  // These say what an auditor would check, with only the report in hand.
+  claim if succeeds { result.submitted == group }
   claim if succeeds { result.keeps_total_profit(group) }
   claim if succeeds { result.adjustments_explain_figures() }
   claim if succeeds { result.adjusts_submitted_sales(group) }
@@ -146,6 +148,7 @@ pub fn analyze(state: State, group: Group) -> Report {
     comparable_names: Map.of_pairs(
       state.comparables.all().map(row => (Text(row.key()), Text(row.value().name)))
     ),
+    submitted: group,
   }
 
   prove report.shows(outcome, group)

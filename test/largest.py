@@ -24,7 +24,7 @@ def start():
 
 
 def call(method, path, status, body=None, key=None, tag=None):
-    data = None if body is None else json.dumps(body).encode()
+    data = None if body is None else json.dumps(body, default=float).encode()
     sent = headers if key is None else {**headers, "idempotency-key": key}
     if tag is not None:
         sent = {**sent, "if-match": tag}
@@ -160,6 +160,7 @@ try:
     check(sparing, spared)
     check_limits(sparing, spared)
     assert len(spared["adjustments"]) < len(report["adjustments"])
+    assert call("POST", "/analyses", 201, spared["submitted"])["report"] == spared
     group["companies"][-1]["rule_set"] = f"r{SEARCHES}"
     assert call("POST", "/analyses", 422, group)["error"] == "too_many_searches"
 
