@@ -243,6 +243,10 @@ What those proofs leave out:
 It's only tested that a report goes through that step, with the group's `min_share` and each trade's
 true size and room.
 
+**Proved of the step that uses partners' room,** by one trade or by sharing: every company whose figures
+it changes is then in range. Another company's later adjustment may still move one of those partners.
+That it shares whenever it can, and that a report goes through it, is only tested.
+
 **Proved of the step that stores an import:** it never removes or changes a year's accounts that it
 doesn't name, and if it succeeds, it has stored all those that it does. When it's refused is only tested.
 
@@ -257,9 +261,9 @@ administrators. The first three rules are also checked on every write.
   administrator at that moment. So an administrator is always left. This trusts the accounts library to
   edit just the member that it's asked to, and leaves out a member's own `POST /password` and the
   `ADMIN_` settings.
-- A member who is added gets that administrator's name in both `added_by` and `password_set_by`, and one
-  who is given a password gets it in the second. `added_by` then never changes. This leaves out the
-  `ADMIN_` settings. That nothing else alters `password_set_by`, and that replies show both, is only tested.
+- When an administrator adds a member, their name is saved as both `added_by` and `password_set_by`, and
+  when they set a password, as the second. `added_by` then never changes, which is also checked on every
+  write. That nothing else alters `password_set_by`, and that replies show both, is only tested.
 
 It's also proved that the functions behind `GET` and `DELETE /analyses/:id` refuse another analyst
 just as they would if the analysis didn't exist. That says nothing of timing.
@@ -273,10 +277,11 @@ just as they would if the analysis didn't exist. That says nothing of timing.
 - A trade's size, how large each share is, the order of the entries, and that `follows` has no repeats.
 - Which small shares move when they don't all fit, and that `min_share` does nothing with `largest`.
 - That a group with one outlier gets no conflict, if one change of price would bring it to its median
-  and leave everyone else in range. Reaching the range isn't enough: a company whose limits stop it
-  short of the median isn't adjusted at all.
+  and leave everyone else in range, or with `pro_rata`, if sharing among all its trades would. Reaching
+  the range isn't enough: a company whose limits stop it short of the median isn't adjusted at all.
 - Reading a request, turning a report into JSON, and saving and sending it. That includes the names of
   screens and comparables, the codes and fields of refusals, and that no conflict is listed twice.
+- That an import leaves a stored comparable's years in order, and replaces its other fields.
 - That `submitted` is accepted again, and gives an equal report from the same reference data.
 - That putting a rule set back unchanged is refused, if a comparable that it excludes has been deleted.
 - How many comparables each method needs, and that a larger group is accepted if it shares searches.

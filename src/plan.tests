@@ -651,7 +651,7 @@ fn draw_sharing_case(seed: u64, min_share: Amount) -> Case {
   if seed % 2 == 0 { case } else { with_limits(case, seed) }
 }
 
-// Nor do these two.
+// These two don't look at how a plan is chosen either.
 test "nobody is left out of range whom sharing would clear, with every partner in range" {
   min_share: Amount = Money(each(0, 15))
   var conflicts = 0
