@@ -60,6 +60,8 @@
   largest if that can't work. With `pro_rata`, it first tries sharing among all of those. Failing
   that, it uses its partners' room: one trade with a partner that would be in range afterward, or
   else with `pro_rata`, all its trades with those that haven't triggered an adjustment.
+- If that would end in conflicts, each outlier is tried, from the far end of the chain, with its
+  partners' room first. It keeps to that if fewer are left out.
 - A partner's room is judged when it's used, from all of that adjustment's entries together. Another
   company's later adjustment can still move that partner, as it can anyone who hasn't triggered one.
 - A trade leads toward a principal if the partner is ahead in the line-up. The next in line is the
@@ -74,8 +76,6 @@
 - A conflict judges every trade from its adjusted price. A report that was saved before this rule may
   have judged an unlimited trade from its submitted price.
 - For `price_limits`, "all its trades" includes those that are fixed or lead away from a principal.
-- If that would end in conflicts, each outlier is tried, from the far end of the chain, with its
-  partners' room first. It keeps to that if fewer are left out.
 - A company that has been brought to its median isn't moved again.
 - Where connected companies have no principal, each is tried as the one that takes what's left,
   largest revenue first. The first plan that ends with the fewest out of range is kept.

@@ -3,9 +3,12 @@ import json
 import random
 import tasks
 import server/access_test { Customer }
+import server/private_rows { Private }
 import server/request_search
+import server/rules as server_rules
 import server/scenarios { Reply, TestClient, anonymous, as_user, kill, start, wait }
 import server/two_worlds
+import ./state { Summary }
 
 const server_settings: List<Text> = ["ADMIN_NAME=root", "ADMIN_PASSWORD=root password"]
 
@@ -1687,6 +1690,32 @@ test "a report has the whole group, which gives an equal report if it's sent aga
     expect ids == ["p", "h1", "h2", "d"]
     again = ann.post("/analyses", saved.json_at("report.submitted"))
     expect again.json_at("report") == made.json_at("report")
+  })
+}
+
+const older_report = `{"total_profit_before":0.00,"total_profit_after":0.00,"companies":[],"adjustments":[],"conflicts":[],"searches":[],"comparable_names":{}}`
+
+fn save_older_report() {
+  with saved_state.Store = saved_state_disk.open(database) {
+    database.change(server_rules.no_caller(), (stored, tx) => {
+      heading = Summary { name: "Acme", year: 2025, created_at: tx.now }
+      stored.analyses.insert("older", Private(tx.user_id, heading))
+      stored.reports.insert("older", Private(tx.user_id, Text(older_report)))
+    })
+
+    database.close()
+  }
+}
+
+// Starts the server on data that has a report from before there was a `submitted`.
+fn main_with_older_report() -> u8 {
+  save_older_report() catch _ { panic("the report wasn't saved") }
+  main()
+}
+
+test "a report that was saved with no submitted comes back as it was" with scenarios {
+  scenarios.run(main_with_older_report, settings: server_settings, () => {
+    expect log_in("root").get("/analyses/older").json_at("report") == older_report
   })
 }
 
