@@ -1,11 +1,5 @@
 # Notes
 
-## Open questions
-- **What should `If-Match` do on an import?** The ticket for tags names only `PUT` and `DELETE`, but says
-  that no write with an outdated one changes anything (rule 17). So an import that has the header gets
-  412 unless it matches every comparable that's sent, which a new one never does. The header's 2 KB holds
-  30 tags.
-
 ## Rules that must always hold
 1. Adjusting prices never changes the group's total profit: what one company gains, its trading
    partner loses.
@@ -27,7 +21,8 @@
 14. An import never removes or changes a year's accounts that it doesn't name.
 15. Sharing that uses partners' room never leaves one of those partners out of range.
 16. Whoever adds a member, or last set their password for them, is on record. `added_by` never changes.
-17. A write with an outdated `If-Match` changes nothing.
+17. A write with an outdated `If-Match` changes nothing. That includes an import, whose header has to
+    match every comparable that's sent.
 
 ## Other rules
 - Principals take the other side of adjustments, even into a loss.
