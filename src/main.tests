@@ -8,36 +8,19 @@ import server/request_search
 import server/rules as server_rules
 import server/scenarios { Reply, TestClient, anonymous, as_user, kill, start, wait }
 import server/two_worlds
+import ./scenes/office {
+  Colleague, Office, bad_field, example_group, example_rules, example_shared_group, hire, log_in,
+  office_with_readme_range, refusal, server_settings, try_login, with_server,
+}
 import ./state { Summary }
-
-const server_settings: List<Text> = ["ADMIN_NAME=root", "ADMIN_PASSWORD=root password"]
-
-fn with_server(scenario: fn()) { scenarios.run(main, settings: server_settings, scenario) }
-
-fn log_in(name: Str) -> TestClient {
-  as_user(name)
-    .with_login(anonymous().post("/login", "name={name}&password={name}+password", :form))
-}
-
-// Has the administrator add a member, and returns their id.
-fn add_member(name: Str, role: Str) -> Text {
-  body = json.object().put("name", name).put("password", "{name} password").put("role", role)
-  log_in("root").post("/members", body.finish()).text_at("id")
-}
-
-fn hire(name: Str, role: Str) -> TestClient {
-  _ = add_member(name, role)
-  log_in(name)
-}
 
 test "only the administrator manages members" with scenarios {
   with_server(() => {
-    id = add_member("ann", each("analyst", "senior_adviser"))
-    ann = log_in("ann")
+    Colleague { client: ann, path } = hire("ann", each(Role.analyst, :senior_adviser))
     new = `{"name":"bo","password":"bo password","role":"analyst"}`
     expect anonymous().post("/members", new).status() == 401
     expect ann.post("/members", new).status() == 403
-    expect ann.patch("/members/{id}", `{"role":"administrator"}`).status() == 403
+    expect ann.patch(path, `{"role":"administrator"}`).status() == 403
     expect ann.get("/members").status() == 403
     expect log_in("root").get("/members").text_at("items.1.name") == "ann"
     expect log_in("root").patch("/members/nobody", `{"disabled":true}`).status() == 404
@@ -46,14 +29,14 @@ test "only the administrator manages members" with scenarios {
 
 test "a new role or a dismissal applies at once" with scenarios {
   with_server(() => {
-    id = add_member("ann", "analyst")
-    (root, ann) = (log_in("root"), log_in("ann"))
+    Colleague { client: ann, path } = hire("ann", :analyst)
+    root = log_in("root")
     expect ann.put("/countries/US", `{"quartiles":"irs"}`).status() == 403
-    expect root.patch("/members/{id}", `{"role":"senior_adviser"}`).status() == 200
+    expect root.patch(path, `{"role":"senior_adviser"}`).status() == 200
     expect ann.put("/countries/US", `{"quartiles":"irs"}`).status() == 201
-    expect root.patch("/members/{id}", `{"disabled":true}`).status() == 200
+    expect root.patch(path, `{"disabled":true}`).status() == 200
     expect ann.put("/countries/US", `{"quartiles":"irs"}`).status() == 401
-    expect root.patch("/members/{id}", `{"disabled":false}`).status() == 200
+    expect root.patch(path, `{"disabled":false}`).status() == 200
     expect log_in("ann").put("/countries/US", `{"quartiles":"irs"}`).status() == 200
   })
 }
@@ -61,7 +44,7 @@ test "a new role or a dismissal applies at once" with scenarios {
 test "a member can replace the password that they were given" with scenarios {
   with_server(() => {
     sent = `{"old_password":"ann password","new_password":"only mine now"}`
-    expect hire("ann", "analyst").post("/password", sent).status() == 200
+    expect hire("ann", :analyst).client.post("/password", sent).status() == 200
     expect anonymous().post("/login", `{"name":"ann","password":"ann password"}`).status() == 401
     expect anonymous().post("/login", `{"name":"ann","password":"only mine now"}`).status() == 200
   })
@@ -91,7 +74,7 @@ fn distributor(name: Str, margin: Int) -> Text {
 
 test "senior advisers keep the comparables, and analysts read them" with scenarios {
   with_server(() => {
-    (sue, ann) = (hire("sue", "senior_adviser"), hire("ann", "analyst"))
+    (sue, ann) = (hire("sue", :senior_adviser).client, hire("ann", :analyst).client)
     expect ann.put("/comparables/a", distributor("Alt", 2)).status() == 403
     expect sue.put("/comparables/a", distributor("Alt", 2)).status() == 201
     expect sue.put("/comparables/a", distributor("Alt", 3)).status() == 200
@@ -144,7 +127,7 @@ test "an import saves all of its comparables or none" with scenarios {
 
 // Stores Germany's method, and a rule set that leaves margins of 1% to 5%. That's a range of 2% to
 // 4%, with a median of 3%.
-fn store_reference_data(senior: TestClient) {
+fn store_range_2_to_4(senior: TestClient) {
   rules = `{"screens":[{"screen":"activity","allowed":["distribution"]},{"screen":"losses","max_years":0}]}`
   expect senior.put("/rule-sets/distributors", rules).status() < 300
   expect senior.put("/countries/DE", `{"quartiles":"inclusive"}`).status() < 300
@@ -159,8 +142,8 @@ fn store_reference_data(senior: TestClient) {
 test "a benchmark has the range by its country's method, and lists what was rejected"
     with scenarios {
   with_server(() => {
-    (sue, ann) = (hire("sue", "senior_adviser"), hire("ann", "analyst"))
-    store_reference_data(sue)
+    (sue, ann) = (hire("sue", :senior_adviser).client, hire("ann", :analyst).client)
+    store_range_2_to_4(sue)
     german = ann.get("/benchmark?rule_set=distributors&country=DE&year=2026")
     expect german.json_at("range") == `{"lower":2.0000,"median":3.0000,"upper":4.0000}`
     expect german.int_at("accepted.size") == 5
@@ -178,7 +161,7 @@ test "a benchmark has the range by its country's method, and lists what was reje
 test "a benchmark needs a stored country and rule set" with scenarios {
   with_server(() => {
     root = log_in("root")
-    store_reference_data(root)
+    store_range_2_to_4(root)
     path = "/benchmark?rule_set=distributors&year=2026&country="
     expect root.get("{path}JP").text_at("error") == "unknown_country"
     expect root.delete("/rule-sets/distributors").status() == 204
@@ -191,8 +174,8 @@ const acme = `{"name":"Acme","year":2026,"companies":[{"id":"hq","country":"CH",
 
 test "a report outlasts a crash, and later changes to the reference data" with scenarios {
   with_server(() => {
-    (sue, ann) = (hire("sue", "senior_adviser"), hire("ann", "analyst"))
-    store_reference_data(sue)
+    (sue, ann) = (hire("sue", :senior_adviser).client, hire("ann", :analyst).client)
+    store_range_2_to_4(sue)
     made = ann.with_header("idempotency-key", "k").post("/analyses", acme)
     expect made.status() == 201
     expect made.json_at("report.adjustments.0.price_after") == "780.00"
@@ -218,7 +201,7 @@ test "a reader is sent the whole report" with scenarios {
   group = `{"name":"Acme","year":2026,"companies":[{"id":"hq","country":"CH","revenue":900,"costs":700,"principal":true},{"id":"shop","country":"DE","revenue":1000,"costs":990,"rule_set":"distributors"},{"id":"agent","country":"FR","revenue":200,"costs":180,"rule_set":"distributors"}],"sales":[{"seller":"hq","buyer":"shop","amount":500},{"seller":"hq","buyer":"shop","amount":300}]}`
   with_server(() => {
     root = log_in("root")
-    store_reference_data(root)
+    store_range_2_to_4(root)
     expect root.put("/countries/FR", `{"quartiles":"exclusive"}`).status() == 201
     made = root.post("/analyses", group)
     shown = root.get("/analyses/{made.text_at("id")}")
@@ -265,8 +248,12 @@ test "a reader is sent the whole report" with scenarios {
 
 test "an analysis is for its author and senior advisers" with scenarios {
   with_server(() => {
-    (sue, ann, bo) = (hire("sue", "senior_adviser"), hire("ann", "analyst"), hire("bo", "analyst"))
-    store_reference_data(sue)
+    (sue, ann, bo) = (
+      hire("sue", :senior_adviser).client,
+      hire("ann", :analyst).client,
+      hire("bo", :analyst).client,
+    )
+    store_range_2_to_4(sue)
     path = "/analyses/{ann.post("/analyses", acme).text_at("id")}"
     newest = bo.post("/analyses", acme).text_at("id")
     expect bo.get(path).status() == 404 and bo.delete(path).status() == 404
@@ -284,8 +271,8 @@ fn submit(client: TestClient, i: Int) -> Reply {
 
 test "a retry doesn't show an analysis that has been deleted" with scenarios {
   with_server(() => {
-    (sue, ann) = (hire("sue", "senior_adviser"), hire("ann", "analyst"))
-    store_reference_data(sue)
+    (sue, ann) = (hire("sue", :senior_adviser).client, hire("ann", :analyst).client)
+    store_range_2_to_4(sue)
     expect sue.delete("/analyses/{submit(ann, 0).text_at("id")}").status() == 204
     expect submit(ann, 0).status() == 404
     expect ann.get("/analyses").int_at("items.size") == 0
@@ -306,7 +293,7 @@ test "a retry gets the analysis as it's saved now, whatever its size and whateve
   between = each("nothing", "a crash", "new comparables", "no method", "its deletion")
   with_server(() => {
     root = log_in("root")
-    store_reference_data(root)
+    store_range_2_to_4(root)
     if is_large { store_many_comparables(root) }
     first = submit(root, 0)
     expect (first.body.size > 1 << 20) == is_large
@@ -340,7 +327,7 @@ test "whatever fails, an acknowledged report is kept and a retry doesn't save it
   set_time_limit(120s)
   with_server(() => {
     root = log_in("root")
-    store_reference_data(root)
+    store_range_2_to_4(root)
     replies = simulate(() => tasks.map_index(2, i => submit(root, i)))
     for reply in replies {
       if reply.end is :status(201) {
@@ -355,8 +342,8 @@ test "whatever fails, an acknowledged report is kept and a retry doesn't save it
 
 test "a report matches the comparables that it lists, while one is being changed" with scenarios {
   with_server(() => {
-    (sue, ann) = (hire("sue", "senior_adviser"), hire("ann", "analyst"))
-    store_reference_data(sue)
+    (sue, ann) = (hire("sue", :senior_adviser).client, hire("ann", :analyst).client)
+    store_range_2_to_4(sue)
     replies = simulate(only: [], () => tasks.map_index(2, i => {
       if i == 0 { submit(ann, i) } else { sue.delete("/comparables/firm-1") }
     }))
@@ -370,8 +357,8 @@ test "a report matches the comparables that it lists, while one is being changed
 
 test "when two people delete the same analysis, only one succeeds" with scenarios {
   with_server(() => {
-    people = [hire("sue", "senior_adviser"), hire("ann", "analyst")]
-    store_reference_data(people[0])
+    people = [hire("sue", :senior_adviser).client, hire("ann", :analyst).client]
+    store_range_2_to_4(people[0])
     path = "/analyses/{submit(people[1], 0).text_at("id")}"
     statuses = simulate(only: [], () => tasks.map_index(2, i => people[i].delete(path).status()))
     expect statuses.has(204) and statuses.has(404)
@@ -381,11 +368,11 @@ test "when two people delete the same analysis, only one succeeds" with scenario
 test "a senior adviser's change is saved or refused cleanly, while they're being demoted"
     with scenarios {
   with_server(() => {
-    id = add_member("sue", "senior_adviser")
-    (root, sue) = (log_in("root"), log_in("sue"))
+    Colleague { client: sue, path } = hire("sue", :senior_adviser)
+    root = log_in("root")
     statuses = simulate(only: [], () => tasks.map_index(2, i => {
       if i == 0 {
-        root.patch("/members/{id}", `{"role":"analyst"}`).status()
+        root.patch(path, `{"role":"analyst"}`).status()
       } else {
         sue.put("/countries/US", `{"quartiles":"irs"}`).status()
       }
@@ -396,49 +383,12 @@ test "a senior adviser's change is saved or refused cleanly, while they're being
   })
 }
 
-const example_comparables: Str = embed "../example/comparables.json"
-const example_rules: Str = embed "../example/rule-set.json"
-const example_group: Str = embed "../example/group.json"
-const example_shared_group: Str = embed "../example/shared-group.json"
-
-// A member who has logged in. `path` is where an administrator finds them.
-data Colleague { client: TestClient, path: Text }
-
-fn colleague(name: Str, role: Str) -> Colleague {
-  path = "/members/{add_member(name, role)}"
-  Colleague { client: log_in(name), path }
-}
-
-// `analysis` is the path of Ann's.
-data Firm { root: Colleague, adam: Colleague, ann: Colleague, analysis: Text }
-
-// Loads README.md's example. Adam is a second administrator, and Ann is an analyst.
-fn set_up_firm() -> Firm {
-  root = log_in("root")
-  expect root.put("/countries/DE", `{"quartiles":"inclusive","years":3}`).status() == 201
-  expect root.post("/comparables", example_comparables).status() == 204
-  expect root.put("/rule-sets/distributors", example_rules).status() == 201
-  ann = colleague("ann", "analyst")
-  Firm {
-    root: Colleague { client: root, path: "/members/{root.get("/members").text_at("items.0.id")}" },
-    adam: colleague("adam", "administrator"),
-    ann,
-    analysis: "/analyses/{ann.client.post("/analyses", example_group).text_at("id")}",
-  }
-}
-
-fn try_login(name: Str, password: Str) -> Reply {
-  anonymous().post("/login", json.object().put("name", name).put("password", password).finish())
-}
-
-fn refusal(reply: Reply) -> Text { "{reply.status()} {reply.text_at("error")}" }
-
 const disable = `{"disabled":true}`
 const demote = `{"role":"analyst"}`
 
 test "an administrator can be shut out, and let back in as an analyst" with scenarios {
   with_server(() => {
-    Firm { root, adam, analysis, .. } = set_up_firm()
+    Office { root, adam, analysis, .. } = office_with_readme_range()
     expect root.client.patch(adam.path, disable).status() == 200
     expect adam.client.get(analysis).status() == 401
     expect refusal(try_login("adam", "adam password")) == "403 shut_out"
@@ -453,7 +403,7 @@ test "an administrator can be shut out, and let back in as an analyst" with scen
 test "the first administrator can be demoted for good, and nobody changes themselves"
     with scenarios {
   with_server(() => {
-    Firm { root, adam, analysis, .. } = set_up_firm()
+    Office { root, adam, analysis, .. } = office_with_readme_range()
     expect adam.client.patch(root.path, demote).status() == 200
     expect root.client.get(analysis).status() == 404
 
@@ -468,7 +418,7 @@ test "the first administrator can be demoted for good, and nobody changes themse
 
 test "a disabled member who is made an administrator can be enabled" with scenarios {
   with_server(() => {
-    Firm { root, ann, .. } = set_up_firm()
+    Office { root, ann, .. } = office_with_readme_range()
     for body in [disable, `{"role":"administrator"}`, `{"disabled":false}`] {
       expect root.client.patch(ann.path, body).status() == 200
     }
@@ -480,7 +430,7 @@ test "a disabled member who is made an administrator can be enabled" with scenar
 test "when two administrators dismiss each other at once, just one succeeds" with scenarios {
   bodies = [each(disable, demote), each(disable, demote)]
   with_server(() => {
-    Firm { root, adam, .. } = set_up_firm()
+    Office { root, adam, .. } = office_with_readme_range()
     rivals = [root, adam]
     statuses = simulate(only: [], () => tasks.map_index(2, i => {
       rivals[i].client.patch(rivals[1 - i].path, bodies[i]).status()
@@ -496,7 +446,7 @@ test "when two administrators dismiss each other at once, just one succeeds" wit
 test "a start with a new name adds an administrator, and one with a used name changes nobody"
     with scenarios {
   with_server(() => {
-    Firm { root, adam, .. } = set_up_firm()
+    Office { root, adam, .. } = office_with_readme_range()
     expect adam.client.patch(root.path, disable).status() == 200
     for name in ["root", "ann"] {
       start(["ADMIN_NAME={name}", "ADMIN_PASSWORD=another password"])
@@ -518,7 +468,7 @@ fn set_password(by: TestClient, member_path: Str, password: Str) -> Reply {
 test "a member who is given a new password keeps their reports, and stays disabled if they were"
     with scenarios {
   with_server(() => {
-    Firm { root, ann, analysis, .. } = set_up_firm()
+    Office { root, ann, analysis, .. } = office_with_readme_range()
     report = ann.client.get(analysis).body
     expect set_password(root.client, ann.path, "her second password").status() == 204
     expect ann.client.get(analysis).status() == 401
@@ -536,14 +486,14 @@ test "only an administrator sets a password, which has to be a good one for some
     with scenarios {
   good = "a good password"
   with_server(() => {
-    Firm { root, adam, ann, analysis } = set_up_firm()
+    Office { root, adam, ann, analysis } = office_with_readme_range()
     for bad in ["short", "password123"] {
       expect refusal(set_password(root.client, ann.path, bad)) == "400 bad_password"
     }
 
     expect set_password(root.client, "/members/nobody", good).status() == 404
     expect refusal(set_password(root.client, root.path, good)) == "403 outranked"
-    sue = colleague("sue", "senior_adviser")
+    sue = hire("sue", :senior_adviser)
     for by in [ann, sue] {
       for target in [root, adam, ann, sue] {
         expect refusal(set_password(by.client, target.path, good)) == "403 forbidden"
@@ -663,7 +613,7 @@ test "members have just the access that the administrators last gave them" (seed
     with scenarios {
   set_time_limit(120s)
   with_server(() => {
-    Firm { root, adam, ann, analysis } = set_up_firm()
+    Office { root, adam, ann, analysis } = office_with_readme_range()
     var model: List<Account> = [
       Account(root, :administrator),
       Account(ann, :analyst),
@@ -696,8 +646,8 @@ test "when three administrators each dismiss the next at once, at least one is l
     with scenarios {
   body = each(disable, demote)
   with_server(() => {
-    Firm { root, adam, .. } = set_up_firm()
-    ring = [root, adam, colleague("eve", "administrator")]
+    Office { root, adam, .. } = office_with_readme_range()
+    ring = [root, adam, hire("eve", :administrator)]
     statuses = simulate(only: [], () => tasks.map_index(3, i => {
       ring[i].client.patch(ring[(i + 1) % 3].path, body).status()
     }))
@@ -716,7 +666,7 @@ test "an administrator who is dismissed partway through a request changes nobody
   // is dropped before its handler starts.
   (sending_time, late_status) = each((400ms, refused), (4s, 503))
   with_server(() => {
-    Firm { root, adam, ann, analysis } = set_up_firm()
+    Office { root, adam, ann, analysis } = office_with_readme_range()
     slow = adam.client.with_slow_body(sending_time)
     late_requests = [
       slow.new_request("PATCH", root.path, demote),
@@ -745,7 +695,7 @@ test "an administrator who is dismissed partway through a request changes nobody
 
 test "when two administrators set each other's password at once, just one succeeds" with scenarios {
   with_server(() => {
-    Firm { root, adam, .. } = set_up_firm()
+    Office { root, adam, .. } = office_with_readme_range()
     rivals = [root, adam]
     statuses = simulate(only: [], () => tasks.map_index(2, i => {
       set_password(rivals[i].client, rivals[1 - i].path, "a new password").status()
@@ -761,7 +711,7 @@ test "when two administrators set each other's password at once, just one succee
 test "whoever is using the old password as it's replaced is left with no way in" with scenarios {
   is_changing_it = each(false, true)
   with_server(() => {
-    Firm { root, ann, analysis, .. } = set_up_firm()
+    Office { root, ann, analysis, .. } = office_with_readme_range()
     replies = simulate(only: [], () => tasks.map_index(2, i => {
       if i == 0 {
         set_password(root.client, ann.path, "her second password")
@@ -797,7 +747,7 @@ fn exclusion(ids: [Str]) -> Text {
 
 test "a mistyped exclusion is refused" with scenarios {
   with_server(() => {
-    root = set_up_firm().root.client
+    root = office_with_readme_range().root.client
     refused = root.put("/rule-sets/distributors", example_rules_and([exclusion(["alt", "Ehn"])]))
     expect refused.status() == 422
     expect refused.text_at("error") == "unknown_comparable"
@@ -813,7 +763,7 @@ test "an exclusion still works once its comparable is deleted, but can't be save
   range = `{"lower":2.3750,"median":2.7500,"upper":3.2500}`
   rules = example_rules_and([exclusion(["ehn"])])
   with_server(() => {
-    root = set_up_firm().root.client
+    root = office_with_readme_range().root.client
     expect root.put("/rule-sets/distributors", rules).status() == 200
     expect root.get(path).json_at("range") == range
     expect root.get(path).json_at("rejected.0") == `{"id":"ehn","screen":"manual","step":3}`
@@ -845,7 +795,7 @@ test "a rule set is refused at the first screen that excludes an unknown id, and
   ]
 
   with_server(() => {
-    root = set_up_firm().root.client
+    root = office_with_readme_range().root.client
     for first in choices {
       for second in choices {
         before = root.get("/rule-sets").body
@@ -867,7 +817,7 @@ test "a rule set is refused at the first screen that excludes an unknown id, and
 test "an exclusion is saved or refused cleanly, while its comparable is being deleted"
     with scenarios {
   with_server(() => {
-    Firm { root, adam, .. } = set_up_firm()
+    Office { root, adam, .. } = office_with_readme_range()
     statuses = simulate(only: [], () => tasks.map_index(2, i => {
       if i == 0 {
         root.client.delete("/comparables/ehn").status()
@@ -921,7 +871,7 @@ fn summary(reply: Reply) -> Text {
 
 test "an outlier passes over a trade whose limits are too tight" with scenarios {
   with_server(() => {
-    ann = set_up_firm().ann.client
+    ann = office_with_readme_range().ann.client
     free = ann.post("/analyses", trading_group(["p1 d 8000000", "p2 d 7900000"]))
     expect summary(free) == "d: p1>d -1600000.00"
     limited = ann.post("/analyses", trading_group(["p1 d 8000000 5", "p2 d 7900000"]))
@@ -935,7 +885,7 @@ const partly_fixed: List<Str> = ["p1 d 9000000 0", "p1 d 1000000", "p2 d 3000000
 
 test "a fixed sale doesn't make its trade the largest" with scenarios {
   with_server(() => {
-    ann = set_up_firm().ann.client
+    ann = office_with_readme_range().ann.client
     expect summary(ann.post("/analyses", trading_group(partly_fixed))) == "d: p2>d -1600000.00"
 
     // Here either trade could take it all.
@@ -947,7 +897,9 @@ test "a fixed sale doesn't make its trade the largest" with scenarios {
 test "an adjustment shows its trade's limits" with scenarios {
   with_server(() => {
     group = trading_group(["p1 d 8000000"], `"max_change":25,`)
-    expect set_up_firm().ann.client.post("/analyses", group).json_at("report.adjustments")
+    expect office_with_readme_range().ann.client
+        .post("/analyses", group)
+        .json_at("report.adjustments")
       == `[{"triggered_by":"d","margin_when_tested":-5.0000,"follows":[],"seller":"p1","buyer":"d","price_before":8000000.00,"change":-1600000.00,"price_after":6400000.00,"lowest_price":6000000.00,"highest_price":10000000.00}]`
   })
 }
@@ -963,7 +915,7 @@ const pro_rata = `"allocation":"pro_rata",`
 test "a conflict says if only limits are in the way" with scenarios {
   allocation = each("", pro_rata)
   with_server(() => {
-    ann = set_up_firm().ann.client
+    ann = office_with_readme_range().ann.client
     tight = trading_group(["p1 d 8000000", "p2 d 7900000"], "{allocation}\"max_change\":10,")
     expect summary(ann.post("/analyses", tight)) == stuck("price_limits", `["p1","p2"]`)
     fee = trading_group(["p1 d 1000 50"], allocation, 17_000_000)
@@ -976,7 +928,7 @@ test "a conflict says if only limits are in the way" with scenarios {
 test "a conflict lists each limited partner once, in the companies' order" with scenarios {
   with_server(() => {
     group = trading_group(["p3 d 900 1", "d p3 800 1", "p2 d 700", "p1 d 600", "p1 d 5 0"])
-    expect summary(set_up_firm().ann.client.post("/analyses", group))
+    expect summary(office_with_readme_range().ann.client.post("/analyses", group))
       == stuck("price_limits", `["p1","p3"]`)
   })
 }
@@ -985,7 +937,7 @@ const three_suppliers: List<Str> = ["p1 d 1000000", "p2 d 1000000", "p3 d 100000
 
 test "limits aren't blamed if every price would fall to zero anyway" with scenarios {
   with_server(() => {
-    ann = set_up_firm().ann.client
+    ann = office_with_readme_range().ann.client
     free = trading_group(three_suppliers, costs: 20_400_000)
     expect summary(ann.post("/analyses", free)) == stuck("no_workable_price")
     limited = trading_group(three_suppliers, `"max_change":30,`, 20_400_000)
@@ -1000,7 +952,7 @@ test "a company that limits keep from passing an effect on has a conflict" with 
       `"amount": 700000`,
       `"amount": 700000, "max_change": 2`,
     )
-    expect summary(set_up_firm().ann.client.post("/analyses", group))
+    expect summary(office_with_readme_range().ann.client.post("/analyses", group))
       == `shop: hub>shop -20000.00, {"company":"hub","obstacle":"opposing_targets","partners":["shop"],"limited":["factory"]}`
   })
 }
@@ -1008,7 +960,7 @@ test "a company that limits keep from passing an effect on has a conflict" with 
 test "a conflict judges an unlimited trade from its adjusted price" with scenarios {
   group = `{"name":"Acme","year":2026,"companies":[{"id":"a","country":"DE","revenue":1000,"costs":1455,"rule_set":"distributors"},{"id":"b","country":"DE","revenue":5000,"costs":4750,"rule_set":"distributors"}],"sales":[{"seller":"a","buyer":"b","amount":100}]}`
   with_server(() => {
-    expect summary(set_up_firm().ann.client.post("/analyses", group))
+    expect summary(office_with_readme_range().ann.client.post("/analyses", group))
       == `a: a>b 500.00, {"company":"b","obstacle":"opposing_targets","partners":["a"]}`
   })
 }
@@ -1016,7 +968,7 @@ test "a conflict judges an unlimited trade from its adjusted price" with scenari
 test "two suppliers share an adjustment in proportion" with scenarios {
   with_server(() => {
     group = trading_group(["p1 d 8000000", "p2 d 7900000"], pro_rata)
-    reply = set_up_firm().ann.client.post("/analyses", group)
+    reply = office_with_readme_range().ann.client.post("/analyses", group)
     expect reply.json_at("report.adjustments")
       == `[{"triggered_by":"d","margin_when_tested":-5.0000,"follows":[],"seller":"p1","buyer":"d","price_before":8000000.00,"change":-805031.45,"price_after":7194968.55},{"triggered_by":"d","margin_when_tested":-5.0000,"follows":[],"seller":"p2","buyer":"d","price_before":7900000.00,"change":-794968.55,"price_after":7105031.45}]`
     expect reply.json_at("report.companies.4.after.profit") == "600000.00"
@@ -1026,7 +978,7 @@ test "two suppliers share an adjustment in proportion" with scenarios {
 
 test "a share stops at its limit, and the others take the excess" with scenarios {
   with_server(() => {
-    ann = set_up_firm().ann.client
+    ann = office_with_readme_range().ann.client
     one = ann.post("/analyses", trading_group(["p1 d 8000000 5", "p2 d 7900000"], pro_rata))
     expect summary(one) == "d: p1>d -400000.00, d: p2>d -1200000.00"
     expect one.json_at("report.adjustments.0.lowest_price") == "7600000.00"
@@ -1044,7 +996,7 @@ test "a share stops at its limit, and the others take the excess" with scenarios
 test "three trades do together what none can do alone" with scenarios {
   with_server(() => {
     group = trading_group(three_suppliers, pro_rata, 20_400_000)
-    expect summary(set_up_firm().ann.client.post("/analyses", group))
+    expect summary(office_with_readme_range().ann.client.post("/analyses", group))
       == "d: p1>d -333333.34, d: p2>d -333333.33, d: p3>d -333333.33"
   })
 }
@@ -1053,14 +1005,15 @@ test "limits that stop the trades together leave a conflict, and no partial adju
     with scenarios {
   with_server(() => {
     group = trading_group(three_suppliers, `"allocation":"pro_rata","max_change":30,`, 20_400_000)
-    expect summary(set_up_firm().ann.client.post("/analyses", group))
+    expect summary(office_with_readme_range().ann.client.post("/analyses", group))
       == stuck("price_limits", `["p1","p2","p3"]`)
   })
 }
 
 test "a fixed sale counts in its trade's price, but not in its share" with scenarios {
   with_server(() => {
-    reply = set_up_firm().ann.client.post("/analyses", trading_group(partly_fixed, pro_rata))
+    reply =
+      office_with_readme_range().ann.client.post("/analyses", trading_group(partly_fixed, pro_rata))
     expect summary(reply) == "d: p2>d -1200000.00, d: p1>d -400000.00"
     expect reply.json_at("report.adjustments.1")
       == `{"triggered_by":"d","margin_when_tested":-5.0000,"follows":[],"seller":"p1","buyer":"d","price_before":10000000.00,"change":-400000.00,"price_after":9600000.00,"lowest_price":9000000.00}`
@@ -1070,7 +1023,7 @@ test "a fixed sale counts in its trade's price, but not in its share" with scena
 test "sales do what purchases can't" with scenarios {
   with_server(() => {
     group = trading_group(["p1 d 10000000 10", "d p2 4000000"], pro_rata)
-    reply = set_up_firm().ann.client.post("/analyses", group)
+    reply = office_with_readme_range().ann.client.post("/analyses", group)
     expect summary(reply) == "d: p1>d -1000000.00, d: d>p2 618556.70"
     expect reply.json_at("report.companies.4.after.revenue") == "20618556.70"
     expect reply.json_at("report.companies.4.after.costs") == "20000000.00"
@@ -1080,7 +1033,8 @@ test "sales do what purchases can't" with scenarios {
 test "an effect is passed along the chain, and shared there" with scenarios {
   sales: List<Str> = ["p1 h 6000000", "p2 h 2000000", "h d 5000000", "p1 d 9000000 0"]
   with_server(() => {
-    reply = set_up_firm().ann.client.post("/analyses", trading_group(sales, pro_rata, 20_500_000))
+    reply = office_with_readme_range().ann.client
+      .post("/analyses", trading_group(sales, pro_rata, 20_500_000))
     expect summary(reply) == "d: h>d -1100000.00, h: p1>h -800250.00, h: p2>h -266750.00"
     for path in ["report.adjustments.1", "report.adjustments.2"] {
       expect reply.json_at("{path}.margin_when_tested") == "-8.9888"
@@ -1092,7 +1046,7 @@ test "an effect is passed along the chain, and shared there" with scenarios {
 test "a company is followed once, though both of its sides reached the next" with scenarios {
   with_server(() => {
     group = trading_group(["p1 h 6000000", "h d 5000000 10", "d h 2000000"], pro_rata)
-    reply = set_up_firm().ann.client.post("/analyses", group)
+    reply = office_with_readme_range().ann.client.post("/analyses", group)
     expect summary(reply) == "d: h>d -500000.00, d: d>h 1134020.62, h: p1>h -1619020.62"
     expect reply.json_at("report.adjustments.2.follows") == `["d"]`
   })
@@ -1100,7 +1054,7 @@ test "a company is followed once, though both of its sides reached the next" wit
 
 test "README.md's shared adjustment is as it says" with scenarios {
   with_server(() => {
-    ann = set_up_firm().ann.client
+    ann = office_with_readme_range().ann.client
     expect summary(ann.post("/analyses", example_shared_group))
       == "depot: mill>depot -400000.00, depot: works>depot -1200000.00"
     expect summary(ann.post("/analyses", example_shared_group.replace("pro_rata", "largest")))
@@ -1115,7 +1069,7 @@ const with_minor_fee: List<Str> = ["p1 d 8000000", "p2 d 7990000", "p3 d 10000"]
 test "a share under min_share goes to the largest trade, and an equal one stays" with scenarios {
   all_three = "d: p1>d -800000.00, d: p2>d -799000.00, d: p3>d -1000.00"
   with_server(() => {
-    ann = set_up_firm().ann.client
+    ann = office_with_readme_range().ann.client
     for (options, expected) in [
       (Text(pro_rata), all_three),
       (sparing("0"), all_three),
@@ -1132,7 +1086,7 @@ test "a share under min_share goes to the largest trade, and an equal one stays"
 test "the largest trade keeps its own share, and min_share does nothing without pro_rata"
     with scenarios {
   with_server(() => {
-    ann = set_up_firm().ann.client
+    ann = office_with_readme_range().ann.client
     expect summary(ann.post("/analyses", trading_group(with_minor_fee, sparing("2000000"))))
       == "d: p1>d -1600000.00"
     given = trading_group(with_minor_fee, `"allocation":"largest","min_share":2000000,`)
@@ -1147,7 +1101,7 @@ test "the largest trade keeps its own share, and min_share does nothing without 
 test "of two trades as large, the one submitted first takes a small share" with scenarios {
   with_server(() => {
     group = trading_group(["p3 d 20000", "p2 d 7990000", "p1 d 7990000"], sparing("5000"))
-    expect summary(set_up_firm().ann.client.post("/analyses", group))
+    expect summary(office_with_readme_range().ann.client.post("/analyses", group))
       == "d: p2>d -801000.00, d: p1>d -799000.00"
   })
 }
@@ -1155,14 +1109,15 @@ test "of two trades as large, the one submitted first takes a small share" with 
 test "each small share is judged alone" with scenarios {
   with_server(() => {
     group = trading_group(["p1 d 15930000", "p2 d 40000", "p3 d 30000"], sparing("5000"))
-    expect summary(set_up_firm().ann.client.post("/analyses", group)) == "d: p1>d -1600000.00"
+    expect summary(office_with_readme_range().ann.client.post("/analyses", group))
+      == "d: p1>d -1600000.00"
   })
 }
 
 test "a small rise in a sale's price moves too" with scenarios {
   sales: List<Str> = ["d p1 6000000", "d p2 3980000", "d p3 20000"]
   with_server(() => {
-    ann = set_up_firm().ann.client
+    ann = office_with_readme_range().ann.client
     expect summary(ann.post("/analyses", trading_group(sales, pro_rata)))
       == "d: d>p1 989690.72, d: d>p2 656494.85, d: d>p3 3298.97"
     expect summary(ann.post("/analyses", trading_group(sales, sparing("5000"))))
@@ -1177,7 +1132,7 @@ fn group_with_hub(options: Str) -> Text {
 
 test "no effect is passed along from a share that has moved" with scenarios {
   with_server(() => {
-    ann = set_up_firm().ann.client
+    ann = office_with_readme_range().ann.client
     expect summary(ann.post("/analyses", group_with_hub(pro_rata)))
       == "d: p1>d -1599000.00, d: h>d -1000.00, h: p1>h -100970.00"
     spared = ann.post("/analyses", group_with_hub(sparing("5000")))
@@ -1188,7 +1143,7 @@ test "no effect is passed along from a share that has moved" with scenarios {
 
 test "a small share stays if it would take the largest trade past its limit" with scenarios {
   with_server(() => {
-    ann = set_up_firm().ann.client
+    ann = office_with_readme_range().ann.client
     for (limit, expected) in [
       ("10.0125", "d: p1>d -801000.00, d: p2>d -799000.00"),
       ("10.0124", "d: p1>d -800000.00, d: p2>d -799000.00, d: p3>d -1000.00"),
@@ -1199,11 +1154,9 @@ test "a small share stays if it would take the largest trade past its limit" wit
   })
 }
 
-fn bad_field(reply: Reply) -> Text { "{reply.status()} {reply.text_at("field")}" }
-
 test "a max_change is from 0 to 1,000, to four places" with scenarios {
   with_server(() => {
-    ann = set_up_firm().ann.client
+    ann = office_with_readme_range().ann.client
     for bad in ["-1", "1000.0001", "0.00001", "true"] {
       expect bad_field(ann.post("/analyses", trading_group(["p1 d 8000000 {bad}"])))
         == "400 sales[0].max_change"
@@ -1220,7 +1173,7 @@ test "a max_change is from 0 to 1,000, to four places" with scenarios {
 
 test "an allocation is largest, which is the default, or pro_rata" with scenarios {
   with_server(() => {
-    ann = set_up_firm().ann.client
+    ann = office_with_readme_range().ann.client
     expect bad_field(ann.post("/analyses", trading_group([], `"allocation":"even",`)))
       == "400 allocation"
     group = trading_group(["p1 d 8000000", "p2 d 7900000"], `"allocation":"largest",`)
@@ -1230,7 +1183,7 @@ test "an allocation is largest, which is the default, or pro_rata" with scenario
 
 test "a min_share is an amount" with scenarios {
   with_server(() => {
-    ann = set_up_firm().ann.client
+    ann = office_with_readme_range().ann.client
     for bad in ["-1", "0.001", "10000000000000", "true"] {
       expect bad_field(ann.post("/analyses", trading_group(with_minor_fee, sparing(bad))))
         == "400 min_share"
@@ -1270,7 +1223,7 @@ fn costs_by_year(client: TestClient, id: Str) -> Text {
 test "an import adds or replaces the years that it names, and a PUT replaces them all"
     with scenarios {
   with_server(() => {
-    root = set_up_firm().root.client
+    root = office_with_readme_range().root.client
     new_year = import_firms(root, [
       ("alt", firm_with("Alt Handel GmbH", [2027])),
       ("berg", firm_with("Berg Vertrieb AG", [2027])),
@@ -1294,7 +1247,7 @@ test "an import that would give a comparable over 30 years changes nothing" with
   thirty_years = List.filled_by(30, at => 1997 + at)
   renamed = (Text("berg"), firm_with("Berg SE", [2026]))
   with_server(() => {
-    root = set_up_firm().root.client
+    root = office_with_readme_range().root.client
     expect root.put("/comparables/alt", firm_with("Alt", thirty_years)).status() == 200
     before = root.get("/comparables").body
     refused = import_firms(root, [renamed, ("alt", firm_with("Alt", [2027]))])
@@ -1308,7 +1261,7 @@ test "an import that would give a comparable over 30 years changes nothing" with
 test "an import leaves years in order, and is refused at the first firm with too many"
     with scenarios {
   with_server(() => {
-    root = set_up_firm().root.client
+    root = office_with_readme_range().root.client
     expect root.put("/comparables/alt", firm_with("Alt", [2026, 2023], 1)).status() == 200
     expect import_firms(root, [("alt", firm_with("Alt", [2027, 2024], 2))]).status() == 204
     expect costs_by_year(root, "alt") == "2023 1.00, 2024 2.00, 2026 1.00, 2027 2.00"
@@ -1322,7 +1275,7 @@ test "an import leaves years in order, and is refused at the first firm with too
 
 test "two imports of different years at once keep both" with scenarios {
   with_server(() => {
-    Firm { root, adam, .. } = set_up_firm()
+    Office { root, adam, .. } = office_with_readme_range()
     advisers = [root.client, adam.client]
     statuses = simulate(only: [], () => tasks.map_index(2, i => {
       import_firms(advisers[i], [("alt", firm_with("Alt", [2025 + 2 * i]))]).status()
@@ -1363,7 +1316,7 @@ const even_cuts = "d: h1>d -10000.00, d: h2>d -10000.00"
 
 test "an outlier shares with a supplier behind it, if both suppliers have room" with scenarios {
   with_server(() => {
-    ann = set_up_firm().ann.client
+    ann = office_with_readme_range().ann.client
     reply = ann.post("/analyses", group_with_two_hubs(pro_rata))
     expect summary(reply) == even_cuts
     expect [1, 2, 3].map(at => reply.json_at("report.companies.{at}.after.margin"))
@@ -1379,7 +1332,7 @@ test "with no principal, two suppliers share what neither has room for" with sce
   ids: List<Str> = ["h1", "h2", "d"]
   sales: List<Str> = ["h1 d 400000", "h2 d 400000"]
   with_server(() => {
-    ann = set_up_firm().ann.client
+    ann = office_with_readme_range().ann.client
     expect summary(ann.post("/analyses", small_group(ids, sales, pro_rata))) == even_cuts
     expect summary(ann.post("/analyses", small_group(ids, sales, "")))
       == `d: h1>d -20000.00, {"company":"h1","obstacle":"opposing_targets","partners":["d"]}`
@@ -1407,7 +1360,7 @@ test "every reply about a member says who added them, and who last set their pas
     with scenarios {
   with_server(() => {
     root = log_in("root")
-    (ann, adam) = (colleague("ann", "analyst"), colleague("adam", "administrator"))
+    (ann, adam) = (hire("ann", :analyst), hire("adam", :administrator))
     added =
       adam.client.post("/members", `{"name":"eve","password":"eve password","role":"analyst"}`)
     expect origin_in(added.body) == "adam adam"
@@ -1509,7 +1462,7 @@ const coverage = `{"screen":"coverage","min_years":1}`
 
 test "an edit under an old tag can't undo another's" with scenarios {
   with_server(() => {
-    Firm { root, adam, .. } = set_up_firm()
+    Office { root, adam, .. } = office_with_readme_range()
     old_tag = root.client.get(distributors).header("etag")
     expect adam.client.get(distributors).header("etag") == old_tag
 
@@ -1532,7 +1485,7 @@ test "an edit under an old tag can't undo another's" with scenarios {
 test "of two edits at once under one tag, just one is saved" with scenarios {
   edits = [example_rules_and([exclusion(["ehn"])]), example_rules_and([coverage])]
   with_server(() => {
-    Firm { root, adam, .. } = set_up_firm()
+    Office { root, adam, .. } = office_with_readme_range()
     tag = root.client.get(distributors).header("etag")
     advisers = [under(root.client, tag), under(adam.client, tag)]
     replies = simulate(only: [], () => {
@@ -1546,7 +1499,7 @@ test "of two edits at once under one tag, just one is saved" with scenarios {
 
 test "an import or a deletion outdates just its own item's tag" with scenarios {
   with_server(() => {
-    root = set_up_firm().root.client
+    root = office_with_readme_range().root.client
     (alt, costa) = (root.get("/comparables/alt"), root.get("/comparables/costa"))
     expect import_firms(root, [("alt", firm_with("Alt Handel GmbH", [2027]))]).status() == 204
     expect under(root, alt.header("etag")).put("/comparables/alt", alt.body).status() == 412
@@ -1561,7 +1514,7 @@ test "an import or a deletion outdates just its own item's tag" with scenarios {
 
 test "If-Match is read as HTTP says, and other conditions alone are still ignored" with scenarios {
   with_server(() => {
-    root = set_up_firm().root.client
+    root = office_with_readme_range().root.client
     germany = root.get("/countries/DE")
     tag = germany.header("etag")
     for (sent, expected) in [
@@ -1581,7 +1534,7 @@ test "If-Match is read as HTTP says, and other conditions alone are still ignore
 
 test "a retried edit gets its first reply and tag, and undoes nothing" with scenarios {
   with_server(() => {
-    root = set_up_firm().root.client
+    root = office_with_readme_range().root.client
     writer = under(root, root.get(distributors).header("etag")).with_header("idempotency-key", "k")
     first = writer.put(distributors, example_rules_and([coverage]))
     later = root.put(distributors, example_rules_and([exclusion(["ehn"])]))
@@ -1625,7 +1578,7 @@ test "a write is saved only if the item is as its writer saw it, and only then d
   set_time_limit(120s)
   slots = reference_slots()
   with_server(() => {
-    root = set_up_firm().root.client
+    root = office_with_readme_range().root.client
     var rng = random.new(seed), earlier = List.filled(slots.size, List<Seen>())
     var before = slots.map(it => look_at(root, it.path))
     for _ in 0..120 {
@@ -1669,7 +1622,7 @@ test "a write is saved only if the item is as its writer saw it, and only then d
 
 test "a report has the whole group, which gives an equal report if it's sent again" with scenarios {
   with_server(() => {
-    ann = set_up_firm().ann.client
+    ann = office_with_readme_range().ann.client
     made = ann.post("/analyses", group_with_two_hubs(sparing("5000")))
     saved = ann.get("/analyses/{made.text_at("id")}")
     for (path, expected) in [
@@ -1721,15 +1674,15 @@ test "a report that was saved with no submitted comes back as it was" with scena
 
 fn with_stocked_server(scenario: fn()) {
   with_server(() => {
-    store_reference_data(hire("sue", "senior_adviser"))
+    store_range_2_to_4(hire("sue", :senior_adviser).client)
     scenario()
   })
 }
 
 // What's kept apart here is each analyst's work.
 fn set_up_analyst(name: Str) -> Customer {
-  (analyst, spare) = (hire(name, "analyst"), log_in(name))
-  store_reference_data(log_in("sue"))  // Staff may have been sent to change it since the last one.
+  (analyst, spare) = (hire(name, :analyst).client, log_in(name))
+  store_range_2_to_4(log_in("sue"))  // Staff may have been sent to change it since the last one.
   expect analyst.post("/analyses", acme.replace("Acme", name)).status() == 201
   Customer {
     people: [analyst],
@@ -1764,7 +1717,7 @@ test "another analyst can't tell that Ann has made an analysis" with scenarios {
   set_time_limit(120s)
   group = `{"name":"Acme","year":2026,"companies":[{"id":"hq","country":"CH","revenue":1,"costs":1,"principal":true}],"sales":[]}`
   two_worlds.run(with_server, worlds => {
-    (ann, bo) = (hire("ann", "analyst"), hire("bo", "analyst"))
+    (ann, bo) = (hire("ann", :analyst).client, hire("bo", :analyst).client)
     _ = worlds.secretly(
       owner: ann,
       outsiders: [bo, anonymous()],
