@@ -12,6 +12,10 @@ import ./scenes/office {
   Colleague, Office, bad_field, example_group, example_rules, example_shared_group, hire, log_in,
   office_with_readme_range, refusal, server_settings, try_login, with_server,
 }
+import ./scenes/reference_data {
+  benchmark_for_2026, costs_by_year, distributor, example_rules_and, exclusion, import_comparables,
+  store_range_2_to_4,
+}
 import ./state { Summary }
 
 test "only the administrator manages members" with scenarios {
@@ -65,20 +69,13 @@ test "a country's method survives a crash" with scenarios {
   })
 }
 
-// A German distributor with that margin in 2026.
-fn distributor(name: Str, margin: Int) -> Text {
-  `{"name":"NAME","country":"DE","activity":"distribution","largest_holding":10,"accounts":[{"year":2026,"revenue":100,"costs":COSTS}]}`
-    .replace("NAME", name)
-    .replace("COSTS", "{100 - margin}")
-}
-
 test "senior advisers keep the comparables, and analysts read them" with scenarios {
   with_server(() => {
     (sue, ann) = (hire("sue", :senior_adviser).client, hire("ann", :analyst).client)
-    expect ann.put("/comparables/a", distributor("Alt", 2)).status() == 403
-    expect sue.put("/comparables/a", distributor("Alt", 2)).status() == 201
-    expect sue.put("/comparables/a", distributor("Alt", 3)).status() == 200
-    expect sue.put("/comparables/b", distributor("Berg", 4)).status() == 201
+    expect ann.put("/comparables/a", distributor("Alt")).status() == 403
+    expect sue.put("/comparables/a", distributor("Alt")).status() == 201
+    expect sue.put("/comparables/a", distributor("Alt", costs: 97)).status() == 200
+    expect sue.put("/comparables/b", distributor("Berg")).status() == 201
     expect ann.get("/comparables/a").json_at("accounts.0.costs") == "97.00"
     expect anonymous().get("/comparables/a").status() == 401
 
@@ -94,6 +91,7 @@ test "senior advisers keep the comparables, and analysts read them" with scenari
 }
 
 test "a comparable with impossible figures is refused" with scenarios {
+  firm = distributor("Alt", revenue: 100, costs: 98)
   with_server(() => {
     root = log_in("root")
     for (good, bad) in [
@@ -104,39 +102,22 @@ test "a comparable with impossible figures is refused" with scenarios {
       (`"DE"`, `"de"`),
       (`}]`, `},{"year":2026,"revenue":1,"costs":1}]`),
     ] {
-      expect root.put("/comparables/a", distributor("Alt", 2).replace(good, bad)).status() == 400
+      expect root.put("/comparables/a", firm.replace(good, bad)).status() == 400
     }
   })
 }
 
-fn batch(ids: [Str]) -> Text {
-  items = ids.map(id => "\{\"id\":\"{id}\",{distributor(id, 2)[1..]}")
-  "\{\"items\":[{items.join(",")}]}"
-}
-
 test "an import saves all of its comparables or none" with scenarios {
+  a = (Text("a"), distributor("Alt"))
+  b = (Text("b"), distributor("Berg"))
   with_server(() => {
     root = log_in("root")
-    expect root.post("/comparables", batch(["a", "b", "a"])).text_at("field") == "items[2].id"
-    expect root.post("/comparables", batch(["a", ".."])).status() == 400
+    expect import_comparables(root, [a, b, a]).text_at("field") == "items[2].id"
+    expect import_comparables(root, [a, ("..", distributor("Dots"))]).status() == 400
     expect root.get("/comparables").int_at("items.size") == 0
-    expect root.post("/comparables", batch(["a", "b"])).status() == 204
+    expect import_comparables(root, [a, b]).status() == 204
     expect root.get("/comparables").int_at("items.size") == 2
   })
-}
-
-// Stores Germany's method, and a rule set that leaves margins of 1% to 5%. That's a range of 2% to
-// 4%, with a median of 3%.
-fn store_range_2_to_4(senior: TestClient) {
-  rules = `{"screens":[{"screen":"activity","allowed":["distribution"]},{"screen":"losses","max_years":0}]}`
-  expect senior.put("/rule-sets/distributors", rules).status() < 300
-  expect senior.put("/countries/DE", `{"quartiles":"inclusive"}`).status() < 300
-  for margin in 1..=5 {
-    expect senior.put("/comparables/firm-{margin}", distributor("Firm {margin}", margin)).status()
-      < 300
-  }
-
-  expect senior.put("/comparables/loser", distributor("Loser", -9)).status() < 300
 }
 
 test "a benchmark has the range by its country's method, and lists what was rejected"
@@ -144,7 +125,7 @@ test "a benchmark has the range by its country's method, and lists what was reje
   with_server(() => {
     (sue, ann) = (hire("sue", :senior_adviser).client, hire("ann", :analyst).client)
     store_range_2_to_4(sue)
-    german = ann.get("/benchmark?rule_set=distributors&country=DE&year=2026")
+    german = ann.get(benchmark_for_2026)
     expect german.json_at("range") == `{"lower":2.0000,"median":3.0000,"upper":4.0000}`
     expect german.int_at("accepted.size") == 5
     expect german.json_at("rejected") == `[{"id":"loser","screen":"losses","step":1}]`
@@ -279,11 +260,11 @@ test "a retry doesn't show an analysis that has been deleted" with scenarios {
   })
 }
 
-// A report names every comparable, so these take it past the 1 MiB that's kept of a reply.
+// A report names every comparable, so these take it past the 1 MiB that's kept of a reply. Each
+// byte of their names takes six in JSON.
 fn store_many_comparables(senior: TestClient) {
-  firm = distributor(`\u0001`.repeat(300), 3)
-  items = List.filled_by(600, at => "\{\"id\":\"many-{at}\",{firm[1..]}")
-  expect senior.post("/comparables", "\{\"items\":[{items.join(",")}]}").status() == 204
+  firm = distributor("\u{1}".repeat(300), revenue: 100, costs: 97)
+  expect import_comparables(senior, List.filled_by(600, at => ("many-{at}", firm))).status() == 204
 }
 
 test "a retry gets the analysis as it's saved now, whatever its size and whatever came between"
@@ -735,16 +716,6 @@ test "whoever is using the old password as it's replaced is left with no way in"
   })
 }
 
-// The example's rule set, with these screens after its own three.
-fn example_rules_and(screens: [Text]) -> Text {
-  own = example_rules.cut_last(']').0
-  "{own}{screens.map(screen => ",{screen}").join("")}]\}"
-}
-
-fn exclusion(ids: [Str]) -> Text {
-  json.object().put("screen", "manual").put("ids", ids).put("reason", "owns brands").finish()
-}
-
 test "a mistyped exclusion is refused" with scenarios {
   with_server(() => {
     root = office_with_readme_range().root.client
@@ -759,19 +730,19 @@ test "a mistyped exclusion is refused" with scenarios {
 
 test "an exclusion still works once its comparable is deleted, but can't be saved again"
     with scenarios {
-  path = "/benchmark?rule_set=distributors&country=DE&year=2026"
   range = `{"lower":2.3750,"median":2.7500,"upper":3.2500}`
   rules = example_rules_and([exclusion(["ehn"])])
   with_server(() => {
     root = office_with_readme_range().root.client
     expect root.put("/rule-sets/distributors", rules).status() == 200
-    expect root.get(path).json_at("range") == range
-    expect root.get(path).json_at("rejected.0") == `{"id":"ehn","screen":"manual","step":3}`
+    expect root.get(benchmark_for_2026).json_at("range") == range
+    expect root.get(benchmark_for_2026).json_at("rejected.0")
+      == `{"id":"ehn","screen":"manual","step":3}`
 
     expect root.delete("/comparables/ehn").status() == 204
     kill()
     start([])
-    later = root.get(path)
+    later = root.get(benchmark_for_2026)
     expect later.json_at("range") == range
     expect not later.json_at("accepted").contains("ehn")
     expect not later.json_at("rejected").contains("ehn")
@@ -1194,39 +1165,13 @@ test "a min_share is an amount" with scenarios {
   })
 }
 
-const benchmark_for_2026 = "/benchmark?rule_set=distributors&country=DE&year=2026"
-
-// A distributor like the example's, with a revenue of 2,000,000 and these costs in each of `years`.
-fn firm_with(name: Str, years: [Int], costs: Int = 1_960_000) -> Text {
-  accounts = years.map(year => "\{\"year\":{year},\"revenue\":2000000,\"costs\":{costs}}")
-  `{"name":"NAME","country":"DE","activity":"distribution","largest_holding":10,"accounts":[ACCOUNTS]}`
-    .replace("NAME", name)
-    .replace("ACCOUNTS", accounts.join(","))
-}
-
-// Each of `firms` is an id and a comparable's JSON.
-fn import_firms(senior: TestClient, firms: [(Text, Text)]) -> Reply {
-  items = firms.map(((id, firm)) => "\{\"id\":\"{id}\",{firm[1..]}")
-  senior.post("/comparables", "\{\"items\":[{items.join(",")}]}")
-}
-
-// A stored comparable's years and their costs, as in "2026 1960000.00, 2027 1950000.00".
-fn costs_by_year(client: TestClient, id: Str) -> Text {
-  firm = client.get("/comparables/{id}")
-  years = List.filled_by(firm.int_at("accounts.size"), at => {
-    "{firm.int_at("accounts.{at}.year")} {firm.json_at("accounts.{at}.costs")}"
-  })
-
-  years.join(", ")
-}
-
 test "an import adds or replaces the years that it names, and a PUT replaces them all"
     with scenarios {
   with_server(() => {
     root = office_with_readme_range().root.client
-    new_year = import_firms(root, [
-      ("alt", firm_with("Alt Handel GmbH", [2027])),
-      ("berg", firm_with("Berg Vertrieb AG", [2027])),
+    new_year = import_comparables(root, [
+      ("alt", distributor("Alt Handel GmbH", [2027])),
+      ("berg", distributor("Berg Vertrieb AG", [2027])),
     ])
     expect new_year.status() == 204
     expect root.get(benchmark_for_2026).json_at("range")
@@ -1234,27 +1179,29 @@ test "an import adds or replaces the years that it names, and a PUT replaces the
     expect costs_by_year(root, "alt") == "2026 1960000.00, 2027 1960000.00"
     expect costs_by_year(root, "berg") == "2026 1950000.00, 2027 1960000.00"
 
-    expect import_firms(root, [("alt", firm_with("Alt AG", [2026], 1_950_000))]).status() == 204
+    expect import_comparables(root, [("alt", distributor("Alt AG", [2026], costs: 1_950_000))])
+        .status()
+      == 204
     expect costs_by_year(root, "alt") == "2026 1950000.00, 2027 1960000.00"
     expect root.get("/comparables/alt").text_at("name") == "Alt AG"
 
-    expect root.put("/comparables/alt", firm_with("Alt AG", [2027])).status() == 200
+    expect root.put("/comparables/alt", distributor("Alt AG", [2027])).status() == 200
     expect costs_by_year(root, "alt") == "2027 1960000.00"
   })
 }
 
 test "an import that would give a comparable over 30 years changes nothing" with scenarios {
   thirty_years = List.filled_by(30, at => 1997 + at)
-  renamed = (Text("berg"), firm_with("Berg SE", [2026]))
+  renamed = (Text("berg"), distributor("Berg SE", [2026]))
   with_server(() => {
     root = office_with_readme_range().root.client
-    expect root.put("/comparables/alt", firm_with("Alt", thirty_years)).status() == 200
+    expect root.put("/comparables/alt", distributor("Alt", thirty_years)).status() == 200
     before = root.get("/comparables").body
-    refused = import_firms(root, [renamed, ("alt", firm_with("Alt", [2027]))])
+    refused = import_comparables(root, [renamed, ("alt", distributor("Alt", [2027]))])
     expect refusal(refused) == "422 too_many_years"
     expect refused.text_at("field") == "items[1].accounts"
     expect root.get("/comparables").body == before
-    expect import_firms(root, [renamed, ("alt", firm_with("Alt", [2026]))]).status() == 204
+    expect import_comparables(root, [renamed, ("alt", distributor("Alt", [2026]))]).status() == 204
   })
 }
 
@@ -1262,12 +1209,13 @@ test "an import leaves years in order, and is refused at the first firm with too
     with scenarios {
   with_server(() => {
     root = office_with_readme_range().root.client
-    expect root.put("/comparables/alt", firm_with("Alt", [2026, 2023], 1)).status() == 200
-    expect import_firms(root, [("alt", firm_with("Alt", [2027, 2024], 2))]).status() == 204
+    expect root.put("/comparables/alt", distributor("Alt", [2026, 2023], costs: 1)).status() == 200
+    expect import_comparables(root, [("alt", distributor("Alt", [2027, 2024], costs: 2))]).status()
+      == 204
     expect costs_by_year(root, "alt") == "2023 1.00, 2024 2.00, 2026 1.00, 2027 2.00"
 
-    earlier = firm_with("Old", List.filled_by(30, at => 1990 + at))
-    refused = import_firms(root, [("new", earlier), ("costa", earlier), ("berg", earlier)])
+    earlier = distributor("Old", List.filled_by(30, at => 1990 + at))
+    refused = import_comparables(root, [("new", earlier), ("costa", earlier), ("berg", earlier)])
     expect bad_field(refused) == "422 items[1].accounts"
     expect root.get("/comparables/new").status() == 404
   })
@@ -1278,7 +1226,7 @@ test "two imports of different years at once keep both" with scenarios {
     Office { root, adam, .. } = office_with_readme_range()
     advisers = [root.client, adam.client]
     statuses = simulate(only: [], () => tasks.map_index(2, i => {
-      import_firms(advisers[i], [("alt", firm_with("Alt", [2025 + 2 * i]))]).status()
+      import_comparables(advisers[i], [("alt", distributor("Alt", [2025 + 2 * i]))]).status()
     }))
 
     expect statuses == [204, 204]
@@ -1501,7 +1449,8 @@ test "an import or a deletion outdates just its own item's tag" with scenarios {
   with_server(() => {
     root = office_with_readme_range().root.client
     (alt, costa) = (root.get("/comparables/alt"), root.get("/comparables/costa"))
-    expect import_firms(root, [("alt", firm_with("Alt Handel GmbH", [2027]))]).status() == 204
+    expect import_comparables(root, [("alt", distributor("Alt Handel GmbH", [2027]))]).status()
+      == 204
     expect under(root, alt.header("etag")).put("/comparables/alt", alt.body).status() == 412
     expect under(root, costa.header("etag")).put("/comparables/costa", costa.body).status() == 200
 
@@ -1549,7 +1498,11 @@ data Slot { path: Text, bodies: List<Text> }
 
 fn reference_slots() -> List<Slot> {
   methods: List<Text> = [`{"quartiles":"irs"}`, `{"quartiles":"irs","years":2}`]
-  firms: List<Text> = [firm_with("A", [2026]), firm_with("A", [2027]), firm_with("B", [2027, 2026])]
+  firms: List<Text> = [
+    distributor("A", [2026]),
+    distributor("A", [2027]),
+    distributor("B", [2027, 2026]),
+  ]
   rules = [exclusion(["alt", "ehn"]), exclusion(["ehn", "alt"]), coverage].map(
     screen => example_rules_and([screen])
   )
@@ -1596,9 +1549,10 @@ test "a write is saved only if the item is as its writer saw it, and only then d
         }
         1 => expect writer.delete(path).status()
           == if not exists { 404 } else if is_outdated { 412 } else { 204 }
-        2..=4 if path.strip_prefix("/comparables/") is some(id) => expect import_firms(writer, [
-          (id, body),
-        ]).status() == if is_outdated { 412 } else { 204 }
+        2..=4 if path.strip_prefix("/comparables/") is some(id) => expect import_comparables(
+          writer,
+          [(id, body)],
+        ).status() == if is_outdated { 412 } else { 204 }
         else => {
           reply = writer.put(path, body)
           expect reply.status() == if is_outdated { 412 } else if exists { 200 } else { 201 }
