@@ -8,6 +8,9 @@ import server/request_search
 import server/rules as server_rules
 import server/scenarios { Reply, TestClient, anonymous, as_user, kill, start, wait }
 import server/two_worlds
+import ./scenes/groups {
+  by_default, group_of, partly_fixed, pro_rata, stuck, summary, three_suppliers, usual_companies,
+}
 import ./scenes/office {
   Colleague, Office, bad_field, example_group, example_rules, example_shared_group, hire, log_in,
   office_with_readme_range, refusal, server_settings, try_login, with_server,
@@ -802,72 +805,32 @@ test "an exclusion is saved or refused cleanly, while its comparable is being de
   })
 }
 
-// A sale is written as `p1 d 8000000` or, with a `max_change`, `p1 d 8000000 5`.
-fn sales_json(sales: [Str]) -> Text {
-  items = sales.map(sale => {
-    words = sale.words().list()
-    limit = if words.size > 3 { ",\"max_change\":{words[3]}" } else { "" }
-    "\{\"seller\":\"{words[0]}\",\"buyer\":\"{words[1]}\",\"amount\":{words[2]}{limit}}"
-  })
-
-  items.join(",")
-}
-
-// A group of three principals, `h`, which is in range, and `d`, which has a revenue of 20,000,000.
-// `options` are more of its fields, each with a comma after it.
-fn trading_group(sales: [Str], options: Str = "", costs: Int = 21_000_000) -> Text {
-  principal = `{"id":"ID","country":"DE","revenue":50000000,"costs":40000000,"principal":true}`
-  `{OPTIONS"name":"Acme","year":2026,"companies":[PRINCIPALS,{"id":"h","country":"DE","revenue":10000000,"costs":9700000,"rule_set":"distributors"},{"id":"d","country":"DE","revenue":20000000,"costs":COSTS,"rule_set":"distributors"}],"sales":[SALES]}`
-    .replace("OPTIONS", options)
-    .replace("PRINCIPALS", ["p1", "p2", "p3"].map(id => principal.replace("ID", id)).join(","))
-    .replace("COSTS", "{costs}")
-    .replace("SALES", sales_json(sales))
-}
-
-// As in "d: p1>d -30.00", where `d` had the price that it pays `p1` cut by 30. Any conflicts
-// follow.
-fn summary(reply: Reply) -> Text {
-  changes = List.filled_by(reply.int_at("report.adjustments.size"), at => {
-    path = "report.adjustments.{at}"
-    trade = "{reply.text_at("{path}.seller")}>{reply.text_at("{path}.buyer")}"
-    "{reply.text_at("{path}.triggered_by")}: {trade} {reply.json_at("{path}.change")}"
-  })
-
-  conflicts = List.filled_by(reply.int_at("report.conflicts.size"), at => {
-    reply.json_at("report.conflicts.{at}")
-  })
-
-  (changes + conflicts).join(", ")
-}
-
 test "an outlier passes over a trade whose limits are too tight" with scenarios {
   with_server(() => {
     ann = office_with_readme_range().ann.client
-    free = ann.post("/analyses", trading_group(["p1 d 8000000", "p2 d 7900000"]))
+    free = ann.post("/analyses", group_of(["p1 d 8000000", "p2 d 7900000"]))
     expect summary(free) == "d: p1>d -1600000.00"
-    limited = ann.post("/analyses", trading_group(["p1 d 8000000 5", "p2 d 7900000"]))
+    limited = ann.post("/analyses", group_of(["p1 d 8000000 5", "p2 d 7900000"]))
     expect summary(limited) == "d: p2>d -1600000.00"
-    selling = ann.post("/analyses", trading_group(["p1 d 10000000 10", "d p2 4000000"]))
+    selling = ann.post("/analyses", group_of(["p1 d 10000000 10", "d p2 4000000"]))
     expect summary(selling) == "d: d>p2 1649484.54"
   })
 }
 
-const partly_fixed: List<Str> = ["p1 d 9000000 0", "p1 d 1000000", "p2 d 3000000"]
-
 test "a fixed sale doesn't make its trade the largest" with scenarios {
   with_server(() => {
     ann = office_with_readme_range().ann.client
-    expect summary(ann.post("/analyses", trading_group(partly_fixed))) == "d: p2>d -1600000.00"
+    expect summary(ann.post("/analyses", group_of(partly_fixed))) == "d: p2>d -1600000.00"
 
     // Here either trade could take it all.
-    roomy = trading_group(["p1 d 9000000 0", "p1 d 2000000", "p2 d 3000000"])
+    roomy = group_of(["p1 d 9000000 0", "p1 d 2000000", "p2 d 3000000"])
     expect summary(ann.post("/analyses", roomy)) == "d: p2>d -1600000.00"
   })
 }
 
 test "an adjustment shows its trade's limits" with scenarios {
   with_server(() => {
-    group = trading_group(["p1 d 8000000"], `"max_change":25,`)
+    group = group_of(["p1 d 8000000"], max_change: "25")
     expect office_with_readme_range().ann.client
         .post("/analyses", group)
         .json_at("report.adjustments")
@@ -875,61 +838,51 @@ test "an adjustment shows its trade's limits" with scenarios {
   })
 }
 
-// The conflict of `d`, when it has no workable price. `limited` is that list's JSON, if it has one.
-fn stuck(obstacle: Str, limited: Str = "") -> Text {
-  listed = if limited.is_empty() { "" } else { ",\"limited\":{limited}" }
-  "\{\"company\":\"d\",\"obstacle\":\"{obstacle}\",\"partners\":[]{listed}}"
-}
-
-const pro_rata = `"allocation":"pro_rata",`
-
 test "a conflict says if only limits are in the way" with scenarios {
-  allocation = each("", pro_rata)
+  allocation = each(by_default, pro_rata)
   with_server(() => {
     ann = office_with_readme_range().ann.client
-    tight = trading_group(["p1 d 8000000", "p2 d 7900000"], "{allocation}\"max_change\":10,")
+    tight = group_of(["p1 d 8000000", "p2 d 7900000"], allocation, max_change: "10")
     expect summary(ann.post("/analyses", tight)) == stuck("price_limits", `["p1","p2"]`)
-    fee = trading_group(["p1 d 1000 50"], allocation, 17_000_000)
+    fee = group_of(["p1 d 1000 50"], allocation, companies: usual_companies(17_000_000))
     expect summary(ann.post("/analyses", fee)) == stuck("price_limits", `["p1"]`)
-    fixed = trading_group(["p1 d 8000000 0"], allocation)
+    fixed = group_of(["p1 d 8000000 0"], allocation)
     expect summary(ann.post("/analyses", fixed)) == stuck("price_limits", `["p1"]`)
   })
 }
 
 test "a conflict lists each limited partner once, in the companies' order" with scenarios {
   with_server(() => {
-    group = trading_group(["p3 d 900 1", "d p3 800 1", "p2 d 700", "p1 d 600", "p1 d 5 0"])
+    group = group_of(["p3 d 900 1", "d p3 800 1", "p2 d 700", "p1 d 600", "p1 d 5 0"])
     expect summary(office_with_readme_range().ann.client.post("/analyses", group))
       == stuck("price_limits", `["p1","p3"]`)
   })
 }
 
-const three_suppliers: List<Str> = ["p1 d 1000000", "p2 d 1000000", "p3 d 1000000"]
-
 test "limits aren't blamed if every price would fall to zero anyway" with scenarios {
   with_server(() => {
     ann = office_with_readme_range().ann.client
-    free = trading_group(three_suppliers, costs: 20_400_000)
+    free = group_of(three_suppliers, companies: usual_companies(20_400_000))
     expect summary(ann.post("/analyses", free)) == stuck("no_workable_price")
-    limited = trading_group(three_suppliers, `"max_change":30,`, 20_400_000)
+    limited = group_of(three_suppliers, max_change: "30", companies: usual_companies(20_400_000))
     expect summary(ann.post("/analyses", limited)) == stuck("no_workable_price", `["p1","p2","p3"]`)
   })
 }
 
 test "a company that limits keep from passing an effect on has a conflict" with scenarios {
-  allocation = each("", pro_rata)
+  group = group_of(
+    ["factory hub 700000 2", "hub shop 800000"],
+    each(by_default, pro_rata),
+    companies: ["factory", "hub 800000 776000", "shop 1000000 990000"],
+  )
   with_server(() => {
-    group = "\{{allocation}{example_group[1..]}".replace(
-      `"amount": 700000`,
-      `"amount": 700000, "max_change": 2`,
-    )
     expect summary(office_with_readme_range().ann.client.post("/analyses", group))
       == `shop: hub>shop -20000.00, {"company":"hub","obstacle":"opposing_targets","partners":["shop"],"limited":["factory"]}`
   })
 }
 
 test "a conflict judges an unlimited trade from its adjusted price" with scenarios {
-  group = `{"name":"Acme","year":2026,"companies":[{"id":"a","country":"DE","revenue":1000,"costs":1455,"rule_set":"distributors"},{"id":"b","country":"DE","revenue":5000,"costs":4750,"rule_set":"distributors"}],"sales":[{"seller":"a","buyer":"b","amount":100}]}`
+  group = group_of(["a b 100"], companies: ["a 1000 1455", "b 5000 4750"])
   with_server(() => {
     expect summary(office_with_readme_range().ann.client.post("/analyses", group))
       == `a: a>b 500.00, {"company":"b","obstacle":"opposing_targets","partners":["a"]}`
@@ -938,7 +891,7 @@ test "a conflict judges an unlimited trade from its adjusted price" with scenari
 
 test "two suppliers share an adjustment in proportion" with scenarios {
   with_server(() => {
-    group = trading_group(["p1 d 8000000", "p2 d 7900000"], pro_rata)
+    group = group_of(["p1 d 8000000", "p2 d 7900000"], pro_rata)
     reply = office_with_readme_range().ann.client.post("/analyses", group)
     expect reply.json_at("report.adjustments")
       == `[{"triggered_by":"d","margin_when_tested":-5.0000,"follows":[],"seller":"p1","buyer":"d","price_before":8000000.00,"change":-805031.45,"price_after":7194968.55},{"triggered_by":"d","margin_when_tested":-5.0000,"follows":[],"seller":"p2","buyer":"d","price_before":7900000.00,"change":-794968.55,"price_after":7105031.45}]`
@@ -950,13 +903,13 @@ test "two suppliers share an adjustment in proportion" with scenarios {
 test "a share stops at its limit, and the others take the excess" with scenarios {
   with_server(() => {
     ann = office_with_readme_range().ann.client
-    one = ann.post("/analyses", trading_group(["p1 d 8000000 5", "p2 d 7900000"], pro_rata))
+    one = ann.post("/analyses", group_of(["p1 d 8000000 5", "p2 d 7900000"], pro_rata))
     expect summary(one) == "d: p1>d -400000.00, d: p2>d -1200000.00"
     expect one.json_at("report.adjustments.0.lowest_price") == "7600000.00"
     expect one.json_at("report.adjustments.0.highest_price") == "8400000.00"
 
-    options = `"allocation":"pro_rata","max_change":10,`
-    both = ann.post("/analyses", trading_group(["p1 d 8000000 10.125", "p2 d 7900000"], options))
+    group = group_of(["p1 d 8000000 10.125", "p2 d 7900000"], pro_rata, max_change: "10")
+    both = ann.post("/analyses", group)
     expect summary(both) == "d: p1>d -810000.00, d: p2>d -790000.00"
     for path in ["report.adjustments.0", "report.adjustments.1"] {
       expect both.json_at("{path}.price_after") == both.json_at("{path}.lowest_price")
@@ -966,7 +919,7 @@ test "a share stops at its limit, and the others take the excess" with scenarios
 
 test "three trades do together what none can do alone" with scenarios {
   with_server(() => {
-    group = trading_group(three_suppliers, pro_rata, 20_400_000)
+    group = group_of(three_suppliers, pro_rata, companies: usual_companies(20_400_000))
     expect summary(office_with_readme_range().ann.client.post("/analyses", group))
       == "d: p1>d -333333.34, d: p2>d -333333.33, d: p3>d -333333.33"
   })
@@ -975,7 +928,8 @@ test "three trades do together what none can do alone" with scenarios {
 test "limits that stop the trades together leave a conflict, and no partial adjustment"
     with scenarios {
   with_server(() => {
-    group = trading_group(three_suppliers, `"allocation":"pro_rata","max_change":30,`, 20_400_000)
+    group =
+      group_of(three_suppliers, pro_rata, max_change: "30", companies: usual_companies(20_400_000))
     expect summary(office_with_readme_range().ann.client.post("/analyses", group))
       == stuck("price_limits", `["p1","p2","p3"]`)
   })
@@ -984,7 +938,7 @@ test "limits that stop the trades together leave a conflict, and no partial adju
 test "a fixed sale counts in its trade's price, but not in its share" with scenarios {
   with_server(() => {
     reply =
-      office_with_readme_range().ann.client.post("/analyses", trading_group(partly_fixed, pro_rata))
+      office_with_readme_range().ann.client.post("/analyses", group_of(partly_fixed, pro_rata))
     expect summary(reply) == "d: p2>d -1200000.00, d: p1>d -400000.00"
     expect reply.json_at("report.adjustments.1")
       == `{"triggered_by":"d","margin_when_tested":-5.0000,"follows":[],"seller":"p1","buyer":"d","price_before":10000000.00,"change":-400000.00,"price_after":9600000.00,"lowest_price":9000000.00}`
@@ -993,7 +947,7 @@ test "a fixed sale counts in its trade's price, but not in its share" with scena
 
 test "sales do what purchases can't" with scenarios {
   with_server(() => {
-    group = trading_group(["p1 d 10000000 10", "d p2 4000000"], pro_rata)
+    group = group_of(["p1 d 10000000 10", "d p2 4000000"], pro_rata)
     reply = office_with_readme_range().ann.client.post("/analyses", group)
     expect summary(reply) == "d: p1>d -1000000.00, d: d>p2 618556.70"
     expect reply.json_at("report.companies.4.after.revenue") == "20618556.70"
@@ -1005,7 +959,7 @@ test "an effect is passed along the chain, and shared there" with scenarios {
   sales: List<Str> = ["p1 h 6000000", "p2 h 2000000", "h d 5000000", "p1 d 9000000 0"]
   with_server(() => {
     reply = office_with_readme_range().ann.client
-      .post("/analyses", trading_group(sales, pro_rata, 20_500_000))
+      .post("/analyses", group_of(sales, pro_rata, companies: usual_companies(20_500_000)))
     expect summary(reply) == "d: h>d -1100000.00, h: p1>h -800250.00, h: p2>h -266750.00"
     for path in ["report.adjustments.1", "report.adjustments.2"] {
       expect reply.json_at("{path}.margin_when_tested") == "-8.9888"
@@ -1016,7 +970,7 @@ test "an effect is passed along the chain, and shared there" with scenarios {
 
 test "a company is followed once, though both of its sides reached the next" with scenarios {
   with_server(() => {
-    group = trading_group(["p1 h 6000000", "h d 5000000 10", "d h 2000000"], pro_rata)
+    group = group_of(["p1 h 6000000", "h d 5000000 10", "d h 2000000"], pro_rata)
     reply = office_with_readme_range().ann.client.post("/analyses", group)
     expect summary(reply) == "d: h>d -500000.00, d: d>h 1134020.62, h: p1>h -1619020.62"
     expect reply.json_at("report.adjustments.2.follows") == `["d"]`
@@ -1033,21 +987,20 @@ test "README.md's shared adjustment is as it says" with scenarios {
   })
 }
 
-fn sparing(min_share: Str) -> Text { "{pro_rata}\"min_share\":{min_share}," }
-
 const with_minor_fee: List<Str> = ["p1 d 8000000", "p2 d 7990000", "p3 d 10000"]
 
 test "a share under min_share goes to the largest trade, and an equal one stays" with scenarios {
   all_three = "d: p1>d -800000.00, d: p2>d -799000.00, d: p3>d -1000.00"
+  cases: List<(Str?, Str)> = [
+    (none, all_three),
+    ("0", all_three),
+    ("1000", all_three),
+    ("1000.01", "d: p1>d -801000.00, d: p2>d -799000.00"),
+  ]
   with_server(() => {
     ann = office_with_readme_range().ann.client
-    for (options, expected) in [
-      (Text(pro_rata), all_three),
-      (sparing("0"), all_three),
-      (sparing("1000"), all_three),
-      (sparing("1000.01"), "d: p1>d -801000.00, d: p2>d -799000.00"),
-    ] {
-      reply = ann.post("/analyses", trading_group(with_minor_fee, options))
+    for (min_share, expected) in cases {
+      reply = ann.post("/analyses", group_of(with_minor_fee, pro_rata, min_share: min_share))
       expect summary(reply) == expected
       expect reply.json_at("report.companies.4.after.profit") == "600000.00"
     }
@@ -1058,10 +1011,10 @@ test "the largest trade keeps its own share, and min_share does nothing without 
     with scenarios {
   with_server(() => {
     ann = office_with_readme_range().ann.client
-    expect summary(ann.post("/analyses", trading_group(with_minor_fee, sparing("2000000"))))
+    expect summary(ann.post("/analyses", group_of(with_minor_fee, pro_rata, min_share: "2000000")))
       == "d: p1>d -1600000.00"
-    given = trading_group(with_minor_fee, `"allocation":"largest","min_share":2000000,`)
-    without = trading_group(with_minor_fee, `"allocation":"largest",`)
+    given = group_of(with_minor_fee, "largest", min_share: "2000000")
+    without = group_of(with_minor_fee, "largest")
     expect ann.post("/analyses", given).json_at("report")
       == ann.post("/analyses", without)
         .json_at("report")
@@ -1071,7 +1024,7 @@ test "the largest trade keeps its own share, and min_share does nothing without 
 
 test "of two trades as large, the one submitted first takes a small share" with scenarios {
   with_server(() => {
-    group = trading_group(["p3 d 20000", "p2 d 7990000", "p1 d 7990000"], sparing("5000"))
+    group = group_of(["p3 d 20000", "p2 d 7990000", "p1 d 7990000"], pro_rata, min_share: "5000")
     expect summary(office_with_readme_range().ann.client.post("/analyses", group))
       == "d: p2>d -801000.00, d: p1>d -799000.00"
   })
@@ -1079,7 +1032,7 @@ test "of two trades as large, the one submitted first takes a small share" with 
 
 test "each small share is judged alone" with scenarios {
   with_server(() => {
-    group = trading_group(["p1 d 15930000", "p2 d 40000", "p3 d 30000"], sparing("5000"))
+    group = group_of(["p1 d 15930000", "p2 d 40000", "p3 d 30000"], pro_rata, min_share: "5000")
     expect summary(office_with_readme_range().ann.client.post("/analyses", group))
       == "d: p1>d -1600000.00"
   })
@@ -1089,24 +1042,22 @@ test "a small rise in a sale's price moves too" with scenarios {
   sales: List<Str> = ["d p1 6000000", "d p2 3980000", "d p3 20000"]
   with_server(() => {
     ann = office_with_readme_range().ann.client
-    expect summary(ann.post("/analyses", trading_group(sales, pro_rata)))
+    expect summary(ann.post("/analyses", group_of(sales, pro_rata)))
       == "d: d>p1 989690.72, d: d>p2 656494.85, d: d>p3 3298.97"
-    expect summary(ann.post("/analyses", trading_group(sales, sparing("5000"))))
+    expect summary(ann.post("/analyses", group_of(sales, pro_rata, min_share: "5000")))
       == "d: d>p1 992989.69, d: d>p2 656494.85"
   })
 }
 
-fn group_with_hub(options: Str) -> Text {
-  trading_group(["p1 h 18000000", "p1 d 15990000", "h d 10000"], options)
-    .replace(`"revenue":10000000,"costs":9700000`, `"revenue":20000000,"costs":19500000`)
-}
-
 test "no effect is passed along from a share that has moved" with scenarios {
+  companies: List<Text> = ["p1", "p2", "p3", "h 20000000 19500000", "d 20000000 21000000"]
+  sales: List<Str> = ["p1 h 18000000", "p1 d 15990000", "h d 10000"]
   with_server(() => {
     ann = office_with_readme_range().ann.client
-    expect summary(ann.post("/analyses", group_with_hub(pro_rata)))
+    expect summary(ann.post("/analyses", group_of(sales, pro_rata, companies: companies)))
       == "d: p1>d -1599000.00, d: h>d -1000.00, h: p1>h -100970.00"
-    spared = ann.post("/analyses", group_with_hub(sparing("5000")))
+    spared =
+      ann.post("/analyses", group_of(sales, pro_rata, min_share: "5000", companies: companies))
     expect summary(spared) == "d: p1>d -1600000.00"
     expect spared.json_at("report.companies.3.after") == spared.json_at("report.companies.3.before")
   })
@@ -1119,7 +1070,11 @@ test "a small share stays if it would take the largest trade past its limit" wit
       ("10.0125", "d: p1>d -801000.00, d: p2>d -799000.00"),
       ("10.0124", "d: p1>d -800000.00, d: p2>d -799000.00, d: p3>d -1000.00"),
     ] {
-      group = trading_group(["p1 d 8000000 {limit}", "p2 d 7990000", "p3 d 10000"], sparing("5000"))
+      group = group_of(
+        ["p1 d 8000000 {limit}", "p2 d 7990000", "p3 d 10000"],
+        pro_rata,
+        min_share: "5000",
+      )
       expect summary(ann.post("/analyses", group)) == expected
     }
   })
@@ -1129,14 +1084,13 @@ test "a max_change is from 0 to 1,000, to four places" with scenarios {
   with_server(() => {
     ann = office_with_readme_range().ann.client
     for bad in ["-1", "1000.0001", "0.00001", "true"] {
-      expect bad_field(ann.post("/analyses", trading_group(["p1 d 8000000 {bad}"])))
+      expect bad_field(ann.post("/analyses", group_of(["p1 d 8000000 {bad}"])))
         == "400 sales[0].max_change"
-      expect bad_field(ann.post("/analyses", trading_group([], "\"max_change\":{bad},")))
-        == "400 max_change"
+      expect bad_field(ann.post("/analyses", group_of([], max_change: bad))) == "400 max_change"
     }
 
     for good in ["0", "0.0001", "1000"] {
-      group = trading_group(["p1 d 8000000 {good}"], "\"max_change\":{good},")
+      group = group_of(["p1 d 8000000 {good}"], max_change: good)
       expect ann.post("/analyses", group).status() == 201
     }
   })
@@ -1145,9 +1099,8 @@ test "a max_change is from 0 to 1,000, to four places" with scenarios {
 test "an allocation is largest, which is the default, or pro_rata" with scenarios {
   with_server(() => {
     ann = office_with_readme_range().ann.client
-    expect bad_field(ann.post("/analyses", trading_group([], `"allocation":"even",`)))
-      == "400 allocation"
-    group = trading_group(["p1 d 8000000", "p2 d 7900000"], `"allocation":"largest",`)
+    expect bad_field(ann.post("/analyses", group_of([], "even"))) == "400 allocation"
+    group = group_of(["p1 d 8000000", "p2 d 7900000"], "largest")
     expect summary(ann.post("/analyses", group)) == "d: p1>d -1600000.00"
   })
 }
@@ -1156,11 +1109,11 @@ test "a min_share is an amount" with scenarios {
   with_server(() => {
     ann = office_with_readme_range().ann.client
     for bad in ["-1", "0.001", "10000000000000", "true"] {
-      expect bad_field(ann.post("/analyses", trading_group(with_minor_fee, sparing(bad))))
+      expect bad_field(ann.post("/analyses", group_of(with_minor_fee, pro_rata, min_share: bad)))
         == "400 min_share"
     }
 
-    largest = trading_group(with_minor_fee, sparing("9999999999999.99"))
+    largest = group_of(with_minor_fee, pro_rata, min_share: "9999999999999.99")
     expect summary(ann.post("/analyses", largest)) == "d: p1>d -1600000.00"
   })
 }
@@ -1234,55 +1187,36 @@ test "two imports of different years at once keep both" with scenarios {
   })
 }
 
-// `d` needs 20,000 off its costs, and `h1` and `h2` each have room for some 15,000. `ids` says who
-// is in the group.
-fn small_group(ids: [Str], sales: [Str], options: Str, h2_costs: Int = 960_000) -> Text {
-  companies = ids.map(id => {
-    costs = if id == "d" { 990_000 } else if id == "h2" { h2_costs } else { 960_000 }
-    figures: Text = if id == "p" {
-      `"revenue":50000000,"costs":40000000,"principal":true`
-    } else {
-      "\"revenue\":1000000,\"costs\":{costs},\"rule_set\":\"distributors\""
-    }
-
-    "\{\"id\":\"{id}\",\"country\":\"DE\",{figures}}"
-  })
-
-  `{OPTIONS"name":"Acme","year":2026,"companies":[COMPANIES],"sales":[SALES]}`
-    .replace("OPTIONS", options)
-    .replace("COMPANIES", companies.join(","))
-    .replace("SALES", sales_json(sales))
-}
-
-// `h2` buys less from the principal than it sells to `d`, so it's behind `d` in the line-up.
-fn group_with_two_hubs(options: Str, h2_costs: Int = 960_000) -> Text {
-  sales: List<Str> = ["p h1 900000", "p h2 390000", "h1 d 400000 3", "h2 d 400000 3"]
-  small_group(["p", "h1", "h2", "d"], sales, options, h2_costs)
-}
-
 const even_cuts = "d: h1>d -10000.00, d: h2>d -10000.00"
 
 test "an outlier shares with a supplier behind it, if both suppliers have room" with scenarios {
+  // `d` needs 20,000 off its costs. `h1` has room for some 15,000, and so has `h2` unless it's
+  // tight. `h2` buys less from the principal than it sells to `d`, so it's behind `d` in the
+  // line-up.
+  roomy: List<Text> = ["p", "h1 1000000 960000", "h2 1000000 960000", "d 1000000 990000"]
+  tight: List<Text> = ["p", "h1 1000000 960000", "h2 1000000 970000", "d 1000000 990000"]
+  sales: List<Str> = ["p h1 900000", "p h2 390000", "h1 d 400000 3", "h2 d 400000 3"]
   with_server(() => {
     ann = office_with_readme_range().ann.client
-    reply = ann.post("/analyses", group_with_two_hubs(pro_rata))
+    reply = ann.post("/analyses", group_of(sales, pro_rata, companies: roomy))
     expect summary(reply) == even_cuts
     expect [1, 2, 3].map(at => reply.json_at("report.companies.{at}.after.margin"))
       == ["3.0303", "3.0303", "3.0000"]
 
-    for group in [group_with_two_hubs(""), group_with_two_hubs(pro_rata, h2_costs: 970_000)] {
+    for group in [group_of(sales, companies: roomy), group_of(sales, pro_rata, companies: tight)] {
       expect summary(ann.post("/analyses", group)) == stuck("price_limits", `["h1","h2"]`)
     }
   })
 }
 
 test "with no principal, two suppliers share what neither has room for" with scenarios {
-  ids: List<Str> = ["h1", "h2", "d"]
+  companies: List<Text> = ["h1 1000000 960000", "h2 1000000 960000", "d 1000000 990000"]
   sales: List<Str> = ["h1 d 400000", "h2 d 400000"]
   with_server(() => {
     ann = office_with_readme_range().ann.client
-    expect summary(ann.post("/analyses", small_group(ids, sales, pro_rata))) == even_cuts
-    expect summary(ann.post("/analyses", small_group(ids, sales, "")))
+    expect summary(ann.post("/analyses", group_of(sales, pro_rata, companies: companies)))
+      == even_cuts
+    expect summary(ann.post("/analyses", group_of(sales, companies: companies)))
       == `d: h1>d -20000.00, {"company":"h1","obstacle":"opposing_targets","partners":["d"]}`
   })
 }
@@ -1575,9 +1509,15 @@ test "a write is saved only if the item is as its writer saw it, and only then d
 }
 
 test "a report has the whole group, which gives an equal report if it's sent again" with scenarios {
+  group = group_of(
+    ["p h1 900000", "p h2 390000", "h1 d 400000 3", "h2 d 400000 3"],
+    pro_rata,
+    min_share: "5000",
+    companies: ["p", "h1 1000000 960000", "h2 1000000 960000", "d 1000000 990000"],
+  )
   with_server(() => {
     ann = office_with_readme_range().ann.client
-    made = ann.post("/analyses", group_with_two_hubs(sparing("5000")))
+    made = ann.post("/analyses", group)
     saved = ann.get("/analyses/{made.text_at("id")}")
     for (path, expected) in [
       ("min_share", "5000.00"),
