@@ -30,6 +30,14 @@ pub fn hire(name: Str, role: Role) -> Colleague {
   Colleague { client: log_in(name), path: "/members/{id}" }
 }
 
+// Bodies for `PATCH /members/:id`.
+pub const disable = `{"disabled":true}`
+pub const demote = `{"role":"analyst"}`
+
+pub fn set_password(by: TestClient, member_path: Str, password: Str) -> Reply {
+  by.post("{member_path}/password", json.object().put("password", password).finish())
+}
+
 const example_comparables: Str = embed "../../example/comparables.json"
 pub const example_rules: Str = embed "../../example/rule-set.json"
 pub const example_group: Str = embed "../../example/group.json"
