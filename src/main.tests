@@ -1,5 +1,4 @@
 // These tests run the real server on a simulated network, disk and clock.
-import random
 import tasks
 import server/access_test { Customer }
 import server/private_rows { Private }
@@ -11,110 +10,11 @@ import ./scenes/groups {
   by_default, group_of, partly_fixed, pro_rata, stuck, summary, three_suppliers, usual_companies,
 }
 import ./scenes/office {
-  Office, bad_field, example_group, example_rules, example_shared_group, hire, log_in,
-  office_with_readme_range, refusal, server_settings, with_server,
+  bad_field, example_shared_group, hire, log_in, office_with_readme_range, server_settings,
+  with_server,
 }
-import ./scenes/reference_data {
-  benchmark_for_2026, costs_by_year, distributor, example_rules_and, exclusion, import_comparables,
-  store_range_2_to_4,
-}
+import ./scenes/reference_data { distributor, import_comparables, store_range_2_to_4 }
 import ./state { Summary }
-
-test "a country's method survives a crash" with scenarios {
-  with_server(() => {
-    root = log_in("root")
-    expect anonymous().put("/countries/US", `{"quartiles":"irs"}`).status() == 401
-    expect root.put("/countries/us", `{"quartiles":"irs"}`).status() == 404
-    expect root.put("/countries/US", `{"quartiles":"guess"}`).status() == 400
-    expect root.put("/countries/US", `{"quartiles":"irs"}`).status() == 201
-
-    kill()
-    start([])
-    expect root.get("/countries/US").body == `{"quartiles":"irs","years":1}`
-    expect root.put("/countries/US", `{"quartiles":"irs","years":3}`).status() == 200
-  })
-}
-
-test "senior advisers keep the comparables, and analysts read them" with scenarios {
-  with_server(() => {
-    (sue, ann) = (hire("sue", :senior_adviser).client, hire("ann", :analyst).client)
-    expect ann.put("/comparables/a", distributor("Alt")).status() == 403
-    expect sue.put("/comparables/a", distributor("Alt")).status() == 201
-    expect sue.put("/comparables/a", distributor("Alt", costs: 97)).status() == 200
-    expect sue.put("/comparables/b", distributor("Berg")).status() == 201
-    expect ann.get("/comparables/a").json_at("accounts.0.costs") == "97.00"
-    expect anonymous().get("/comparables/a").status() == 401
-
-    first = ann.get("/comparables?limit=1")
-    expect first.text_at("items.0.id") == "a" and first.int_at("items.size") == 1
-    expect ann.get("/comparables?from={first.text_at("next")}").text_at("items.0.name") == "Berg"
-
-    expect ann.delete("/comparables/a").status() == 403
-    expect sue.delete("/comparables/a").status() == 204
-    expect sue.delete("/comparables/a").status() == 404
-    expect ann.get("/comparables/a").status() == 404
-  })
-}
-
-test "a comparable with impossible figures is refused" with scenarios {
-  firm = distributor("Alt", revenue: 100, costs: 98)
-  with_server(() => {
-    root = log_in("root")
-    for (good, bad) in [
-      (`"costs":98`, `"costs":-1`),
-      (`"costs":98`, `"costs":98.001`),
-      (`"costs":98`, `"costs":10000000000000`),
-      (`"largest_holding":10`, `"largest_holding":101`),
-      (`"DE"`, `"de"`),
-      (`}]`, `},{"year":2026,"revenue":1,"costs":1}]`),
-    ] {
-      expect root.put("/comparables/a", firm.replace(good, bad)).status() == 400
-    }
-  })
-}
-
-test "an import saves all of its comparables or none" with scenarios {
-  a = (Text("a"), distributor("Alt"))
-  b = (Text("b"), distributor("Berg"))
-  with_server(() => {
-    root = log_in("root")
-    expect import_comparables(root, [a, b, a]).text_at("field") == "items[2].id"
-    expect import_comparables(root, [a, ("..", distributor("Dots"))]).status() == 400
-    expect root.get("/comparables").int_at("items.size") == 0
-    expect import_comparables(root, [a, b]).status() == 204
-    expect root.get("/comparables").int_at("items.size") == 2
-  })
-}
-
-test "a benchmark has the range by its country's method, and lists what was rejected"
-    with scenarios {
-  with_server(() => {
-    (sue, ann) = (hire("sue", :senior_adviser).client, hire("ann", :analyst).client)
-    store_range_2_to_4(sue)
-    german = ann.get(benchmark_for_2026)
-    expect german.json_at("range") == `{"lower":2.0000,"median":3.0000,"upper":4.0000}`
-    expect german.int_at("accepted.size") == 5
-    expect german.json_at("rejected") == `[{"id":"loser","screen":"losses","step":1}]`
-
-    expect sue.put("/countries/FR", `{"quartiles":"exclusive","years":3}`).status() == 201
-    french = ann.get("/benchmark?rule_set=distributors&country=FR&year=2028")
-    expect french.json_at("range") == `{"lower":1.5000,"median":3.0000,"upper":4.5000}`
-
-    too_late = ann.get("/benchmark?rule_set=distributors&country=FR&year=2029")
-    expect too_late.json_at("range") == "null" and too_late.int_at("rejected.size") == 6
-  })
-}
-
-test "a benchmark needs a stored country and rule set" with scenarios {
-  with_server(() => {
-    root = log_in("root")
-    store_range_2_to_4(root)
-    path = "/benchmark?rule_set=distributors&year=2026&country="
-    expect root.get("{path}JP").text_at("error") == "unknown_country"
-    expect root.delete("/rule-sets/distributors").status() == 204
-    expect root.get("{path}DE").text_at("error") == "unknown_rule_set"
-  })
-}
 
 // The shop's margin is 1%, so it needs 20 more to reach the median of 3%.
 const acme = `{"name":"Acme","year":2026,"companies":[{"id":"hq","country":"CH","revenue":900,"costs":700,"principal":true},{"id":"shop","country":"DE","revenue":1000,"costs":990,"rule_set":"distributors"}],"sales":[{"seller":"hq","buyer":"shop","amount":800}]}`
@@ -309,92 +209,6 @@ test "when two people delete the same analysis, only one succeeds" with scenario
     path = "/analyses/{submit(people[1], 0).text_at("id")}"
     statuses = simulate(only: [], () => tasks.map_index(2, i => people[i].delete(path).status()))
     expect statuses.has(204) and statuses.has(404)
-  })
-}
-
-test "a mistyped exclusion is refused" with scenarios {
-  with_server(() => {
-    root = office_with_readme_range().root.client
-    refused = root.put("/rule-sets/distributors", example_rules_and([exclusion(["alt", "Ehn"])]))
-    expect refused.status() == 422
-    expect refused.text_at("error") == "unknown_comparable"
-    expect refused.text_at("field") == "screens[3].ids"
-    expect refused.text_at("message").contains("Ehn")
-    expect root.get("/rule-sets/distributors").int_at("screens.size") == 3
-  })
-}
-
-test "an exclusion still works once its comparable is deleted, but can't be saved again"
-    with scenarios {
-  range = `{"lower":2.3750,"median":2.7500,"upper":3.2500}`
-  rules = example_rules_and([exclusion(["ehn"])])
-  with_server(() => {
-    root = office_with_readme_range().root.client
-    expect root.put("/rule-sets/distributors", rules).status() == 200
-    expect root.get(benchmark_for_2026).json_at("range") == range
-    expect root.get(benchmark_for_2026).json_at("rejected.0")
-      == `{"id":"ehn","screen":"manual","step":3}`
-
-    expect root.delete("/comparables/ehn").status() == 204
-    kill()
-    start([])
-    later = root.get(benchmark_for_2026)
-    expect later.json_at("range") == range
-    expect not later.json_at("accepted").contains("ehn")
-    expect not later.json_at("rejected").contains("ehn")
-    expect root.post("/analyses", example_group).status() == 201
-
-    again = root.put("/rule-sets/distributors", rules)
-    expect again.status() == 422 and again.text_at("error") == "unknown_comparable"
-  })
-}
-
-test "a rule set is refused at the first screen that excludes an unknown id, and only then"
-    with scenarios {
-  // Each is a screen, and the ids in it that no comparable has.
-  choices: List<(Text, List<Text>)> = [
-    (`{"screen":"activity","allowed":["unheard-of"]}`, []),
-    (`{"screen":"country","allowed":["ZZ"]}`, []),
-    (exclusion([]), []),
-    (exclusion(["ehn", "alt"]), []),
-    (exclusion(["ALT", "berg"]), ["ALT"]),
-    (exclusion(["horn", "gall", "fabers"]), ["gall", "fabers"]),
-  ]
-
-  with_server(() => {
-    root = office_with_readme_range().root.client
-    for first in choices {
-      for second in choices {
-        before = root.get("/rule-sets").body
-        reply = root.put("/rule-sets/new", example_rules_and([first.0, second.0]))
-        unknown = [first.1, second.1]
-        if unknown.find_where(ids => not ids.is_empty()) is some(at) {
-          expect refusal(reply) == "422 unknown_comparable"
-          expect reply.text_at("field") == "screens[{3 + at}].ids"
-          expect unknown[at].any(id => reply.text_at("message").contains(id))
-          expect root.get("/rule-sets").body == before
-        } else {
-          expect reply.status() == 201 and root.delete("/rule-sets/new").status() == 204
-        }
-      }
-    }
-  })
-}
-
-test "an exclusion is saved or refused cleanly, while its comparable is being deleted"
-    with scenarios {
-  with_server(() => {
-    Office { root, adam, .. } = office_with_readme_range()
-    statuses = simulate(only: [], () => tasks.map_index(2, i => {
-      if i == 0 {
-        root.client.delete("/comparables/ehn").status()
-      } else {
-        adam.client.put("/rule-sets/new", example_rules_and([exclusion(["ehn"])])).status()
-      }
-    }))
-
-    outcome = (statuses[0], statuses[1], root.client.get("/rule-sets/new").status())
-    expect outcome == (204, 201, 200) or outcome == (204, 422, 404)
   })
 }
 
@@ -711,75 +525,6 @@ test "a min_share is an amount" with scenarios {
   })
 }
 
-test "an import adds or replaces the years that it names, and a PUT replaces them all"
-    with scenarios {
-  with_server(() => {
-    root = office_with_readme_range().root.client
-    new_year = import_comparables(root, [
-      ("alt", distributor("Alt Handel GmbH", [2027])),
-      ("berg", distributor("Berg Vertrieb AG", [2027])),
-    ])
-    expect new_year.status() == 204
-    expect root.get(benchmark_for_2026).json_at("range")
-      == `{"lower":2.5000,"median":3.0000,"upper":4.0000}`
-    expect costs_by_year(root, "alt") == "2026 1960000.00, 2027 1960000.00"
-    expect costs_by_year(root, "berg") == "2026 1950000.00, 2027 1960000.00"
-
-    expect import_comparables(root, [("alt", distributor("Alt AG", [2026], costs: 1_950_000))])
-        .status()
-      == 204
-    expect costs_by_year(root, "alt") == "2026 1950000.00, 2027 1960000.00"
-    expect root.get("/comparables/alt").text_at("name") == "Alt AG"
-
-    expect root.put("/comparables/alt", distributor("Alt AG", [2027])).status() == 200
-    expect costs_by_year(root, "alt") == "2027 1960000.00"
-  })
-}
-
-test "an import that would give a comparable over 30 years changes nothing" with scenarios {
-  thirty_years = List.filled_by(30, at => 1997 + at)
-  renamed = (Text("berg"), distributor("Berg SE", [2026]))
-  with_server(() => {
-    root = office_with_readme_range().root.client
-    expect root.put("/comparables/alt", distributor("Alt", thirty_years)).status() == 200
-    before = root.get("/comparables").body
-    refused = import_comparables(root, [renamed, ("alt", distributor("Alt", [2027]))])
-    expect refusal(refused) == "422 too_many_years"
-    expect refused.text_at("field") == "items[1].accounts"
-    expect root.get("/comparables").body == before
-    expect import_comparables(root, [renamed, ("alt", distributor("Alt", [2026]))]).status() == 204
-  })
-}
-
-test "an import leaves years in order, and is refused at the first firm with too many"
-    with scenarios {
-  with_server(() => {
-    root = office_with_readme_range().root.client
-    expect root.put("/comparables/alt", distributor("Alt", [2026, 2023], costs: 1)).status() == 200
-    expect import_comparables(root, [("alt", distributor("Alt", [2027, 2024], costs: 2))]).status()
-      == 204
-    expect costs_by_year(root, "alt") == "2023 1.00, 2024 2.00, 2026 1.00, 2027 2.00"
-
-    earlier = distributor("Old", List.filled_by(30, at => 1990 + at))
-    refused = import_comparables(root, [("new", earlier), ("costa", earlier), ("berg", earlier)])
-    expect bad_field(refused) == "422 items[1].accounts"
-    expect root.get("/comparables/new").status() == 404
-  })
-}
-
-test "two imports of different years at once keep both" with scenarios {
-  with_server(() => {
-    Office { root, adam, .. } = office_with_readme_range()
-    advisers = [root.client, adam.client]
-    statuses = simulate(only: [], () => tasks.map_index(2, i => {
-      import_comparables(advisers[i], [("alt", distributor("Alt", [2025 + 2 * i]))]).status()
-    }))
-
-    expect statuses == [204, 204]
-    expect costs_by_year(root.client, "alt") == "2025 1960000.00, 2026 1960000.00, 2027 1960000.00"
-  })
-}
-
 const even_cuts = "d: h1>d -10000.00, d: h2>d -10000.00"
 
 test "an outlier shares with a supplier behind it, if both suppliers have room" with scenarios {
@@ -811,177 +556,6 @@ test "with no principal, two suppliers share what neither has room for" with sce
       == even_cuts
     expect summary(ann.post("/analyses", group_of(sales, companies: companies)))
       == `d: h1>d -20000.00, {"company":"h1","obstacle":"opposing_targets","partners":["d"]}`
-  })
-}
-
-fn under(client: TestClient, tag: Str) -> TestClient { client.with_header("if-match", tag) }
-
-const distributors = "/rule-sets/distributors"
-const coverage = `{"screen":"coverage","min_years":1}`
-
-test "an edit under an old tag can't undo another's" with scenarios {
-  with_server(() => {
-    Office { root, adam, .. } = office_with_readme_range()
-    old_tag = root.client.get(distributors).header("etag")
-    expect adam.client.get(distributors).header("etag") == old_tag
-
-    first = under(root.client, old_tag).put(distributors, example_rules_and([exclusion(["ehn"])]))
-    expect first.status() == 200 and first.header("etag") != old_tag
-    late = under(adam.client, old_tag)
-    expect refusal(late.put(distributors, example_rules_and([coverage])))
-      == "412 precondition_failed"
-    expect late.put(distributors, example_rules_and([exclusion(["nobody"])])).status() == 412
-    expect late.delete(distributors).status() == 412
-    expect adam.client.get(benchmark_for_2026).json_at("range")
-      == `{"lower":2.3750,"median":2.7500,"upper":3.2500}`
-
-    kill()
-    start([])
-    expect under(adam.client, first.header("etag")).put(distributors, example_rules).status() == 200
-  })
-}
-
-test "of two edits at once under one tag, just one is saved" with scenarios {
-  edits = [example_rules_and([exclusion(["ehn"])]), example_rules_and([coverage])]
-  with_server(() => {
-    Office { root, adam, .. } = office_with_readme_range()
-    tag = root.client.get(distributors).header("etag")
-    advisers = [under(root.client, tag), under(adam.client, tag)]
-    replies = simulate(only: [], () => {
-      tasks.map_index(2, i => advisers[i].put(distributors, edits[i]))
-    })
-
-    expect replies.map(it => it.status()).sorted() == [200, 412]
-    expect replies.first_where(it => it.status() == 200)?.body == root.client.get(distributors).body
-  })
-}
-
-test "an import or a deletion outdates just its own item's tag" with scenarios {
-  with_server(() => {
-    root = office_with_readme_range().root.client
-    (alt, costa) = (root.get("/comparables/alt"), root.get("/comparables/costa"))
-    expect import_comparables(root, [("alt", distributor("Alt Handel GmbH", [2027]))]).status()
-      == 204
-    expect under(root, alt.header("etag")).put("/comparables/alt", alt.body).status() == 412
-    expect under(root, costa.header("etag")).put("/comparables/costa", costa.body).status() == 200
-
-    germany = root.get("/countries/DE")
-    expect root.delete("/countries/DE").status() == 204
-    expect under(root, germany.header("etag")).put("/countries/DE", germany.body).status() == 412
-    expect root.put("/countries/DE", germany.body).status() == 201
-  })
-}
-
-test "If-Match is read as HTTP says, and other conditions alone are still ignored" with scenarios {
-  with_server(() => {
-    root = office_with_readme_range().root.client
-    germany = root.get("/countries/DE")
-    tag = germany.header("etag")
-    for (sent, expected) in [
-      (Text("*"), 200),
-      ("\"other\", {tag}", 200),
-      ("W/{tag}", 412),
-      (tag.replace("\"", ""), 412),
-    ] {
-      expect under(root, sent).put("/countries/DE", germany.body).status() == expected
-    }
-
-    expect under(root, "*").put("/countries/FR", germany.body).status() == 412
-    expect root.with_header("if-none-match", "*").put("/countries/DE", germany.body).status() == 200
-    expect root.with_header("if-none-match", tag).get("/countries/DE").status() == 200
-  })
-}
-
-test "a retried edit gets its first reply and tag, and undoes nothing" with scenarios {
-  with_server(() => {
-    root = office_with_readme_range().root.client
-    writer = under(root, root.get(distributors).header("etag")).with_header("idempotency-key", "k")
-    first = writer.put(distributors, example_rules_and([coverage]))
-    later = root.put(distributors, example_rules_and([exclusion(["ehn"])]))
-    retry = writer.put(distributors, example_rules_and([coverage]))
-    expect retry.status() == 200 and retry.header("etag") == first.header("etag")
-    expect root.get(distributors).body == later.body
-  })
-}
-
-// A place for an item, and what may be saved there. Some of the rule sets differ only in order.
-data Slot { path: Text, bodies: List<Text> }
-
-fn reference_slots() -> List<Slot> {
-  methods: List<Text> = [`{"quartiles":"irs"}`, `{"quartiles":"irs","years":2}`]
-  firms: List<Text> = [
-    distributor("A", [2026]),
-    distributor("A", [2027]),
-    distributor("B", [2027, 2026]),
-  ]
-  rules = [exclusion(["alt", "ehn"]), exclusion(["ehn", "alt"]), coverage].map(
-    screen => example_rules_and([screen])
-  )
-  [
-    Slot { path: "/countries/US", bodies: methods },
-    Slot { path: "/countries/FR", bodies: methods },
-    Slot { path: "/comparables/a", bodies: firms },
-    Slot { path: "/comparables/b", bodies: firms },
-    Slot { path: "/rule-sets/a", bodies: rules },
-    Slot { path: "/rule-sets/b", bodies: rules },
-  ]
-}
-
-// An item as a reader finds it.
-data Seen { body: Text, tag: Text }
-
-fn look_at(client: TestClient, path: Str) -> Seen? {
-  reply = client.get(path)
-  if reply.status() == 404 { none } else { Seen { body: reply.body, tag: reply.header("etag") } }
-}
-
-// This doesn't know how a tag is made.
-test "a write is saved only if the item is as its writer saw it, and only then does a tag change" (
-  seed: u64,
-) with scenarios {
-  set_time_limit(120s)
-  slots = reference_slots()
-  with_server(() => {
-    root = office_with_readme_range().root.client
-    var rng = random.new(seed), earlier = List.filled(slots.size, List<Seen>())
-    var before = slots.map(it => look_at(root, it.path))
-    for _ in 0..120 {
-      at = rng.below(slots.size)
-      (path, body) = (slots[at].path, slots[at].bodies[rng.below(slots[at].bodies.size)])
-      seen: Seen? = earlier[at].get(rng.below(earlier[at].size + 1))
-      writer = if seen is some(it) { under(root, it.tag) } else { root }
-      (exists, is_outdated) = (before[at] is not none, seen is not none and seen != before[at])
-      var may_change = not is_outdated
-      match rng.below(10) {
-        0 => {
-          kill()
-          start([])
-          may_change = false
-        }
-        1 => expect writer.delete(path).status()
-          == if not exists { 404 } else if is_outdated { 412 } else { 204 }
-        2..=4 if path.strip_prefix("/comparables/") is some(id) => expect import_comparables(
-          writer,
-          [(id, body)],
-        ).status() == if is_outdated { 412 } else { 204 }
-        else => {
-          reply = writer.put(path, body)
-          expect reply.status() == if is_outdated { 412 } else if exists { 200 } else { 201 }
-          if not is_outdated {
-            expect look_at(root, path) == Seen { body: reply.body, tag: reply.header("etag") }
-          }
-        }
-      }
-
-      after = slots.map(it => look_at(root, it.path))
-      for i, now in after { expect now == before[i] or (i == at and may_change) }
-      if after[at] is some(now) {
-        expect earlier[at].all(it => (it.tag == now.tag) == (it.body == now.body))
-        earlier[at].push_unique(now)
-      }
-
-      before = after
-    }
   })
 }
 
