@@ -2,6 +2,10 @@
 import json
 import server/scenarios { Reply }
 
+// A small group, written out as a user would send it. The shop's margin is 1%, so it needs 20 more
+// to reach a median of 3%.
+pub const acme = `{"name":"Acme","year":2026,"companies":[{"id":"hq","country":"CH","revenue":900,"costs":700,"principal":true},{"id":"shop","country":"DE","revenue":1000,"costs":990,"rule_set":"distributors"}],"sales":[{"seller":"hq","buyer":"shop","amount":800}]}`
+
 pub const by_default: Str? = none
 pub const pro_rata: Str? = "pro_rata"
 
