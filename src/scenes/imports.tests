@@ -42,6 +42,34 @@ test "an import adds or replaces the years that it names, and a PUT replaces the
   })
 }
 
+test "an import with no accounts replaces the other fields, and keeps every year" with scenarios {
+  with_server(() => {
+    root = office_with_readme_range().root.client
+    expect import_comparables(root, [("alt", distributor("Alt AG", []))]).status() == 204
+    expect root.get("/comparables/alt").text_at("name") == "Alt AG"
+    expect costs_by_year(root, "alt") == "2026 1960000.00"
+  })
+}
+
+test "a new comparable's years stay as they were sent, until it's imported again" with scenarios {
+  with_server(() => {
+    root = office_with_readme_range().root.client
+    expect import_comparables(root, [("new", distributor("New", [2027, 2025], costs: 1))]).status()
+      == 204
+    expect costs_by_year(root, "new") == "2027 1.00, 2025 1.00"
+    expect import_comparables(root, [("new", distributor("New", [2026], costs: 2))]).status() == 204
+    expect costs_by_year(root, "new") == "2025 1.00, 2026 2.00, 2027 1.00"
+  })
+}
+
+test "an item that itself lists 31 years gets 400" with scenarios {
+  firm = distributor("New", List.filled_by(31, at => 1996 + at))
+  with_server(() => {
+    root = office_with_readme_range().root.client
+    expect bad_field(import_comparables(root, [("new", firm)])) == "400 items[0].accounts"
+  })
+}
+
 test "an import that would give a comparable over 30 years changes nothing" with scenarios {
   thirty_years = List.filled_by(30, at => 1997 + at)
   renamed = (Text("berg"), distributor("Berg SE", [2026]))

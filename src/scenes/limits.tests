@@ -68,6 +68,38 @@ test "a conflict says if only limits are in the way" with scenarios {
   })
 }
 
+test "a limit that would let a company into its range, but not to its median, stops the adjustment"
+    with scenarios {
+  companies: List<Text> = ["p", "d 1000000 990000"]
+  with_server(() => {
+    ann = office_with_readme_range().ann.client
+    for limit in ["2", "2.2222"] {
+      tight = group_of(["p d 900000 {limit}"], companies: companies)
+      expect summary(ann.post("/analyses", tight)) == stuck("price_limits", `["p"]`)
+    }
+
+    enough = ann.post("/analyses", group_of(["p d 900000 2.2223"], companies: companies))
+    expect summary(enough) == "d: p>d -20000.00"
+    expect enough.json_at("report.adjustments.0.lowest_price") == "879999.30"
+  })
+}
+
+test "if a partner has room for just one of two outliers, the one that's listed first gets it"
+    with scenarios {
+  (first, second) = each(("a", "b"), ("b", "a"))
+  group = group_of(["p a 900000 1", "p b 800000 1", "a h 500000", "b h 400000"], companies: [
+    "p",
+    "{first} 1000000 990000",
+    "{second} 1000000 990000",
+    "h 2000000 1920000",
+  ])
+  conflict = `{"company":"SECOND","obstacle":"opposing_targets","partners":["h"],"limited":["p"]}`
+  with_server(() => {
+    expect summary(office_with_readme_range().ann.client.post("/analyses", group))
+      == "{first}: {first}>h 20618.56, {conflict.replace("SECOND", second)}"
+  })
+}
+
 test "a conflict lists each limited partner once, in the companies' order" with scenarios {
   with_server(() => {
     group = group_of(["p3 d 900 1", "d p3 800 1", "p2 d 700", "p1 d 600", "p1 d 5 0"])

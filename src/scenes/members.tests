@@ -20,6 +20,16 @@ test "a login's reply has the fields that it always had" with scenarios {
   })
 }
 
+test "logging out ends just the token that was used" with scenarios {
+  with_server(() => {
+    Office { analysis, .. } = office_with_readme_range()
+    (first, second) = (log_in("ann"), log_in("ann"))
+    expect first.post("/logout", "").status() == 204
+    expect first.get(analysis).status() == 401
+    expect second.get(analysis).status() == 200
+  })
+}
+
 test "only the administrator manages members" with scenarios {
   with_server(() => {
     Colleague { client: ann, path } = hire("ann", each(Role.analyst, :senior_adviser))
@@ -129,6 +139,17 @@ test "a member who is given a new password keeps their reports, and stays disabl
     expect root.client.patch(ann.path, disable).status() == 200
     expect set_password(root.client, ann.path, "her third password").status() == 204
     expect refusal(try_login("ann", "her third password")) == "403 shut_out"
+  })
+}
+
+test "a retry of setting a password doesn't end the member's new session" with scenarios {
+  with_server(() => {
+    Office { root, ann, analysis, .. } = office_with_readme_range()
+    with_key = root.client.with_header("idempotency-key", "k")
+    expect set_password(with_key, ann.path, "her second password").status() == 204
+    returned = as_user("ann").with_login(try_login("ann", "her second password"))
+    expect refusal(set_password(with_key, ann.path, "her second password")) == "409 already_done"
+    expect returned.get(analysis).status() == 200
   })
 }
 

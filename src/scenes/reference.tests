@@ -1,6 +1,6 @@
 // Storing countries and comparables one at a time, and the benchmarks that they give.
-import server/scenarios { anonymous, kill, start }
-import ./office { hire, log_in, with_server }
+import server/scenarios { Reply, anonymous, kill, start }
+import ./office { bad_field, hire, log_in, office_with_readme_range, with_server }
 import ./reference_data { benchmark_for_2026, distributor, store_range_2_to_4 }
 
 test "a country's method survives a crash" with scenarios {
@@ -37,6 +37,27 @@ test "senior advisers keep the comparables, and analysts read them" with scenari
     expect sue.delete("/comparables/a").status() == 404
     expect ann.get("/comparables/a").status() == 404
   })
+}
+
+test "a list comes in pages of 1 to 200, and the last has no next" with scenarios {
+  with_server(() => {
+    ann = office_with_readme_range().ann.client
+    for limit in [0, 201] {
+      expect bad_field(ann.get("/comparables?limit={limit}")) == "400 limit"
+    }
+
+    var page = ann.get("/comparables?limit=3")
+    for expected in ["alt berg costa", "dijk ehn faber"] {
+      expect ids_in(page) == expected
+      page = ann.get("/comparables?limit=3&from={page.text_at("next")}")
+    }
+
+    expect ids_in(page) == "gallo horn" and page.json_at("next") == "null"
+  })
+}
+
+fn ids_in(page: Reply) -> Text {
+  List.filled_by(page.int_at("items.size"), at => page.text_at("items.{at}.id")).join(" ")
 }
 
 test "a comparable with impossible figures is refused" with scenarios {

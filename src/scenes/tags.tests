@@ -4,7 +4,7 @@ import tasks
 import server/scenarios { TestClient, kill, start }
 import ./office { Office, example_rules, office_with_readme_range, refusal, with_server }
 import ./reference_data {
-  benchmark_for_2026, distributor, example_rules_and, exclusion, import_comparables,
+  benchmark_for_2026, costs_by_year, distributor, example_rules_and, exclusion, import_comparables,
 }
 
 fn under(client: TestClient, tag: Str) -> TestClient { client.with_header("if-match", tag) }
@@ -62,6 +62,55 @@ test "an import or a deletion outdates just its own item's tag" with scenarios {
     expect root.delete("/countries/DE").status() == 204
     expect under(root, germany.header("etag")).put("/countries/DE", germany.body).status() == 412
     expect root.put("/countries/DE", germany.body).status() == 201
+  })
+}
+
+test "an import with If-Match has to match every comparable that's sent" with scenarios {
+  both: List<(Text, Text)> = [
+    ("alt", distributor("Alt", [2027])),
+    ("berg", distributor("Berg", [2027])),
+  ]
+  with_server(() => {
+    root = office_with_readme_range().root.client
+    (alt, berg) = (root.get("/comparables/alt"), root.get("/comparables/berg"))
+    expect import_comparables(under(root, alt.header("etag")), both).status() == 412
+    expect root.get("/comparables/alt").body == alt.body
+    expect root.get("/comparables/berg").body == berg.body
+
+    tags = "{alt.header("etag")},{berg.header("etag")}"
+    expect import_comparables(under(root, tags), both).status() == 204
+    expect costs_by_year(root, "alt") == "2026 1960000.00, 2027 1960000.00"
+    expect costs_by_year(root, "berg") == "2026 1950000.00, 2027 1960000.00"
+
+    expect import_comparables(under(root, "*"), [("new", distributor("New"))]).status() == 412
+    expect root.get("/comparables/new").status() == 404
+  })
+}
+
+test "a 412 comes after a 400 and before a 422, and none of them changes a rule set"
+    with scenarios {
+  with_server(() => {
+    root = office_with_readme_range().root.client
+    before = root.get(distributors)
+    (outdated, current) = (under(root, `"old"`), under(root, before.header("etag")))
+    for (writer, id, expected) in [
+      (outdated, "no body", 400),
+      (outdated, "nobody", 412),
+      (current, "nobody", 422),
+    ] {
+      expect writer.put(distributors, example_rules_and([exclusion([id])])).status() == expected
+      after = root.get(distributors)
+      expect after.body == before.body and after.header("etag") == before.header("etag")
+    }
+  })
+}
+
+test "an analysis has no tag, and ignores If-Match" with scenarios {
+  with_server(() => {
+    Office { ann, analysis, .. } = office_with_readme_range()
+    expect ann.client.get(distributors).contains("etag")
+    expect not ann.client.get(analysis).contains("etag")
+    expect under(ann.client, `"old"`).delete(analysis).status() == 204
   })
 }
 
