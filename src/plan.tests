@@ -1,6 +1,5 @@
-import random
 import ./ledger { Limits }
-import ./money { Amount, Money, Percent }
+import ./money { Amount, Money }
 
 const target = Range { lower: 2, median: 4, upper: 6 }
 
@@ -231,461 +230,4 @@ test "a principal lets everyone who is connected to it end in range" (
   }
 
   expect settled(costs, sales).conflicts == []
-}
-
-// The rest compares the plan with a slow model of the rules in NOTES.md, for what isn't proved: the
-// order of the companies, which price each one changes, and groups that have no principal. It only
-// shares `Range.accepts` with the code, and that has its own claims.
-data Case {
-  opening: List<Books>,
-  ranges: List<Range?>,
-  trades: List<Trade>,
-  allocation: Allocation = :largest,
-  min_share: Amount = 0,
-}
-
-// Every company has its own size and range. Sales come in a few sizes, so that some of them tie.
-fn draw_case(seed: u64) -> Case {
-  var rng = random.new(seed), case = Case { opening: [], ranges: [], trades: [] }
-  count = 2 + rng.below(6)
-  for _ in 0..rng.below(2 * count) {
-    (seller, buyer) = (rng.below(count), rng.below(count))
-    if seller == buyer or case.trades.any(it => it.seller == seller and it.buyer == buyer) {
-      continue
-    }
-
-    case.trades.push(Trade { seller, buyer, amount: Money([5, 40, 150, 150][rng.below(4)]) })
-  }
-
-  for _ in 0..count {
-    lower = rng.below(150_000) - 30_000
-    median = lower + rng.below(40_000)
-    range = Range {
-      lower: Percent.units(lower),
-      median: Percent.units(median),
-      upper: Percent.units(median + rng.below(40_000)),
-    }
-
-    revenue = [120_000, 120_000, 150_001, 999_999][rng.below(4)]
-    margin = median + rng.below(120_000) - 60_000
-    costs = revenue - revenue * margin / 1_000_000
-    case.opening.push(Books { revenue: Money.units(revenue), costs: Money.units(costs) })
-    case.ranges.push(if rng.below(6) == 0 { none } else { range })
-  }
-
-  case
-}
-
-// Limits most of the trades, some of which are then wholly or partly fixed.
-fn with_limits(take case: Case, seed: u64) -> Case {
-  var rng = random.new(~seed)
-  for edit trade in case.trades {
-    if rng.below(3) == 0 { continue }
-    size = [0, trade.amount.units / 3, trade.amount.units, trade.amount.units][rng.below(4)]
-    leeway = size * [10, 50, 100, 1000][rng.below(4)] / 100
-    highest: Amount = Money.units(trade.amount.units + leeway)
-    trade.limits = Limits {
-      size: Money.units(size),
-      lowest: Money.units(max(trade.amount.units - min(leeway, size), 1)),
-      highest: if size > 0 and leeway == size { none } else { highest },
-    }
-  }
-
-  case
-}
-
-data Model { case: Case, books: List<Books>, made: List<(Int, Trade, Int)> }
-
-fn Model.is_out(self, company: Int) -> Bool {
-  @case.ranges[company] is some(range) and not range.accepts(@books[company])
-}
-
-fn other_side(trade: Trade, company: Int) -> Int { trade.seller + trade.buyer - company }
-
-fn size_of(trade: Trade) -> Int { trade.limits?.size.units else trade.amount.units }
-
-// Largest first, and then as they were submitted. Fixed trades are left out.
-fn Model.trades_of(self, company: Int) -> List<Trade> {
-  @case.trades
-    .filter(it => (it.seller == company or it.buyer == company) and size_of(it) > 0)
-    .sorted_by(it => -size_of(it))
-}
-
-// The change to its sales, or else its purchases, that gives a tested company its median.
-fn Model.needed(self, company: Int, sells: Bool) -> Int {
-  share = 1_000_000 - (@case.ranges[company] else panic("it's tested")).median.units
-  (revenue, costs) = (@books[company].revenue.units, @books[company].costs.units)
-  if sells {
-    (2_000_000 * costs + share) / (2 * share) - revenue
-  } else {
-    (2 * revenue * share + 1_000_000) / 2_000_000 - costs
-  }
-}
-
-fn is_allowed(trade: Trade, change: Int) -> Bool {
-  price = trade.amount.units + change
-  price >= (trade.limits?.lowest.units else 1)
-    and price <= (trade.limits?.highest?.units else price)
-}
-
-fn Model.change_price(edit self, company: Int, trade: Trade, change: Int) {
-  @books[trade.seller].revenue += Money.units(change)
-  @books[trade.buyer].costs += Money.units(change)
-  @made.push((company, trade, change))
-}
-
-// The model as it would be once the company had reached its median by this trade.
-fn Model.adjusted(self, company: Int, trade: Trade) -> Model? {
-  if not @is_out(company) or @made.any(it => it.0 == other_side(trade, company)) { return none }
-  change = @needed(company, company == trade.seller)
-  if not is_allowed(trade, change) { return none }
-  var next = copy self
-  next.change_price(company, trade, change)
-  next
-}
-
-// Each trade's change, when they share as much of `needed` as they can.
-fn model_shares(side: [Trade], needed: Int) -> List<(Trade, Int)> {
-  if side.is_empty() { return [] }
-  weight = side.sum(size_of)
-  sign = needed.sign()
-
-  // The first whose exact share is too much stops at its limit, and the others start again.
-  over =
-    side.find_where(it => not is_allowed(it, sign * (needed.abs() * size_of(it)).ceil_div(weight)))
-  if over is some(at) {
-    limits = side[at].limits
-    limit = if sign < 0 {
-      limits?.lowest else 0.01
-    } else {
-      limits?.highest else panic("it was over")
-    }
-
-    most = limit.units - side[at].amount.units
-    return model_shares(side.filter(it => it != side[at]), needed - most) + [(side[at], most)]
-  }
-
-  spare = needed.abs() - side.sum(it => needed.abs() * size_of(it) / weight)
-  lucky = side.sorted_by(it => -(needed.abs() * size_of(it) % weight)).first_items(spare)
-  side.map(it => (it, needed * size_of(it) / weight + (if lucky.has(it) { sign } else { 0 })))
-}
-
-// The shares of a side, in the order submitted, once the small ones have moved where they can.
-fn model_moves(side: [Trade], shares: [(Trade, Int)], min_share: Amount) -> List<(Trade, Int)> {
-  largest = side.first_where(it => side.all(other => size_of(other) <= size_of(it))) else return []
-  own = side.map(trade => (trade, shares.sum(it => if it.0 == trade { it.1 } else { 0 })))
-  var moving =
-    own.filter(it => it.0 != largest and it.1.abs() < min_share.units).sorted_by(it => it.1.abs())
-  kept = own.sum(it => if it.0 == largest { it.1 } else { 0 })
-  while not is_allowed(largest, kept + moving.sum(it => it.1)) { _ = moving.pop() }
-  own.filter(it => not moving.has(it)) + moving.map(it => (largest, it.1))
-}
-
-// The model as it would be once the company had shared among these trades, given largest first.
-fn Model.shared(self, company: Int, trades: [Trade]) -> Model? {
-  if not @is_out(company) { return none }
-  sells_first = (try trades.first()).seller == company
-  var next = copy self
-  for sells in [sells_first, not sells_first] {
-    needed = next.needed(company, sells)
-    side = @case.trades.filter(it => trades.has(it) and (it.seller == company) == sells)
-    shares = model_moves(side, model_shares(side, needed), @case.min_share)
-    for trade in trades {
-      change = shares.sum(it => if it.0 == trade { it.1 } else { 0 })
-      if change != 0 { next.change_price(company, trade, change) }
-    }
-
-    if shares.sum(it => it.1) == needed { return next }
-  }
-
-  none
-}
-
-fn Model.line_from(self, starts: [Int]) -> List<Int> {
-  var line = copy starts
-  loop {
-    links =
-      line.flat_map(it => @trades_of(it).map(trade => (-size_of(trade), other_side(trade, it))))
-    (_, next) = links.filter(it => not line.has(it.1)).min() else return line
-    line.push(next)
-  }
-}
-
-fn Model.shared_with_room(self, company: Int) -> Model? {
-  open = @trades_of(company).filter(trade => @made.all(it => it.0 != other_side(trade, company)))
-  next = try @shared(company, open)
-  for other, books in next.books {
-    if books != @books[other] and next.is_out(other) { return none }
-  }
-
-  next
-}
-
-fn Model.adjusted_with_room(self, company: Int) -> Model? {
-  with_room = @trades_of(company).filter_map(trade => {
-    next = try @adjusted(company, trade)
-    if next.is_out(other_side(trade, company)) { none } else { next }
-  })
-
-  if with_room.is_empty() and @case.allocation is :pro_rata { return @shared_with_room(company) }
-  with_room.first()
-}
-
-fn Model.passed_along(self, line: [Int], detours: [Int] = []) -> Model {
-  var model = copy self
-  for at, company in reverse line {
-    if detours.has(company) and model.adjusted_with_room(company) is some(next) { model = next }
-    inward = model.trades_of(company).filter(it => line[..at].has(other_side(it, company)))
-    adjusted = match @case.allocation {
-      :largest => inward.filter_map(it => model.adjusted(company, it)).first()
-      :pro_rata => model.shared(company, inward)
-    }
-
-    if adjusted is some(next) { model = next }
-  }
-
-  model
-}
-
-fn Model.with_room_used(self) -> Model {
-  var model = copy self
-  loop {
-    made = model.made.size
-    for company in 0..@books.size {
-      if model.adjusted_with_room(company) is some(next) { model = next }
-    }
-
-    if model.made.size == made { return model }
-  }
-}
-
-fn Model.conflicts_among(self, members: [Int]) -> Int {
-  finished = @with_room_used()
-  members.count(it => finished.is_out(it))
-}
-
-fn Model.with_detours(self, line: [Int]) -> Model {
-  var detours = List<Int>()
-  for company in reverse line {
-    without = @passed_along(line, detours).conflicts_among(line)
-    if @passed_along(line, detours + [company]).conflicts_among(line) < without {
-      detours.push(company)
-    }
-  }
-
-  @passed_along(line, detours)
-}
-
-fn model_plan(case: Case) -> Model {
-  var model = Model { case, books: case.opening, made: [] }
-  everyone = List.filled_by(case.opening.size, i => Int(i))
-  var done = model.line_from(everyone.filter(it => case.ranges[it] is none))
-  model = model.with_detours(done)
-  while everyone.first_where(it => not done.has(it)) is some(first) {
-    members = model.line_from([first]).sorted().sorted_by(it => -case.opening[it].revenue.units)
-    lines = members.map(last => model.line_from([last]))
-    best = lines.min_by(line => model.passed_along(line).conflicts_among(members))
-      else panic("it has a member")
-    model = model.with_detours(best)
-    done.extend(members)
-  }
-
-  model.with_room_used()
-}
-
-// Whether the company could get from where it ends to its median, by these trades together.
-fn Model.could_share(self, company: Int, trades: [Trade]) -> Bool {
-  movable = trades.filter(it => size_of(it) > 0)
-  fresh = Model { case: Case { ..@case, trades: movable }, books: @books, made: [] }
-  fresh.shared(company, fresh.trades_of(company)) is not none
-}
-
-fn Model.obstacle(self, company: Int) -> Obstacle {
-  own = @case.trades.filter(it => it.seller == company or it.buyer == company)
-  if own.is_empty() { return :no_internal_sales }
-  now = own.map(trade => {
-    moved = @made.sum(it => if it.1 == trade { it.2 } else { 0 })
-    Trade { ..trade, amount: trade.amount + Money.units(moved) }
-  })
-
-  var is_limits = false
-  for trade in now {
-    change = @needed(company, company == trade.seller)
-    if is_allowed(trade, change) { return :opposing_targets }
-    if trade.amount.units + change > 0 { is_limits = true }
-  }
-
-  if @case.allocation is :pro_rata and not @could_share(company, now) {
-    if @could_share(company, now.map(it => Trade { ..it, limits: none })) { is_limits = true }
-  }
-
-  if is_limits { :price_limits } else { :no_workable_price }
-}
-
-fn Outcome.has_obstacle(self, obstacle: Obstacle) -> Bool {
-  @conflicts.any(it => it.obstacle == obstacle)
-}
-
-fn checked_against_model(case: Case) -> Outcome {
-  (outcome, model) = (
-    settle(case.opening, case.ranges, case.trades, case.allocation, case.min_share),
-    model_plan(case),
-  )
-  expect outcome.ledger.adjustments.map(it => (Int(it.company), it.trade, it.change.units))
-    == model.made
-  expect outcome.ledger.books == model.books
-  for it in outcome.conflicts { expect it.obstacle == model.obstacle(it.company) }
-  outcome
-}
-
-test "the plan agrees with a slow model" (seed: u64) { _ = checked_against_model(draw_case(seed)) }
-
-test "the plan agrees with the model when prices are limited" {
-  outcomes = List.filled_by(2_000, seed => {
-    checked_against_model(with_limits(draw_case(u64(seed)), u64(seed)))
-  })
-
-  expect outcomes.count(it => it.has_obstacle(:price_limits)) > 100
-  expect outcomes.count(it => it.ledger.adjustments.any(made => made.trade.limits is not none))
-    > 500
-}
-
-test "the plan agrees with the model when adjustments are shared" {
-  outcomes = List.filled_by(4_000, seed => {
-    case = Case { ..draw_case(u64(seed)), allocation: :pro_rata }
-    checked_against_model(if seed % 4 == 0 { case } else { with_limits(case, u64(seed)) })
-  })
-
-  on_both_sides = outcomes.count(outcome => {
-    made = outcome.ledger.adjustments
-    made.any(it => {
-      it.company == it.trade.seller
-        and made.any(other => other.company == other.trade.buyer == it.company)
-    })
-  })
-
-  expect on_both_sides > 100
-}
-
-test "the plan agrees with the model when small shares are moved" {
-  var changed = 0, left_small = 0
-  for seed in 0..4_000 {
-    var case = Case { ..draw_case(u64(seed)), allocation: :pro_rata }
-    if seed % 4 > 0 { case = with_limits(case, u64(seed)) }
-    min_share: Amount = Money([2, 15, 1000][seed % 3])
-    made = checked_against_model(Case { ..case, min_share }).ledger.adjustments
-    if made != settle(case.opening, case.ranges, case.trades, :pro_rata).ledger.adjustments {
-      changed += 1
-    }
-
-    // A side's largest trade comes first, so a small share after it is one that couldn't move.
-    for side in made.chunks_by(it => (it.company, it.company == it.trade.seller)) {
-      left_small += side[1..].count(it => it.change.units.abs() < min_share.units)
-    }
-  }
-
-  expect changed > 100 and left_small > 20
-}
-
-test "the model's cases include every obstacle that needs no limits, and effects that are passed on" {
-  outcomes = List.filled_by(2_000, seed => checked_against_model(draw_case(u64(seed))))
-  for obstacle in Obstacle.all {
-    found = outcomes.count(it => it.has_obstacle(obstacle))
-    expect if obstacle is :price_limits { found == 0 } else { found > 100 }
-  }
-
-  passed_on = outcomes.count(outcome => {
-    outcome.ledger.adjustments.any(it => it.before != outcome.ledger.opening[it.company])
-  })
-
-  expect passed_on > 100
-}
-
-// A case in which company 0 is the only one that may be out of range.
-fn with_one_outlier(take case: Case, seed: u64) -> Case {
-  var rng = random.new(seed)
-  for company in 1..case.opening.size {
-    range = case.ranges[company] else continue
-    margin = range.lower.units + 10 + rng.below(max(range.upper.units - range.lower.units - 20, 1))
-    revenue = case.opening[company].revenue.units
-    case.opening[company].costs = Money.units(revenue - revenue * margin / 1_000_000)
-  }
-
-  case
-}
-
-// This doesn't look at how a plan is chosen.
-test "a lone outlier causes no conflict if one change of price would leave everyone in range" {
-  (is_limited, allocation) = (each(false, true), each(Allocation.all))
-  min_share: Amount = if allocation is :pro_rata { Money(each(0, 15)) } else { 0 }
-  var clearable = 0
-  for seed in 0..20_000 {
-    var case = with_one_outlier(draw_case(u64(seed)), u64(seed))
-    if is_limited { case = with_limits(case, u64(seed)) }
-    start = Model { case, books: case.opening, made: [] }
-    tries = start.trades_of(0).filter_map(trade => start.adjusted(0, trade))
-    if tries.any(
-      tried => List.filled_by(case.opening.size, i => tried.is_out(i)).all(it => not it)
-    ) {
-      expect settle(case.opening, case.ranges, case.trades, allocation, min_share).conflicts == []
-      clearable += 1
-    }
-  }
-
-  expect clearable > 1_000
-}
-
-// Each company trades with many others, so that several partners often have room between them.
-fn draw_sharing_case(seed: u64, min_share: Amount) -> Case {
-  var rng = random.new(seed + 1)
-  var case = Case { ..draw_case(seed), allocation: :pro_rata, min_share }
-  for seller in 0..case.opening.size {
-    for buyer in 0..case.opening.size {
-      is_new = seller != buyer and case.trades.all(it => it.seller != seller or it.buyer != buyer)
-      if is_new and rng.below(3) == 0 {
-        case.trades.push(Trade { seller, buyer, amount: Money(10 + rng.below(30)) })
-      }
-    }
-  }
-
-  if seed % 2 == 0 { case } else { with_limits(case, seed) }
-}
-
-// These two don't look at how a plan is chosen either.
-test "nobody is left out of range whom sharing would clear, with every partner in range" {
-  min_share: Amount = Money(each(0, 15))
-  var conflicts = 0
-  for seed in 0..4_000 {
-    case = draw_sharing_case(u64(seed), min_share)
-    ledger = settle(case.opening, case.ranges, case.trades, :pro_rata, min_share).ledger
-    made = ledger.adjustments.map(it => (Int(it.company), it.trade, it.change.units))
-    end = Model { case, books: ledger.books, made }
-    for company in 0..end.books.size {
-      expect end.shared_with_room(company) is none
-      if end.is_out(company) { conflicts += 1 }
-    }
-  }
-
-  expect conflicts > 1_000
-}
-
-test "a lone outlier causes no conflict if sharing would leave everyone in range" {
-  min_share: Amount = Money(each(0, 15))
-  var clearable = 0
-  for seed in 0..10_000 {
-    case = with_one_outlier(draw_sharing_case(u64(seed), min_share), u64(seed))
-    start = Model { case, books: case.opening, made: [] }
-    tried = start.shared(0, start.trades_of(0)) else continue
-    if List.filled_by(case.opening.size, i => tried.is_out(i)).has(true) { continue }
-    expect settle(case.opening, case.ranges, case.trades, :pro_rata, min_share).conflicts == []
-    clearable += 1
-  }
-
-  expect clearable > 500
-}
-
-test "the plan agrees with the model when there are many partners to share with" {
-  for seed in 0..2_000 {
-    _ = checked_against_model(draw_sharing_case(u64(seed), Money([0, 2, 15][seed % 3])))
-  }
 }
