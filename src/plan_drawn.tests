@@ -2,7 +2,7 @@
 // look for conflicts that it should have avoided.
 import ./ledger { Ledger, Trade }
 import ./money { Amount, Money }
-import ./plan { Obstacle, Outcome }
+import ./plan { Company, Obstacle, Outcome, principal, settled, tested, trade }
 import ./plan_cases {
   Case, draw_case, draw_dense_case, draw_pro_rata_case, with_drawn_limits, with_one_outlier,
 }
@@ -118,7 +118,7 @@ test "a lone outlier causes no conflict if one change of price would leave every
       case = Case { ..with_one_outlier(draw_case(seed), seed), allocation, min_share }
       if is_limited { with_drawn_limits(case, seed) } else { case }
     },
-    start => start.trades_of(0).map(trade => start.adjusted(0, trade)),
+    start => start.trades_of(0).map(it => start.adjusted(0, it)),
   )
   expect cleared > 1_000
 }
@@ -147,4 +147,43 @@ test "nobody is left out of range whom sharing would clear, with every partner i
   }
 
   expect conflicts > 1_000
+}
+
+type Position = Size where it < 6
+type NearRange = Amount where 920 <= it <= 1000
+type Price = Amount where 0.01 <= it <= 100
+
+test "a conflict is only reported if no partner could take the difference" (
+  costs: [NearRange?; 6],
+  sales: List<(Position, Position, Price)>,
+) {
+  companies = costs.map(it => it.map(amount => tested(amount)) else principal)
+  trades = sales.filter(it => it.0 != it.1).first_items(9).map(it => trade(it.0, it.1, it.2))
+  Outcome { ledger, conflicts } = settled(companies, trades)
+  for it in ledger.adjustments { expect trades.has(it.trade) }
+
+  for conflict in conflicts {
+    for it in trades {
+      var tried = copy ledger
+      if it.has(conflict.company) and tried.adjust(conflict.company, it) {
+        expect tried.is_outlier(it.partner_of(conflict.company))
+        expect conflict.partners.has(it.partner_of(conflict.company))
+      }
+    }
+  }
+}
+
+// Each company trades with one before it, in either direction, at a price that's too high to run
+// out.
+test "a principal lets everyone who is connected to it end in range" (
+  others: [(NearRange, Position, Bool); 5],
+) {
+  var companies: List<Company> = [principal], trades = List<Trade>()
+  for i, (costs, pick, sells) in others {
+    (own, earlier) = (i + 1, pick % (i + 1))
+    companies.push(tested(costs))
+    trades.push(if sells { trade(own, earlier, 450) } else { trade(earlier, own, 450) })
+  }
+
+  expect settled(companies, trades).conflicts == []
 }
