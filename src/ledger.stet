@@ -157,16 +157,16 @@ pub spec fn changes_each_price_once(all: [Adjustment]) -> Bool {
   every pair: (Size, Size) { all.count(it => it.trade.is_between(pair)) <= 1 }
 }
 
-// A principal has no range. A company is settled once it has triggered an adjustment, and its books
-// don't change after that.
+// A principal has no range. `triggered` says who has triggered an adjustment, and their books don't
+// change after that.
 pub type Ledger {
   pub readonly ranges: List<Range?>,
   pub readonly opening: List<Books>,
   pub readonly books: List<Books>,
   pub readonly adjustments: List<Adjustment>,
-  pub readonly is_settled: List<Bool>,
+  pub readonly triggered: List<Bool>,
 }
-  claim @ranges.size == @books.size == @opening.size == @is_settled.size
+  claim @ranges.size == @books.size == @opening.size == @triggered.size
   claim total_profit(@books) == total_profit(@opening)
 
   // The listed adjustments account for every change to the books.
@@ -181,7 +181,7 @@ pub type Ledger {
 
   claim every it in @adjustments {
     it.company < @books.size
-      and @is_settled[it.company]
+      and @triggered[it.company]
       and is_justified(
         it,
         @ranges[it.company],
@@ -192,7 +192,7 @@ pub type Ledger {
   }
 
   claim every company in 0..@books.size {
-    if @is_settled[company] {
+    if @triggered[company] {
       any it in @adjustments { it.company == company }
     }
   }
@@ -227,7 +227,7 @@ pub fn Ledger.new(opening: [Books], ranges: [Range?]) -> Ledger {
     opening: copy opening,
     books: copy opening,
     adjustments: [],
-    is_settled: List.filled(opening.size, false),
+    triggered: List.filled(opening.size, false),
   }
 }
 
@@ -291,7 +291,8 @@ pub fn Ledger.quote(self, company: Size, trade: Trade) -> Quote? {
 }
 
 // Brings an outlier to its median by changing the price of one of its trades. Returns false, and
-// changes nothing, if it isn't an outlier, its partner is settled or there's no such price.
+// changes nothing, if it isn't an outlier, its partner has triggered an adjustment, or there's no
+// such price.
 pub fn Ledger.adjust(edit self, company: Size, trade: Trade) -> Bool {
   require trade.has(company)
   claim @opening == old @opening and @ranges == old @ranges
@@ -308,7 +309,7 @@ pub fn Ledger.adjust(edit self, company: Size, trade: Trade) -> Bool {
     identical(self, old self)
   }
 
-  if not @is_outlier(company) or @is_settled[trade.seller] or @is_settled[trade.buyer] {
+  if not @is_outlier(company) or @triggered[trade.seller] or @triggered[trade.buyer] {
     return false
   }
 
@@ -322,7 +323,7 @@ pub fn Ledger.adjust(edit self, company: Size, trade: Trade) -> Bool {
   @adjustments.push(Adjustment { company, trade, change: quote.change, before: @books[company] })
   @books[trade.seller] = quote.seller
   @books[trade.buyer] = quote.buyer
-  @is_settled[company] = true
+  @triggered[company] = true
   true
 }
 
@@ -365,7 +366,7 @@ pub spec fn Ledger.are_shares(self, company: Int, entries: [Adjustment]) -> Bool
 }
 
 // Brings an outlier to its median by changing several prices. Returns false, and changes nothing,
-// if it isn't an outlier or one of the partners is settled.
+// if it isn't an outlier or one of the partners has triggered an adjustment.
 pub fn Ledger.adjust_together(edit self, company: Size, entries: [Adjustment]) -> Bool {
   proved require @are_shares(company, entries)
   claim @opening == old @opening and @ranges == old @ranges
@@ -379,12 +380,12 @@ pub fn Ledger.adjust_together(edit self, company: Size, entries: [Adjustment]) -
     books == (old @books)[other] or any it in entries { it.trade.has(other) }
   }
 
-  if not @is_outlier(company) or entries.any(it => @is_settled[it.trade.partner_of(company)]) {
+  if not @is_outlier(company) or entries.any(it => @triggered[it.trade.partner_of(company)]) {
     return false
   }
 
   spec earlier = @adjustments
-  prove not @is_settled[company] and entries.size > 0
+  prove not @triggered[company] and entries.size > 0
   prove every it in earlier {
     it.company != company and every new in entries { not new.trade.has(it.company) }
   }
@@ -419,7 +420,7 @@ pub fn Ledger.adjust_together(edit self, company: Size, entries: [Adjustment]) -
   }
 
   @adjustments.extend(entries)
-  @is_settled[company] = true
+  @triggered[company] = true
   true
 }
 

@@ -13,7 +13,7 @@
 // - A lone outlier causes a conflict that another of its prices, or sharing among them all, would
 //   avoid. That's only tested, in src/plan.tests.
 // - Sharing that uses partners' room leaves one of them out of range. See the claims on
-//   `Network.share_room`.
+//   `Network.adjust_pro_rata_with_room`.
 // - A comparable is dropped without a reason, or a company is tested against another's range. See
 //   the claims on `RuleSet.apply` and `benchmarks.for_group`.
 // - A report shows anything but what was submitted and worked out. See the claims on

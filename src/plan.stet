@@ -6,6 +6,9 @@
 // even if the trades go round in a circle. Where that would leave a conflict, an outlier may take a
 // detour, which is to use any partner who has room for it instead, or with `pro_rata`, all its
 // partners together. A fixed trade connects nobody.
+//
+// A partner has room for a change if it would be in range afterward. The functions that change a
+// ledger are those whose names begin with `adjust`.
 part plan_claims
 
 import json { Json }
@@ -116,8 +119,8 @@ fn Network.adjust_inward(self, edit ledger: Ledger, order: [Size], detours: [Siz
 
     has_had_turn[company] = true
     spec before = ledger
-    if detours.has(company) { @use_room(edit ledger, company) }
-    @take_turn(edit ledger, company, has_had_turn)
+    if detours.has(company) { @adjust_with_room(edit ledger, company) }
+    @adjust_in_turn(edit ledger, company, has_had_turn)
     prove if is_fresh { had_its_chance(ledger, company, order[..at], @all) } by {
       prove every it in order[..at] { not order[at..].has(it) and not before.has_triggered(it) }
       prove if ledger.is_out_of_range(company) { has_no_price(ledger, company, order[..at], @all) }
@@ -131,7 +134,7 @@ fn Network.adjust_inward(self, edit ledger: Ledger, order: [Size], detours: [Siz
 
 // An outlier adjusts the largest trade that it can, with someone whose turn is still to come. With
 // `pro_rata`, it first tries all of those trades together.
-fn Network.take_turn(self, edit ledger: Ledger, company: Size, has_had_turn: [Bool]) {
+fn Network.adjust_in_turn(self, edit ledger: Ledger, company: Size, has_had_turn: [Bool]) {
   claim ledger.follows(old ledger)
   claim if adjusts_only(old ledger, @all) { adjusts_only(ledger, @all) }
   claim every it in ledger.adjustments { it.company == company or (old ledger).adjustments.has(it) }
@@ -153,7 +156,7 @@ fn Network.take_turn(self, edit ledger: Ledger, company: Size, has_had_turn: [Bo
   if not ledger.is_outlier(company) { return }
   if @allocation is :pro_rata {
     inward = @submitted[company].filter(it => not has_had_turn[it.partner_of(company)])
-    if sharing.share(edit ledger, company, inward, @min_share) { return }
+    if sharing.adjust_pro_rata(edit ledger, company, inward, @min_share) { return }
   }
 
   for at, trade in @trades[company] {
@@ -173,7 +176,7 @@ fn Network.take_turn(self, edit ledger: Ledger, company: Size, has_had_turn: [Bo
 fn Network.count_left_out(self, ledger: Ledger, order: [Size], detours: [Size]) -> Int {
   var trial = copy ledger
   @adjust_inward(edit trial, order, detours)
-  @use_spare_room(edit trial)
+  @adjust_rest_with_room(edit trial)
   order.count(it => trial.is_outlier(it))
 }
 
@@ -252,7 +255,7 @@ fn partner_has_room(ledger: Ledger, company: Size, trade: Trade) -> Bool {
 
 // An outlier shares among all its trades with those who haven't triggered an adjustment, but only
 // if every partner whose figures change would be in range afterward.
-fn Network.share_room(self, edit ledger: Ledger, company: Size) {
+fn Network.adjust_pro_rata_with_room(self, edit ledger: Ledger, company: Size) {
   claim ledger.follows(old ledger)
   claim if adjusts_only(old ledger, @all) { adjusts_only(ledger, @all) }
   claim every it in ledger.adjustments { it.company == company or (old ledger).adjustments.has(it) }
@@ -266,8 +269,8 @@ fn Network.share_room(self, edit ledger: Ledger, company: Size) {
     identical(ledger, old ledger)
   }
 
-  open = @submitted[company].filter(it => not ledger.is_settled[it.partner_of(company)])
-  entries = sharing.shares(ledger, company, open, @min_share) else return
+  open = @submitted[company].filter(it => not ledger.triggered[it.partner_of(company)])
+  entries = sharing.proposed_entries(ledger, company, open, @min_share) else return
   after = ledger.books_after(entries)
   for it in entries {
     partner = it.trade.partner_of(company)
@@ -279,7 +282,7 @@ fn Network.share_room(self, edit ledger: Ledger, company: Size) {
 
 // An outlier adjusts the largest trade that it can, with a partner who would be in range afterward.
 // With `pro_rata`, it next tries its partners' room together.
-fn Network.use_room(self, edit ledger: Ledger, company: Size) {
+fn Network.adjust_with_room(self, edit ledger: Ledger, company: Size) {
   require company < @trades.size
   claim ledger.follows(old ledger)
   claim if adjusts_only(old ledger, @all) { adjusts_only(ledger, @all) }
@@ -302,12 +305,12 @@ fn Network.use_room(self, edit ledger: Ledger, company: Size) {
     if partner_has_room(ledger, company, trade) and ledger.adjust(company, trade) { return }
   }
 
-  if @allocation is :pro_rata { @share_room(edit ledger, company) }
+  if @allocation is :pro_rata { @adjust_pro_rata_with_room(edit ledger, company) }
 }
 
 // Lets the outliers that remain use their partners' room. That can give another outlier room, so it
 // goes on until nothing changes.
-fn Network.use_spare_room(self, edit ledger: Ledger) {
+fn Network.adjust_rest_with_room(self, edit ledger: Ledger) {
   claim ledger.follows(old ledger)
   claim if adjusts_only(old ledger, @all) { adjusts_only(ledger, @all) }
   claim every company, books in ledger.books {
@@ -327,7 +330,7 @@ fn Network.use_spare_room(self, edit ledger: Ledger) {
         }
       }
 
-      @use_room(edit ledger, company)
+      @adjust_with_room(edit ledger, company)
     }
 
     if ledger.adjustments.size == made { return }
@@ -465,7 +468,7 @@ pub fn settle(
   network.adjust_inward(edit ledger, near_principals, detours)
   spec passed_along = ledger
   network.adjust_other_parts(edit ledger, near_principals)
-  network.use_spare_room(edit ledger)
+  network.adjust_rest_with_room(edit ledger)
   prove every at, it in near_principals {
     had_its_chance(ledger, it, near_principals[..at], movable)
   } by {

@@ -1,6 +1,7 @@
-// Works out how an outlier shares one adjustment among several of its trades.
+// Works out how an outlier shares one adjustment among several of its trades. Only
+// `adjust_pro_rata` changes the ledger.
 //
-// A side is a company's sales, or else its purchases.
+// A side is a company's sales, or else its purchases. A price's leeway is how far it may move.
 import json { Json }
 import ./ledger {
   Adjustment, Ledger, Trade, are_distinct, change_to_median, changes_each_price_once,
@@ -16,12 +17,12 @@ fn side_total(books: Books, is_seller: Bool) -> Amount {
   if is_seller { books.revenue } else { books.costs }
 }
 
-fn room_between(amount: Amount, lowest: Amount, highest: Amount, rises: Bool) -> Int {
+fn leeway_between(amount: Amount, lowest: Amount, highest: Amount, rises: Bool) -> Int {
   if rises { highest.units - amount.units } else { amount.units - lowest.units }
 }
 
 // How many cents the price can move, within its own limits and those on the partner's amounts.
-fn room(ledger: Ledger, company: Size, trade: Trade, rises: Bool) -> Int {
+fn leeway(ledger: Ledger, company: Size, trade: Trade, rises: Bool) -> Int {
   claim every cents in 1..=result {
     trade.may_change_by(if rises { cents } else { -cents })
   }
@@ -30,8 +31,8 @@ fn room(ledger: Ledger, company: Size, trade: Trade, rises: Bool) -> Int {
   (lowest, highest) = (trade.limits?.lowest else 0.01, trade.limits?.highest else max_amount)
   partners_total = side_total(ledger.books[trade.partner_of(company)], company != trade.seller)
   min(
-    room_between(trade.amount, lowest, highest, rises),
-    room_between(partners_total, 0, max_amount, rises),
+    leeway_between(trade.amount, lowest, highest, rises),
+    leeway_between(partners_total, 0, max_amount, rises),
   )
 }
 
@@ -59,8 +60,8 @@ fn books_at_median(ledger: Ledger, company: Size, trades: [Trade]) -> Books? {
     needed = change_to_median(range, books, is_seller)?.units else Int.max_value()
     rises = needed > 0
     most = min(
-      side_of(company, trades, is_seller).sum(it => room(ledger, company, it, rises)),
-      room_between(side_total(books, is_seller), 0, max_amount, rises),
+      side_of(company, trades, is_seller).sum(it => leeway(ledger, company, it, rises)),
+      leeway_between(side_total(books, is_seller), 0, max_amount, rises),
     )
     change = Money.units(needed.clamp(-most, most))
     if is_seller { books.revenue += change } else { books.costs += change }
@@ -85,8 +86,8 @@ spec fn is_entry_for(it: Adjustment, ledger: Ledger, company: Size, side: [Trade
     and it.trade.may_change_by(it.change.units)
 }
 
-// Shares a change of `total` cents among a side's trades, and lists the largest trade first.
-fn share_out(
+// The entries that share a change of `total` cents among a side's trades, the largest trade first.
+fn entries_for_side(
   ledger: Ledger,
   company: Size,
   side: [Trade],
@@ -99,7 +100,8 @@ fn share_out(
     result.count(it => it.trade.is_between(pair)) <= side.count(it => it.is_between(pair))
   }
 
-  parts = side.map(it => Part { size: it.size().units, room: room(ledger, company, it, total > 0) })
+  parts =
+    side.map(it => Part { size: it.size().units, leeway: leeway(ledger, company, it, total > 0) })
   var cents = split(total.abs(), parts)
   move_small_shares(edit cents, parts, min_share.units)
   var entries = List<Adjustment>()
@@ -122,7 +124,7 @@ fn share_out(
 
 // The entries by which these trades together would give the company its median, or none if they
 // can't. The trades are in the order that they were submitted, and aren't fixed.
-pub fn shares(
+pub fn proposed_entries(
   ledger: Ledger,
   company: Size,
   trades: [Trade],
@@ -138,8 +140,8 @@ pub fn shares(
   after = try books_at_median(ledger, company, trades)
   (rise_in_sales, rise_in_purchases) = (after.revenue - before.revenue, after.costs - before.costs)
   (sold, bought) = (side_of(company, trades, true), side_of(company, trades, false))
-  sales = share_out(ledger, company, sold, rise_in_sales.units, min_share)
-  purchases = share_out(ledger, company, bought, rise_in_purchases.units, min_share)
+  sales = entries_for_side(ledger, company, sold, rise_in_sales.units, min_share)
+  purchases = entries_for_side(ledger, company, bought, rise_in_purchases.units, min_share)
 
   proof sides_are_shares(ledger, company, trades, sales, purchases, after)
   if sells_first(company, trades) { sales + purchases } else { purchases + sales }
@@ -147,7 +149,12 @@ pub fn shares(
 
 // Brings an outlier to its median by those entries. Returns false, and changes nothing, if there
 // are none.
-pub fn share(edit ledger: Ledger, company: Size, trades: [Trade], min_share: Amount = 0) -> Bool {
+pub fn adjust_pro_rata(
+  edit ledger: Ledger,
+  company: Size,
+  trades: [Trade],
+  min_share: Amount = 0,
+) -> Bool {
   proved require are_distinct(trades) and every it in trades { it.has(company) }
   claim ledger.follows(old ledger)
   claim if result { not ledger.is_out_of_range(company) } else { identical(ledger, old ledger) }
@@ -159,7 +166,7 @@ pub fn share(edit ledger: Ledger, company: Size, trades: [Trade], min_share: Amo
     books == (old ledger).books[other] or any it in trades { it.has(other) }
   }
 
-  entries = shares(ledger, company, trades, min_share) else return false
+  entries = proposed_entries(ledger, company, trades, min_share) else return false
   ledger.adjust_together(company, entries)
 }
 

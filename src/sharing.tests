@@ -26,7 +26,7 @@ fn shared(
   min_share: Amount = 0,
 ) -> Text {
   var ledger = Ledger([own, partner, principal], [some(range), none, none])
-  expect share(edit ledger, 0, trades, min_share) == (ledger.adjustments.size > 0)
+  expect adjust_pro_rata(edit ledger, 0, trades, min_share) == (ledger.adjustments.size > 0)
   ledger.adjustments.map(it => "{it.trade.seller}>{it.trade.buyer} {it.change}").join(", ")
 }
 
@@ -117,7 +117,7 @@ test "whatever the median and the amounts, sharing reaches the median or changes
 
   range = Range { lower: median, median, upper: median }
   var ledger = Ledger(opening, [some(range), none, none])
-  if share(edit ledger, 0, trades, min_share) {
+  if adjust_pro_rata(edit ledger, 0, trades, min_share) {
     expect range.is_at_median(ledger.books[0])
   } else {
     expect ledger.books == opening

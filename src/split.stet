@@ -2,15 +2,16 @@
 // cents.
 import decimal
 
-pub data Part { size: Int, room: Int } where size > 0 and room >= 0
+// `leeway` is the most that the part can take.
+pub data Part { size: Int, leeway: Int } where size > 0 and leeway >= 0
 
-// Shares are in proportion to size. One that would be over its part's room stops there, and the
+// Shares are in proportion to size. One that would be over its part's leeway stops there, and the
 // excess is shared among the others in the same way. The rest are rounded down, and the cents left
 // over go one each to the largest remainders, with ties to the earlier part.
 pub fn split(total: Int, parts: [Part]) -> List<Int> {
-  require 0 <= total <= parts.sum(it => it.room)
+  require 0 <= total <= parts.sum(it => it.leeway)
   claim result.size == parts.size and result.sum() == total
-  claim every at, part in parts { 0 <= result[at] <= part.room }
+  claim every at, part in parts { 0 <= result[at] <= part.leeway }
 
   // A part that has stopped has its share, and no weight.
   var shares = List.filled(parts.size, 0), weights = parts.map(it => it.size)
@@ -25,15 +26,15 @@ pub fn split(total: Int, parts: [Part]) -> List<Int> {
       invariant left == total - shares.sum() >= 0 and weight == weights.sum() <= weight_before
       invariant if weight == weight_before {
         every i in 0..at {
-          weights[i] == 0 or left * weights[i] < parts[i].room * weight
+          weights[i] == 0 or left * weights[i] < parts[i].leeway * weight
         }
       }
 
-      if weights[at] > 0 and i128(left) * part.size >= i128(part.room) * weight {
+      if weights[at] > 0 and i128(left) * part.size >= i128(part.leeway) * weight {
         prove part.size <= weight
-        prove part.room <= left
-        (shares[at], weights[at]) = (part.room, 0)
-        left -= part.room
+        prove part.leeway <= left
+        (shares[at], weights[at]) = (part.leeway, 0)
+        left -= part.leeway
         weight -= part.size
       }
     }
@@ -50,10 +51,10 @@ pub fn split(total: Int, parts: [Part]) -> List<Int> {
 }
 
 // Adds each share that's under `least` to that of the largest part, with ties to the earlier one.
-// The largest never goes over its room. So shares move whole, the smallest first, while they fit.
+// The largest never goes over its leeway. So shares move whole, the smallest first, while they fit.
 pub fn move_small_shares(edit shares: List<Int>, parts: [Part], least: Int) {
-  proved require are_within_room(shares, parts)
-  claim are_within_room(shares, parts) and shares.sum() == (old shares).sum()
+  proved require are_within_leeway(shares, parts)
+  claim are_within_leeway(shares, parts) and shares.sum() == (old shares).sum()
   claim if least == 0 { shares == old shares }
 
   // Only a small share leaves its part, and only the largest part gains.
@@ -61,11 +62,11 @@ pub fn move_small_shares(edit shares: List<Int>, parts: [Part], least: Int) {
     is_largest(parts, at) or shares[at] == it or (it < least and shares[at] == 0)
   }
 
-  // A small share is only left if the largest has no room for it.
+  // A small share is only left if the largest has no leeway for it.
   claim every largest, part in parts {
     every at, it in shares {
       if is_largest(parts, largest) and at != largest and 0 < it < least {
-        shares[largest] + it > part.room
+        shares[largest] + it > part.leeway
       }
     }
   }
@@ -77,18 +78,18 @@ pub fn move_small_shares(edit shares: List<Int>, parts: [Part], least: Int) {
   smallest_first = small.sorted_by(it => shares[it])
   for done, at in smallest_first {
     invariant every it in smallest_first[..done] {
-      shares[it] == 0 or shares[largest] + shares[it] > parts[largest].room
+      shares[it] == 0 or shares[largest] + shares[it] > parts[largest].leeway
     }
 
-    if shares[largest] + shares[at] <= parts[largest].room {
+    if shares[largest] + shares[at] <= parts[largest].leeway {
       shares[largest] += shares[at]
       shares[at] = 0
     }
   }
 }
 
-spec fn are_within_room(shares: [Int], parts: [Part]) -> Bool {
-  shares.size == parts.size and every at, it in parts { 0 <= shares[at] <= it.room }
+spec fn are_within_leeway(shares: [Int], parts: [Part]) -> Bool {
+  shares.size == parts.size and every at, it in parts { 0 <= shares[at] <= it.leeway }
 }
 
 spec fn is_largest(parts: [Part], at: Int) -> Bool {
@@ -98,6 +99,6 @@ spec fn is_largest(parts: [Part], at: Int) -> Bool {
 
 spec fn are_stopped_or_open(parts: [Part], shares: [Int], weights: [Int]) -> Bool {
   shares.size == weights.size == parts.size and every at, it in parts {
-    (shares[at] == it.room and weights[at] == 0) or (shares[at] == 0 and weights[at] == it.size)
+    (shares[at] == it.leeway and weights[at] == 0) or (shares[at] == 0 and weights[at] == it.size)
   }
 }

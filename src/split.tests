@@ -1,5 +1,5 @@
 fn shares(total: Int, parts: [(Int, Int)]) -> List<Int> {
-  split(total, parts.map(((size, room)) => Part { size, room }))
+  split(total, parts.map(((size, leeway)) => Part { size, leeway }))
 }
 
 test "shares are in proportion to size" {
@@ -31,27 +31,27 @@ test "the largest amounts don't overflow" {
 type Small = Int where 0 <= it <= 40
 
 // This doesn't follow the steps. It looks for what an analyst would complain of.
-test "no part takes more than its room, and one with room to spare takes its proportion" (
+test "no part takes more than its leeway, and one with leeway to spare takes its proportion" (
   drawn: List<(Small, Small)>,
   part_of_all: u8,
 ) {
-  parts = drawn.map(((size, room)) => Part { size: size + 1, room })
-  total = parts.sum(it => it.room) * part_of_all / 255
+  parts = drawn.map(((size, leeway)) => Part { size: size + 1, leeway })
+  total = parts.sum(it => it.leeway) * part_of_all / 255
   found = split(total, parts)
   expect found.sum() == total
   for i, one in parts {
-    expect 0 <= found[i] <= one.room
-    if found[i] == one.room { continue }
+    expect 0 <= found[i] <= one.leeway
+    if found[i] == one.leeway { continue }
     for j, other in parts {
       expect (found[i] + 1) * other.size > (found[j] - 1) * one.size
     }
   }
 }
 
-// Each part is its size, its room and its share.
+// Each part is its size, its leeway and its share.
 fn moved(least: Int, parts: [(Int, Int, Int)]) -> List<Int> {
   var found = parts.map(it => it.2)
-  move_small_shares(edit found, parts.map(((size, room, _)) => Part { size, room }), least)
+  move_small_shares(edit found, parts.map(((size, leeway, _)) => Part { size, leeway }), least)
   found
 }
 
@@ -65,7 +65,7 @@ test "the largest part is by size, or else the earlier, and keeps its share howe
   expect moved(5, [(8, 99, 40), (9, 3, 2), (1, 1, 1)]) == [40, 3, 0]
 }
 
-test "small shares move whole, the smallest first and then the earlier, while there's room" {
+test "small shares move whole, the smallest first and then the earlier, while there's leeway" {
   expect moved(5, [(50, 59, 50), (4, 99, 4), (3, 99, 3), (2, 99, 2)]) == [59, 0, 0, 0]
   expect moved(5, [(50, 58, 50), (4, 99, 4), (3, 99, 3), (2, 99, 2)]) == [55, 4, 0, 0]
   expect moved(5, [(50, 55, 50), (3, 99, 3), (3, 99, 3)]) == [53, 0, 3]
