@@ -50,6 +50,21 @@ pub fn Trade.partner_of(self, company: Int) -> Size {
   if company == @seller { @buyer } else { @seller }
 }
 
+// Each company's own trades, in the order that they're given.
+pub fn trades_by_company(company_count: Size, trades: [Trade]) -> List<List<Trade>> {
+  claim result.size == company_count
+  claim every company, own in result { own == trades.filter(it => it.has(company)) }
+  claim every it in trades { it.seller < company_count and it.buyer < company_count }
+
+  var by_company = List.filled(company_count, List<Trade>())
+  for trade in trades {
+    by_company[trade.seller].push(trade)
+    by_company[trade.buyer].push(trade)
+  }
+
+  by_company
+}
+
 // `change` is added to the trade's price, and so to the seller's revenue and the buyer's costs.
 // `company` triggered it, and `before` is what its books were then. A shared adjustment has one of
 // these for each trade that it changes.

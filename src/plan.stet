@@ -1,4 +1,5 @@
-// Chooses which prices to adjust, and in what order, and says why a company is left out of range.
+// Chooses which prices to adjust, and in what order. src/conflicts.stet then explains who is left
+// out of range.
 //
 // Companies are lined up outward from the principals, along the largest trades. They're then tested
 // from the far end inward, and an outlier adjusts a trade with a company whose turn is still to
@@ -11,8 +12,8 @@
 // ledger are those whose names begin with `adjust`.
 part plan_claims
 
-import json { Json }
-import ./ledger { Ledger, Trade, are_distinct }
+import ./conflicts { Conflict }
+import ./ledger { Ledger, Trade, are_distinct, trades_by_company }
 import ./money { Amount, Books }
 import ./range { Range }
 import ./sharing { Allocation }
@@ -47,12 +48,7 @@ fn Network.new(
   claim result.trades.size == company_count and result.all == trades
   claim result.allocation == allocation
 
-  var submitted = List.filled(company_count, List<Trade>())
-  for trade in trades {
-    submitted[trade.seller].push(trade)
-    submitted[trade.buyer].push(trade)
-  }
-
+  submitted = trades_by_company(company_count, trades)
   by_size = submitted.map(own => own.sorted_by(it => -it.size().units))
   Network { trades: by_size, submitted, allocation, min_share, all: proof_only(trades) }
 }
@@ -337,113 +333,6 @@ fn Network.adjust_rest_with_room(self, edit ledger: Ledger) {
   }
 }
 
-pub type Obstacle =
-  | opposing_targets   // Its median would leave a partner out of range, or move one off its median.
-  | no_workable_price  // No price above zero, on any one trade, gives it the median.
-  | price_limits       // Only the limits on its sales and purchases keep it from the median.
-  | no_internal_sales
-
-pub Obstacle is Json
-
-// A company that's left out of range. `partners` are those whose targets oppose its own, and
-// `limited` are those with whom it has a limited sale.
-pub data Conflict {
-  company: Size,
-  obstacle: Obstacle,
-  partners: List<Size>,
-  limited: List<Size> = [],
-}
-
-// A partner may have moved a trade's price, so a conflict judges it from the price that it has now.
-fn works_without_limits(ledger: Ledger, company: Size, trade: Trade) -> Bool {
-  ledger.quote(company, ledger.repriced(trade).without_limits()) is not none
-}
-
-fn Network.workable_partners(self, ledger: Ledger, company: Size) -> List<Size> {
-  claim are_workable_partners(result, ledger, company, @all)
-
-  var partners = List<Size>()
-  for at, trade in @trades[company] {
-    invariant every it in @trades[company][..at] {
-      if ledger.has_workable_price(company, ledger.repriced(it)) {
-        partners.has(it.partner_of(company))
-      }
-    }
-
-    invariant every partner in partners {
-      any it in @trades[company] {
-        it.partner_of(company) == partner
-          and ledger.has_workable_price(company, ledger.repriced(it))
-      }
-    }
-
-    if ledger.quote(company, ledger.repriced(trade)) is not none {
-      partners.push_unique(trade.partner_of(company))
-    }
-  }
-
-  partners
-}
-
-fn Network.limited_partners(self, company: Size) -> List<Size> {
-  claim are_limited_partners(result, company, @all)
-
-  var partners = List<Size>()
-  for at, trade in @trades[company] {
-    invariant every it in @trades[company][..at] {
-      if it.limits is not none { partners.has(it.partner_of(company)) }
-    }
-
-    invariant every partner in partners {
-      any it in @trades[company] { it.partner_of(company) == partner and it.limits is not none }
-    }
-
-    if trade.limits is not none { partners.push(trade.partner_of(company)) }
-  }
-
-  partners.sort()
-  partners.dedup()
-  partners
-}
-
-fn Network.conflict_of(self, ledger: Ledger, company: Size) -> Conflict {
-  require company < ledger.books.size
-  claim result.company == company and result.is_true_of(ledger, @all, @allocation)
-
-  own = @submitted[company]
-  partners = @workable_partners(ledger, company)
-  obstacle: Obstacle = if own.is_empty() {
-    :no_internal_sales
-  } else if not partners.is_empty() {
-    :opposing_targets
-  } else if own.any(it => works_without_limits(ledger, company, it)) {
-    :price_limits
-  } else if @allocation is :pro_rata and sharing.is_stopped_by_limits(ledger, company, own) {
-    :price_limits
-  } else {
-    :no_workable_price
-  }
-
-  Conflict { company, obstacle, partners, limited: @limited_partners(company) }
-}
-
-fn Network.conflicts(self, ledger: Ledger) -> List<Conflict> {
-  claim every company in 0..ledger.books.size {
-    result.any(it => it.company == company) == ledger.is_out_of_range(company)
-  }
-
-  claim every it in result {
-    it.company < ledger.books.size and it.is_true_of(ledger, @all, @allocation)
-  }
-
-  var conflicts = List<Conflict>()
-  for company in 0..ledger.books.size {
-    if ledger.is_outlier(company) { conflicts.push(@conflict_of(ledger, company)) }
-  }
-
-  conflicts
-}
-
 pub data Outcome { ledger: Ledger, conflicts: List<Conflict> }
 
 pub fn settle(
@@ -479,8 +368,6 @@ pub fn settle(
   prove is_line_up(near_principals, principals(ledger), movable)
     and has_passed_along(ledger, near_principals, movable)
 
-  Outcome {
-    conflicts: Network(opening.size, trades, allocation, min_share).conflicts(ledger),
-    ledger,
-  }
+  // A fixed trade takes no part in the plan, but it can be the reason for a conflict.
+  Outcome { conflicts: conflicts.explain(ledger, trades, allocation), ledger }
 }

@@ -3,7 +3,6 @@ import ./ledger { Limits }
 import ./money { Money }
 
 const target = Range { lower: 2, median: 4, upper: 6 }
-const narrow = Range { lower: 4, median: 4, upper: 4 }
 
 pub data Company { books: Books, range: Range? }
 
@@ -96,12 +95,6 @@ test "with no principal, an effect is passed on until someone has room" {
   expect steps(outcome) == "0: 0>1 31.25, 1: 1>2 32.55" and outcome.conflicts == []
 }
 
-test "two targets that can't both be met are reported" {
-  outcome = settled([tested(960), tested(990)], [trade(0, 1, 500)])
-  expect steps(outcome) == "1: 0>1 -30.00"
-  expect outcome.conflicts == [Conflict { company: 0, obstacle: :opposing_targets, partners: [1] }]
-}
-
 test "the larger company is left with a conflict, wherever it's listed" {
   outcome = settled([tested(990), tested(1070, revenue: 1100)], [trade(1, 0, 500)])
   expect outcome.conflicts.map(it => it.company) == [1]
@@ -111,13 +104,6 @@ test "with no principal, a plan isn't passed over for conflicts that a partner's
   // A higher price on the larger trade would take company 0 down to 1.875%.
   outcome = settled([tested(950), tested(990)], [trade(0, 1, 100), trade(1, 0, 400)])
   expect steps(outcome) == "1: 0>1 -30.00" and outcome.conflicts == []
-}
-
-test "an outlier that can't adjust a price is reported" {
-  expect settled([principal, tested(1100), tested(900)], [trade(0, 1, 140)]).conflicts == [
-    Conflict { company: 1, obstacle: :no_workable_price, partners: [] },
-    Conflict { company: 2, obstacle: :no_internal_sales, partners: [] },
-  ]
 }
 
 test "an outlier that can't reach the principal uses a partner's room" {
@@ -150,21 +136,6 @@ test "a fixed trade doesn't connect a company to the principal" {
   expect steps(outcome) == "2: 1>2 -30.00, 1: 0>1 -28.80" and outcome.conflicts == []
 }
 
-// The buyer's cut takes a price of 500 to its lowest, 470. The seller is then left out of range.
-fn sellers_obstacle(costs: Amount) -> Obstacle {
-  limited = trade(0, 1, 500, Limits { size: 500, lowest: 470, highest: 530 })
-  outcome = settled([tested(costs, revenue: 1100, range: narrow), tested(990)], [limited])
-  expect steps(outcome) == "1: 0>1 -30.00" and outcome.conflicts.size == 1
-  outcome.conflicts[0].obstacle
-}
-
-test "limits aren't blamed if all the trades together could reach the median within them" {
-  // Company 1 needs 30 off its costs. Company 2 is behind it, and has no room for a share.
-  trades = [trade(0, 1, 20, Limits { size: 20, lowest: 2, highest: 38 }), trade(2, 1, 15)]
-  expect settled([principal, tested(990), tested(980)], trades, :pro_rata).conflicts
-    == [Conflict { company: 1, obstacle: :no_workable_price, partners: [], limited: [0] }]
-}
-
 // Company 1 needs 30 off its costs, and no one price may fall that far, or rise. Companies 2 and 3
 // are behind it, and company 3's share would be 3.
 fn steps_with_minor_supplier(costs: Amount, min_share: Amount = 0) -> Text {
@@ -184,22 +155,4 @@ test "every partner that would take a share needs room, and no smaller set of th
 test "a partner whose small share has moved needs no room, and may even be out of range" {
   expect steps_with_minor_supplier(each(Money(980), 1100), min_share: 5)
     == "1: 0>1 -18.00, 1: 2>1 -12.00"
-}
-
-test "a conflict judges a limited trade from the price that it has now" {
-  // The seller would need prices of 530, 530.01 and 450.
-  expect sellers_obstacle(1084.80) == :opposing_targets
-  expect sellers_obstacle(1084.81) == :price_limits
-  expect sellers_obstacle(1008) == :price_limits
-}
-
-test "a conflict doesn't offer a price that the partner's cut has used up" {
-  // The buyer's cut leaves a price of 10. The seller needs 9.99 off it, or else 10.
-  (costs, expected) = each(
-    (Money(1027.21), Conflict { company: 0, obstacle: :opposing_targets, partners: [1] }),
-    (Money(1027.20), Conflict { company: 0, obstacle: :no_workable_price, partners: [] }),
-  )
-  companies = [tested(costs, revenue: 1110, range: narrow), tested(990, range: narrow)]
-  outcome = settled(companies, [trade(0, 1, 40)])
-  expect steps(outcome) == "1: 0>1 -30.00" and outcome.conflicts == [expected]
 }

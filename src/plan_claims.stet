@@ -26,64 +26,6 @@ spec fn adjusts_only(ledger: Ledger, trades: [Trade]) -> Bool {
   every it in ledger.adjustments { trades.has(it.trade) }
 }
 
-// The partners are those with whom there's a workable price, and the obstacle follows from that.
-spec fn Conflict.is_true_of(self, ledger: Ledger, trades: [Trade], allocation: Allocation) -> Bool {
-  are_workable_partners(@partners, ledger, @company, trades)
-    and are_limited_partners(@limited, @company, trades)
-    and (@obstacle is :no_internal_sales) == (every it in trades { not it.has(@company) })
-    and (@obstacle is :opposing_targets) == (@partners.size > 0)
-    and (@obstacle is :price_limits)
-      == (@partners.size == 0 and would_work_without_limits(ledger, @company, trades, allocation))
-}
-
-spec fn are_workable_partners(
-  partners: [Size],
-  ledger: Ledger,
-  company: Size,
-  trades: [Trade],
-) -> Bool {
-  every it in trades {
-    if it.has(company) and ledger.has_workable_price(company, ledger.repriced(it)) {
-      partners.has(it.partner_of(company))
-    }
-  }
-    and every partner in partners {
-      any it in trades {
-        it.has(company)
-          and it.partner_of(company) == partner
-          and ledger.has_workable_price(company, ledger.repriced(it))
-      }
-    }
-}
-
-// Each is listed once, in the companies' order.
-spec fn are_limited_partners(partners: [Size], company: Size, trades: [Trade]) -> Bool {
-  every it in trades {
-    if it.has(company) and it.limits is not none { partners.has(it.partner_of(company)) }
-  }
-    and every partner in partners {
-      any it in trades {
-        it.has(company) and it.partner_of(company) == partner and it.limits is not none
-      }
-    }
-    and every at in 1..partners.size { partners[at - 1] < partners[at] }
-}
-
-spec fn would_work_without_limits(
-  ledger: Ledger,
-  company: Size,
-  trades: [Trade],
-  allocation: Allocation,
-) -> Bool {
-  own = trades.filter(it => it.has(company))
-  any it in trades {
-    it.has(company) and ledger.has_workable_price(company, ledger.repriced(it).without_limits())
-  }
-    or (allocation is :pro_rata
-      and own.size <= Size.max_items()
-      and sharing.is_stopped_by_limits(ledger, company, own))
-}
-
 // If the company is out of range, there's a reason why this trade can't bring it to its median.
 spec fn is_blocked(ledger: Ledger, company: Size, trade: Trade) -> Bool {
   if ledger.is_out_of_range(company) and ledger.has_workable_price(company, trade) {

@@ -1,8 +1,9 @@
 // Tests of the plan on drawn groups. The first ones compare it with the slow model, and the rest
 // look for conflicts that it should have avoided.
+import ./conflicts { Obstacle }
 import ./ledger { Ledger, Trade }
 import ./money { Amount, Money }
-import ./plan { Company, Obstacle, Outcome, principal, settled, tested, trade }
+import ./plan { Company, Outcome, principal, settled, tested, trade }
 import ./plan_cases {
   Case, draw_case, draw_dense_case, draw_pro_rata_case, with_drawn_limits, with_one_outlier,
 }

@@ -1,9 +1,9 @@
 // A slow model of the rules in README.md and NOTES.md, for what isn't proved: the order of the
 // companies, which prices each one changes, and groups that have no principal. It only shares
 // `Range.accepts` with the code, and that has its own claims.
+import ./conflicts { Obstacle }
 import ./ledger { Trade }
 import ./money { Amount, Books, Money }
-import ./plan { Obstacle }
 import ./plan_cases { Case }
 
 // Each entry of `made` is the company that triggered it, its trade, and its change in cents.

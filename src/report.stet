@@ -3,10 +3,11 @@ part report_claims
 
 import json { Json }
 import ./benchmarks { Search, Target, can_benchmark, is_target_for }
+import ./conflicts { Conflict, Obstacle }
 import ./group { Group, total_sold }
 import ./ledger { Adjustment, Ledger, Trade }
 import ./money { Amount, Books, Margin, Money }
-import ./plan { Conflict, Obstacle, Outcome }
+import ./plan { Outcome }
 import ./range { Range, Standing }
 import ./state { State }
 
