@@ -18,65 +18,67 @@ import ./money { Amount, Books }
 import ./range { Range }
 import ./sharing { Allocation }
 
-// Each company's `trades` have the largest first, and `submitted` has them in their own order.
+// The trades that aren't fixed, and how an outlier may use them. Each company's are kept in two
+// orders, because a plan is tried many times over. One trade is chosen by size, but sharing breaks
+// ties by the order of their first sales.
 type Network {
-  trades: List<List<Trade>>,
-  submitted: List<List<Trade>>,
+  by_size: List<List<Trade>>,        // for each company, the largest first
+  by_first_sale: List<List<Trade>>,  // for each company
+  movable: ProofOnly<List<Trade>>,   // all of them, for the claims
   allocation: Allocation,
   min_share: Amount,
-  all: ProofOnly<List<Trade>>,
 }
-  claim @submitted.size == @trades.size and are_distinct(@all)
-  claim every company, own in @submitted { own == @all.filter(it => it.has(company)) }
-  claim every company, own in @trades {
-    every it in own { it.has(company) and @all.has(it) }
+  claim @by_first_sale.size == @by_size.size and are_distinct(@movable)
+  claim every company, own in @by_first_sale { own == @movable.filter(it => it.has(company)) }
+  claim every company, own in @by_size {
+    every it in own { it.has(company) and @movable.has(it) }
   }
-  claim every it in @all {
-    it.seller < @trades.size
-      and it.buyer < @trades.size
-      and @trades[it.seller].has(it)
-      and @trades[it.buyer].has(it)
+  claim every it in @movable {
+    it.seller < @by_size.size
+      and it.buyer < @by_size.size
+      and @by_size[it.seller].has(it)
+      and @by_size[it.buyer].has(it)
   }
 
 fn Network.new(
   company_count: Size,
-  trades: [Trade],
+  movable: [Trade],
   allocation: Allocation,
   min_share: Amount,
 ) -> Network {
-  proved require are_distinct(trades)
-  claim result.trades.size == company_count and result.all == trades
+  proved require are_distinct(movable)
+  claim result.by_size.size == company_count and result.movable == movable
   claim result.allocation == allocation
 
-  submitted = trades_by_company(company_count, trades)
-  by_size = submitted.map(own => own.sorted_by(it => -it.size().units))
-  Network { trades: by_size, submitted, allocation, min_share, all: proof_only(trades) }
+  by_first_sale = trades_by_company(company_count, movable)
+  by_size = by_first_sale.map(own => own.sorted_by(it => -it.size().units))
+  Network { by_size, by_first_sale, movable: proof_only(movable), allocation, min_share }
 }
 
 // Lists `starts`, and then everyone whom trades connect to them. The next is always the one who has
 // the largest trade with someone already listed, so a small fee doesn't carry a large adjustment
 // when the main supply chain can.
 fn Network.outward_from(self, starts: [Size]) -> List<Size> {
-  claim is_line_up(result, starts, @all)
+  claim is_line_up(result, starts, @movable)
 
-  var order = List<Size>(), is_listed = List.filled(@trades.size, false)
+  var order = List<Size>(), is_listed = List.filled(@by_size.size, false)
   var waiting = Heap.of(starts.map(start => (Int.min_value(), start)), (a, b) => a < b)
   while waiting.pop((a, b) => a < b) is some((_, company)) {
-    invariant is_listed.size == @trades.size and every it in order { it < @trades.size }
+    invariant is_listed.size == @by_size.size and every it in order { it < @by_size.size }
     invariant every it, listed in is_listed { listed == order.has(it) }
-    invariant every it in waiting.items() { starts.has(it.1) or trades_with(it.1, order, @all) }
+    invariant every it in waiting.items() { starts.has(it.1) or trades_with(it.1, order, @movable) }
     invariant every it in starts { is_found(it, order, waiting.items()) }
     invariant every one in order {
-      every it in @trades[one] { is_found(it.partner_of(one), order, waiting.items()) }
+      every it in @by_size[one] { is_found(it.partner_of(one), order, waiting.items()) }
     }
 
     if is_listed[company] { continue }
     is_listed[company] = true
     order.push(company)
     spec before = waiting.items()
-    for at, trade in @trades[company] {
+    for at, trade in @by_size[company] {
       invariant every it in before { waiting.items().has(it) }
-      invariant every it in @trades[company][..at] {
+      invariant every it in @by_size[company][..at] {
         is_found(it.partner_of(company), order, waiting.items())
       }
 
@@ -92,38 +94,40 @@ fn Network.outward_from(self, starts: [Size]) -> List<Size> {
 
 fn Network.adjust_inward(self, edit ledger: Ledger, order: [Size], detours: [Size]) {
   claim ledger.follows(old ledger)
-  claim if adjusts_only(old ledger, @all) { adjusts_only(ledger, @all) }
-  claim if has_all_partners(order, @all) {
+  claim if adjusts_only(old ledger, @movable) { adjusts_only(ledger, @movable) }
+  claim if has_all_partners(order, @movable) {
     every company, books in ledger.books {
       order.has(company) or books == (old ledger).books[company]
     }
   }
 
   claim if (old ledger).adjustments.is_empty() and is_distinct(order) {
-    has_passed_along(ledger, order, @all)
+    has_passed_along(ledger, order, @movable)
   }
 
   spec is_fresh = ledger.adjustments.is_empty() and is_distinct(order)
-  var has_had_turn = List.filled(@trades.size, false)
+  var has_had_turn = List.filled(@by_size.size, false)
   for at, company in reverse order {
     invariant every it, had in has_had_turn { had == order[at..].has(it) }
 
     // After their turn, nobody's books change unless they end in range, so what held still holds.
     invariant if is_fresh {
-      every i in at..order.size { had_its_chance(ledger, order[i], order[..i], @all) }
+      every i in at..order.size { had_its_chance(ledger, order[i], order[..i], @movable) }
     }
 
     has_had_turn[company] = true
     spec before = ledger
     if detours.has(company) { @adjust_with_room(edit ledger, company) }
     @adjust_in_turn(edit ledger, company, has_had_turn)
-    prove if is_fresh { had_its_chance(ledger, company, order[..at], @all) } by {
+    prove if is_fresh { had_its_chance(ledger, company, order[..at], @movable) } by {
       prove every it in order[..at] { not order[at..].has(it) and not before.has_triggered(it) }
-      prove if ledger.is_out_of_range(company) { has_no_price(ledger, company, order[..at], @all) }
+      prove if ledger.is_out_of_range(company) {
+        has_no_price(ledger, company, order[..at], @movable)
+      }
     }
 
     prove if is_fresh {
-      every i in at + 1..order.size { had_its_chance(ledger, order[i], order[..i], @all) }
+      every i in at + 1..order.size { had_its_chance(ledger, order[i], order[..i], @movable) }
     }
   }
 }
@@ -132,16 +136,17 @@ fn Network.adjust_inward(self, edit ledger: Ledger, order: [Size], detours: [Siz
 // `pro_rata`, it first tries all of those trades together.
 fn Network.adjust_in_turn(self, edit ledger: Ledger, company: Size, has_had_turn: [Bool]) {
   claim ledger.follows(old ledger)
-  claim if adjusts_only(old ledger, @all) { adjusts_only(ledger, @all) }
+  claim if adjusts_only(old ledger, @movable) { adjusts_only(ledger, @movable) }
   claim every it in ledger.adjustments { it.company == company or (old ledger).adjustments.has(it) }
   claim every other, books in ledger.books {
     other == company
       or books == (old ledger).books[other]
-      or (has_had_turn.get(other) == false and any it in @all { it.has(company) and it.has(other) })
+      or (has_had_turn.get(other) == false
+        and any it in @movable { it.has(company) and it.has(other) })
   }
 
   claim if ledger.is_out_of_range(company) {
-    identical(ledger, old ledger) and every it in @all {
+    identical(ledger, old ledger) and every it in @movable {
       if it.has(company) and ledger.has_workable_price(company, it) {
         has_had_turn.get(it.partner_of(company)) == true
           or ledger.has_triggered(it.partner_of(company))
@@ -151,13 +156,13 @@ fn Network.adjust_in_turn(self, edit ledger: Ledger, company: Size, has_had_turn
 
   if not ledger.is_outlier(company) { return }
   if @allocation is :pro_rata {
-    inward = @submitted[company].filter(it => not has_had_turn[it.partner_of(company)])
+    inward = @by_first_sale[company].filter(it => not has_had_turn[it.partner_of(company)])
     if sharing.adjust_pro_rata(edit ledger, company, inward, @min_share) { return }
   }
 
-  for at, trade in @trades[company] {
+  for at, trade in @by_size[company] {
     invariant identical(ledger, old ledger)
-    invariant every it in @trades[company][..at] {
+    invariant every it in @by_size[company][..at] {
       if ledger.has_workable_price(company, it) {
         has_had_turn.get(it.partner_of(company)) == true
           or ledger.has_triggered(it.partner_of(company))
@@ -193,18 +198,18 @@ fn Network.useful_detours(self, ledger: Ledger, order: [Size]) -> List<Size> {
 // is tried in that role, from the largest down. Returns the first order that leaves the fewest out
 // of range.
 fn Network.best_order(self, ledger: Ledger, members: [Size]) -> List<Size> {
-  claim has_all_partners(result, @all)
-  claim if has_all_partners(members, @all) {
+  claim has_all_partners(result, @movable)
+  claim if has_all_partners(members, @movable) {
     every it in result { members.has(it) }
   }
 
   var best = List<Size>(), fewest = members.size + 1
   for last in members.sorted_by(it => (-ledger.opening[it].revenue.units, it)) {
     order = @outward_from([last])
-    prove if has_all_partners(members, @all) {
+    prove if has_all_partners(members, @movable) {
       every it in order { members.has(it) }
     } by {
-      stays_on_one_side(order, [last], members, @all, true)
+      stays_on_one_side(order, [last], members, @movable, true)
     }
 
     left_out = @count_left_out(ledger, order, [])
@@ -217,20 +222,20 @@ fn Network.best_order(self, ledger: Ledger, members: [Size]) -> List<Size> {
 
 // Adjusts each part of the group that no trade connects to `near_principals`.
 fn Network.adjust_other_parts(self, edit ledger: Ledger, near_principals: [Size]) {
-  proved require has_all_partners(near_principals, @all)
+  proved require has_all_partners(near_principals, @movable)
   claim ledger.follows(old ledger)
-  claim if adjusts_only(old ledger, @all) { adjusts_only(ledger, @all) }
+  claim if adjusts_only(old ledger, @movable) { adjusts_only(ledger, @movable) }
   claim every it in near_principals { ledger.books.get(it) == (old ledger).books.get(it) }
 
   var done = Set.of(near_principals)
-  for company in 0..@trades.size {
+  for company in 0..@by_size.size {
     invariant every it in near_principals {
       done.has(it) and ledger.books.get(it) == (old ledger).books.get(it)
     }
 
     if done.has(company) { continue }
     members = @outward_from([company])
-    proof stays_on_one_side(members, [company], near_principals, @all, false)
+    proof stays_on_one_side(members, [company], near_principals, @movable, false)
     order = @best_order(ledger, members)
     detours = @useful_detours(ledger, order)
     @adjust_inward(edit ledger, order, detours)
@@ -253,19 +258,19 @@ fn partner_has_room(ledger: Ledger, company: Size, trade: Trade) -> Bool {
 // if every partner whose figures change would be in range afterward.
 fn Network.adjust_pro_rata_with_room(self, edit ledger: Ledger, company: Size) {
   claim ledger.follows(old ledger)
-  claim if adjusts_only(old ledger, @all) { adjusts_only(ledger, @all) }
+  claim if adjusts_only(old ledger, @movable) { adjusts_only(ledger, @movable) }
   claim every it in ledger.adjustments { it.company == company or (old ledger).adjustments.has(it) }
   claim every other, books in ledger.books {
     books == (old ledger).books[other]
       or (not ledger.is_out_of_range(other)
-        and any it in @all { it.has(company) and it.has(other) })
+        and any it in @movable { it.has(company) and it.has(other) })
   }
 
   claim if ledger.adjustments.size == (old ledger).adjustments.size {
     identical(ledger, old ledger)
   }
 
-  open = @submitted[company].filter(it => not ledger.triggered[it.partner_of(company)])
+  open = @by_first_sale[company].filter(it => not ledger.triggered[it.partner_of(company)])
   entries = sharing.proposed_entries(ledger, company, open, @min_share) else return
   after = ledger.books_after(entries)
   for it in entries {
@@ -279,23 +284,23 @@ fn Network.adjust_pro_rata_with_room(self, edit ledger: Ledger, company: Size) {
 // An outlier adjusts the largest trade that it can, with a partner who would be in range afterward.
 // With `pro_rata`, it next tries its partners' room together.
 fn Network.adjust_with_room(self, edit ledger: Ledger, company: Size) {
-  require company < @trades.size
+  require company < @by_size.size
   claim ledger.follows(old ledger)
-  claim if adjusts_only(old ledger, @all) { adjusts_only(ledger, @all) }
+  claim if adjusts_only(old ledger, @movable) { adjusts_only(ledger, @movable) }
   claim every it in ledger.adjustments { it.company == company or (old ledger).adjustments.has(it) }
   claim every other, books in ledger.books {
     books == (old ledger).books[other]
       or (not ledger.is_out_of_range(other)
-        and any it in @all { it.has(company) and it.has(other) })
+        and any it in @movable { it.has(company) and it.has(other) })
   }
 
   claim if ledger.adjustments.size == (old ledger).adjustments.size {
     identical(ledger, old ledger)
-      and every it in @trades[company] { is_blocked(ledger, company, it) }
+      and every it in @by_size[company] { is_blocked(ledger, company, it) }
   }
 
   if not ledger.is_outlier(company) { return }
-  for trade in @trades[company] {
+  for trade in @by_size[company] {
     invariant identical(ledger, old ledger)
 
     if partner_has_room(ledger, company, trade) and ledger.adjust(company, trade) { return }
@@ -308,21 +313,21 @@ fn Network.adjust_with_room(self, edit ledger: Ledger, company: Size) {
 // goes on until nothing changes.
 fn Network.adjust_rest_with_room(self, edit ledger: Ledger) {
   claim ledger.follows(old ledger)
-  claim if adjusts_only(old ledger, @all) { adjusts_only(ledger, @all) }
+  claim if adjusts_only(old ledger, @movable) { adjusts_only(ledger, @movable) }
   claim every company, books in ledger.books {
     if ledger.is_out_of_range(company) { books == (old ledger).books[company] }
   }
 
-  claim every company, own in @trades {
+  claim every company, own in @by_size {
     every it in own { is_blocked(ledger, company, it) }
   }
 
   loop {
     made = ledger.adjustments.size
-    for company in 0..@trades.size {
+    for company in 0..@by_size.size {
       invariant if ledger.adjustments.size == made {
         every done in 0..company {
-          every it in @trades[done] { is_blocked(ledger, done, it) }
+          every it in @by_size[done] { is_blocked(ledger, done, it) }
         }
       }
 
