@@ -13,7 +13,7 @@
 part plan_claims
 
 import ./conflicts { Conflict }
-import ./ledger { Ledger, Trade, are_distinct, trades_by_company }
+import ./ledger { Adjustment, Ledger, Trade, are_distinct, trades_by_company }
 import ./money { Amount, Books }
 import ./range { Range }
 import ./sharing { Allocation }
@@ -117,8 +117,8 @@ fn Network.adjust_inward(self, edit ledger: Ledger, order: [Size], detours: [Siz
 
     has_had_turn[company] = true
     spec before = ledger
-    if detours.has(company) { @adjust_with_room(edit ledger, company) }
-    @adjust_in_turn(edit ledger, company, has_had_turn)
+    took_detour = detours.has(company) and @adjust_with_room(edit ledger, company)
+    if not took_detour { @adjust_in_turn(edit ledger, company, has_had_turn) }
     prove if is_fresh { had_its_chance(ledger, company, order[..at], @movable) } by {
       prove every it in order[..at] { not order[at..].has(it) and not before.has_triggered(it) }
       prove if ledger.is_out_of_range(company) {
@@ -243,70 +243,76 @@ fn Network.adjust_other_parts(self, edit ledger: Ledger, near_principals: [Size]
   }
 }
 
-fn partner_has_room(ledger: Ledger, company: Size, trade: Trade) -> Bool {
+// Whether the partner would be in range with the books that a change would leave it with.
+fn has_room(ledger: Ledger, partner: Size, after: Books) -> Bool {
+  ledger.ranges[partner] is not some(range) or range.accepts(after)
+}
+
+fn has_room_for_trade(ledger: Ledger, company: Size, trade: Trade) -> Bool {
   require trade.has(company)
   claim result
     == (ledger.has_workable_price(company, trade)
       and not would_leave_partner_out(ledger, company, trade))
 
   quote = ledger.quote(company, trade) else return false
-  range = ledger.ranges[trade.partner_of(company)] else return true
-  range.accepts(if company == trade.seller { quote.buyer } else { quote.seller })
+  has_room(
+    ledger,
+    trade.partner_of(company),
+    if company == trade.seller { quote.buyer } else { quote.seller },
+  )
+}
+
+// Two of the entries may be with the same partner, so each is judged by all of them together.
+fn has_room_for_shares(ledger: Ledger, company: Size, entries: [Adjustment]) -> Bool {
+  after = ledger.books_after(entries)
+  entries.all(it => {
+    partner = it.trade.partner_of(company)
+    has_room(ledger, partner, after[partner])
+  })
 }
 
 // An outlier shares among all its trades with those who haven't triggered an adjustment, but only
-// if every partner whose figures change would be in range afterward.
-fn Network.adjust_pro_rata_with_room(self, edit ledger: Ledger, company: Size) {
+// if every partner whose figures change has room. Returns whether it did.
+fn Network.adjust_pro_rata_with_room(self, edit ledger: Ledger, company: Size) -> Bool {
   claim ledger.follows(old ledger)
   claim if adjusts_only(old ledger, @movable) { adjusts_only(ledger, @movable) }
-  claim every it in ledger.adjustments { it.company == company or (old ledger).adjustments.has(it) }
-  claim every other, books in ledger.books {
-    books == (old ledger).books[other]
-      or (not ledger.is_out_of_range(other)
-        and any it in @movable { it.has(company) and it.has(other) })
-  }
-
-  claim if ledger.adjustments.size == (old ledger).adjustments.size {
+  claim has_only_used_room(ledger, old ledger, company, @movable)
+  claim if result {
+    ledger.adjustments.size > (old ledger).adjustments.size and not ledger.is_out_of_range(company)
+  } else {
     identical(ledger, old ledger)
   }
 
   open = @by_first_sale[company].filter(it => not ledger.triggered[it.partner_of(company)])
-  entries = sharing.proposed_entries(ledger, company, open, @min_share) else return
-  after = ledger.books_after(entries)
-  for it in entries {
-    partner = it.trade.partner_of(company)
-    if ledger.ranges[partner] is some(range) and not range.accepts(after[partner]) { return }
-  }
-
-  _ = ledger.adjust_together(company, entries)
+  entries = sharing.proposed_entries(ledger, company, open, @min_share) else return false
+  has_room_for_shares(ledger, company, entries) and ledger.adjust_together(company, entries)
 }
 
-// An outlier adjusts the largest trade that it can, with a partner who would be in range afterward.
-// With `pro_rata`, it next tries its partners' room together.
-fn Network.adjust_with_room(self, edit ledger: Ledger, company: Size) {
+// An outlier adjusts the largest trade that it can, with a partner who has room. With `pro_rata`,
+// it next tries its partners' room together. Returns whether it did either.
+fn Network.adjust_with_room(self, edit ledger: Ledger, company: Size) -> Bool {
   require company < @by_size.size
   claim ledger.follows(old ledger)
   claim if adjusts_only(old ledger, @movable) { adjusts_only(ledger, @movable) }
-  claim every it in ledger.adjustments { it.company == company or (old ledger).adjustments.has(it) }
-  claim every other, books in ledger.books {
-    books == (old ledger).books[other]
-      or (not ledger.is_out_of_range(other)
-        and any it in @movable { it.has(company) and it.has(other) })
-  }
-
-  claim if ledger.adjustments.size == (old ledger).adjustments.size {
+  claim has_only_used_room(ledger, old ledger, company, @movable)
+  claim if result {
+    ledger.adjustments.size > (old ledger).adjustments.size and not ledger.is_out_of_range(company)
+  } else {
     identical(ledger, old ledger)
       and every it in @by_size[company] { is_blocked(ledger, company, it) }
   }
 
-  if not ledger.is_outlier(company) { return }
+  if not ledger.is_outlier(company) { return false }
   for trade in @by_size[company] {
     invariant identical(ledger, old ledger)
 
-    if partner_has_room(ledger, company, trade) and ledger.adjust(company, trade) { return }
+    if has_room_for_trade(ledger, company, trade) and ledger.adjust(company, trade) {
+      prove not ledger.is_out_of_range(trade.partner_of(company))
+      return true
+    }
   }
 
-  if @allocation is :pro_rata { @adjust_pro_rata_with_room(edit ledger, company) }
+  @allocation is :pro_rata and @adjust_pro_rata_with_room(edit ledger, company)
 }
 
 // Lets the outliers that remain use their partners' room. That can give another outlier room, so it
@@ -323,18 +329,18 @@ fn Network.adjust_rest_with_room(self, edit ledger: Ledger) {
   }
 
   loop {
-    made = ledger.adjustments.size
+    var has_adjusted = false
     for company in 0..@by_size.size {
-      invariant if ledger.adjustments.size == made {
+      invariant if not has_adjusted {
         every done in 0..company {
           every it in @by_size[done] { is_blocked(ledger, done, it) }
         }
       }
 
-      @adjust_with_room(edit ledger, company)
+      if @adjust_with_room(edit ledger, company) { has_adjusted = true }
     }
 
-    if ledger.adjustments.size == made { return }
+    if not has_adjusted { return }
   }
 }
 

@@ -43,6 +43,17 @@ spec fn would_leave_partner_out(ledger: Ledger, company: Size, trade: Trade) -> 
       is not :within
 }
 
+// Only the company has triggered anything since `before`. Everyone whose books have changed is now
+// in range, and is that company or trades with it.
+spec fn has_only_used_room(ledger: Ledger, before: Ledger, company: Size, trades: [Trade]) -> Bool {
+  every it in ledger.adjustments { it.company == company or before.adjustments.has(it) }
+    and every other, books in ledger.books {
+      before.books.get(other) == books
+        or (not ledger.is_out_of_range(other)
+          and any it in trades { it.has(company) and it.has(other) })
+    }
+}
+
 spec fn principals(ledger: Ledger) -> [Size] {
   List.filled_by(ledger.ranges.size, i => Size(i)).filter(it => ledger.ranges.get(it) is some(none))
 }
