@@ -129,6 +129,15 @@ pub spec fn Group.has_own_limits(self, trade: Trade) -> Bool {
     and trade.is_fixed() == sales.all(it => @is_fixed(it))
 }
 
+// These are the sales from the company at one position to that at another, and there's at least
+// one.
+spec fn Group.are_all_sales(self, sales: [Sale], seller: Size, buyer: Size) -> Bool {
+  seller < @companies.size
+    and buyer < @companies.size
+    and sales.size > 0
+    and sales == @sales_between(@companies[seller].id, @companies[buyer].id)
+}
+
 fn Group.positions(self) -> Map<Text, Size> {
   claim succeeds
     == (@has_distinct_ids() and every it in @companies { it.principal or it.revenue > 0 })
@@ -163,6 +172,75 @@ fn find(positions: Map<Text, Size>, id: Str, field: Str) -> Size {
   positions.get(id) else fail misfit(field, "isn't one of the companies", "unknown_company")
 }
 
+// The sales from each seller to each buyer, by those companies' positions, in the order of their
+// first sales. Fails with 422 if they don't fit the accounts.
+fn Group.checked_sales(self) -> Map<(Size, Size), List<Sale>> {
+  claim succeeds == @is_consistent()
+  claim if succeeds {
+    every pair, sales in result { @are_all_sales(sales, pair.0, pair.1) }
+  }
+
+  claim if succeeds {
+    every sale in @sales {
+      any pair, _ in result {
+        @companies[pair.0].id == sale.seller and @companies[pair.1].id == sale.buyer
+      }
+    }
+  }
+
+  positions = @positions()
+  var by_pair = Map<(Size, Size), List<Sale>>()
+
+  // What's left of each company's accounts once the sales so far are taken out.
+  var external = @companies.map(it => it.books())
+  for at, sale in @sales {
+    invariant external.size == @companies.size
+    invariant every i, it in @companies {
+      external[i].revenue.units == it.revenue.units - internal_sales(@sales[..at], it.id)
+        and external[i].costs.units == it.costs.units - internal_purchases(@sales[..at], it.id)
+    }
+
+    invariant every pair, sales in by_pair {
+      pair.0 < @companies.size and pair.1 < @companies.size and sales.size > 0
+    }
+
+    invariant every i in 0..@companies.size {
+      every j in 0..@companies.size {
+        (by_pair.get((i, j)) else []) == @sales[..at].filter(
+          it => it.seller == @companies[i].id and it.buyer == @companies[j].id
+        )
+      }
+    }
+
+    invariant every it in @sales[..at] {
+      positions.get(it.seller) is some(i)
+        and positions.get(it.buyer) is some(j)
+        and i != j
+        and by_pair.has((i, j))
+    }
+
+    seller = find(positions, sale.seller, "sales[{at}].seller")
+    buyer = find(positions, sale.buyer, "sales[{at}].buyer")
+    if seller == buyer {
+      fail misfit("sales[{at}].buyer", "is also the seller", "sale_to_self")
+    }
+
+    external[seller].revenue = Amount.of(external[seller].revenue - sale.amount) else fail misfit(
+      "companies[{seller}].revenue",
+      "is less than its internal sales",
+      "sales_over_revenue",
+    )
+    external[buyer].costs = Amount.of(external[buyer].costs - sale.amount) else fail misfit(
+      "companies[{buyer}].costs",
+      "is less than its internal purchases",
+      "purchases_over_costs",
+    )
+    by_pair.get_or_insert((seller, buyer), []).push(sale)
+  }
+
+  by_pair
+}
+
 fn Group.max_change_of(self, sale: Sale) -> MaxChange? { sale.max_change else @max_change }
 
 // The limits of the trade that these sales make up. Each sale's are rounded before they're added.
@@ -187,33 +265,13 @@ fn Group.limits_of(self, sales: [Sale]) -> Limits? {
   }
 }
 
-fn Group.with_limits(self, trades: [Trade]) -> List<Trade> {
-  claim result.size == trades.size
-  claim every at, it in result {
-    it.seller == trades[at].seller
-      and it.buyer == trades[at].buyer
-      and it.amount == trades[at].amount
-      and @has_own_limits(it)
-  }
+// Makes one trade of all the sales from a seller to a buyer.
+fn Group.trade_of(self, seller: Size, buyer: Size, sales: [Sale]) -> Trade {
+  proved require @are_all_sales(sales, seller, buyer)
+  claim result.seller == seller and result.buyer == buyer and @is_trade(result)
 
-  by_ids = @sales.group_by(it => (Text(it.seller), Text(it.buyer)))
-  var limited = List<Trade>()
-  for at, trade in trades {
-    invariant limited.size == at
-    invariant every i, it in limited {
-      it.seller == trades[i].seller
-        and it.buyer == trades[i].buyer
-        and it.amount == trades[i].amount
-        and @has_own_limits(it)
-    }
-
-    (seller, buyer) = (@companies[trade.seller].id, @companies[trade.buyer].id)
-    sales = by_ids.get((Text(seller), Text(buyer))) else panic("a trade has a sale")
-    prove sales.size > 0 and identical(sales, @sales_between(seller, buyer))
-    limited.push(Trade { ..trade, limits: @limits_of(sales) })
-  }
-
-  limited
+  amount = sales.sum(it => Money.units(it.amount.units))
+  Trade { seller, buyer, amount, limits: @limits_of(sales) }
 }
 
 // Adds up the sales into one trade for each seller and buyer. Fails with 422 if they don't fit the
@@ -235,67 +293,12 @@ pub fn Group.trades(self) -> List<Trade> {
     }
   }
 
-  positions = @positions()
-  var totals = Map<(Size, Size), Money>()
-
-  // What's left of each company's accounts once the sales so far are taken out.
-  var external = @companies.map(it => it.books())
-  for at, sale in @sales {
-    invariant external.size == @companies.size
-    invariant every i, it in @companies {
-      external[i].revenue.units == it.revenue.units - internal_sales(@sales[..at], it.id)
-        and external[i].costs.units == it.costs.units - internal_purchases(@sales[..at], it.id)
-    }
-
-    invariant every pair, amount in totals {
-      pair.0 < @companies.size and pair.1 < @companies.size and amount > 0
-    }
-
-    invariant every i in 0..@companies.size {
-      every j in 0..@companies.size {
-        (totals.get((i, j))?.units else 0)
-          == total_sold(@sales[..at], @companies[i].id, @companies[j].id)
-      }
-    }
-
-    invariant every it in @sales[..at] {
-      positions.get(it.seller) is some(i)
-        and positions.get(it.buyer) is some(j)
-        and i != j
-        and totals.has((i, j))
-    }
-
-    seller = find(positions, sale.seller, "sales[{at}].seller")
-    buyer = find(positions, sale.buyer, "sales[{at}].buyer")
-    if seller == buyer {
-      fail misfit("sales[{at}].buyer", "is also the seller", "sale_to_self")
-    }
-
-    external[seller].revenue = Amount.of(external[seller].revenue - sale.amount) else fail misfit(
-      "companies[{seller}].revenue",
-      "is less than its internal sales",
-      "sales_over_revenue",
-    )
-    external[buyer].costs = Amount.of(external[buyer].costs - sale.amount) else fail misfit(
-      "companies[{buyer}].costs",
-      "is less than its internal purchases",
-      "purchases_over_costs",
-    )
-    totals.get_or_insert((seller, buyer), 0) += sale.amount
-  }
-
-  trades = totals.map((pair, amount) => Trade { seller: pair.0, buyer: pair.1, amount })
-  prove every i in 0..trades.size {
-    every j in 0..i {
-      trades[i].seller != trades[j].seller or trades[i].buyer != trades[j].buyer
-    }
-  }
-
-  limited = @with_limits(trades)
-  proof differ_in_pairs(limited)
-  limited
+  trades = @checked_sales().map((pair, sales) => @trade_of(pair.0, pair.1, sales))
+  proof differ_in_pairs(trades)
+  trades
 }
 
+// The rest only helps the proofs.
 proof fn differ_in_pairs(trades: [Trade]) {
   require every i in 0..trades.size {
     every j in 0..i {
