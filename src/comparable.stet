@@ -7,7 +7,8 @@ pub type Share = Percent where 0 <= it <= 100
 
 pub data YearAccounts { year: Year, revenue: Amount, costs: Amount }
 
-const max_years = 30
+// History's message has to write this out too.
+pub const max_years = 30
 
 pub type History = List<YearAccounts>
   where it.size <= max_years and has_distinct_years(it),
@@ -29,7 +30,7 @@ pub data Comparable {
 pub Comparable is Json
 
 // The firm that was sent, with the stored years that it doesn't name too. Returns none if that's
-// over 30 years.
+// over `max_years`.
 pub fn Comparable.updated_by(self, sent: Comparable) -> Comparable? {
   claim if result is some(firm) {
     firm == Comparable { ..sent, accounts: firm.accounts }

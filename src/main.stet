@@ -11,16 +11,16 @@
 // - A company is left out of range and nobody is told, or is told a false reason, or it still has a
 //   price that would clear it. See `Outcome.settles` in src/plan_claims.stet.
 // - A lone outlier causes a conflict that another of its prices, or sharing among them all, would
-//   avoid. That's only tested, in src/plan.tests.
+//   avoid. That's only tested, in src/plan_drawn.tests.
 // - Sharing that uses partners' room leaves one of them out of range. See the claims on
 //   `Network.adjust_pro_rata_with_room`.
 // - A comparable is dropped without a reason, or a company is tested against another's range. See
 //   the claims on `RuleSet.apply` and `benchmarks.for_group`.
 // - A report shows anything but what was submitted and worked out. See the claims on
 //   `report.analyze`.
-// - An import erases accounts that it doesn't name. See the claims on `reference.import_into`.
+// - An import erases accounts that it doesn't name. See the claims on `imports.import_into`.
 // - A write with an outdated If-Match undoes another's edit. Each write of the reference data calls
-//   `reference.check_if_match`. That's only tested, in src/main.tests.
+//   `tags.check_if_match`. That's only tested, in src/scenes/tags.tests.
 // - An analyst changes the reference data, a rule set is saved with an exclusion that names no
 //   stored comparable, or anyone edits a saved report. `State.rules` is proved for every route, and
 //   is checked again at each write.
@@ -28,7 +28,8 @@
 //   `analyses.hides_analysis`.
 // - A member is changed by anyone but an enabled administrator, or no administrator is left. See
 //   the claims on `access.edit_member`, and those below.
-// - A dismissed member keeps the access that was taken away. That's only tested, in src/main.tests.
+// - A dismissed member keeps the access that was taken away. That's only tested, in
+//   src/scenes/members.tests.
 // - An administrator adds a member or sets a password, and leaves no record. See the claims on
 //   `access.add_member` and `access.edit_member`, those below, and `State.rules`.
 

@@ -80,6 +80,7 @@ test "an import that would give a comparable over 30 years changes nothing" with
     refused = import_comparables(root, [renamed, ("alt", distributor("Alt", [2027]))])
     expect refusal(refused) == "422 too_many_years"
     expect refused.text_at("field") == "items[1].accounts"
+    expect refused.text_at("message").contains("would make over 30 years")
     expect root.get("/comparables").body == before
     expect import_comparables(root, [renamed, ("alt", distributor("Alt", [2026]))]).status() == 204
   })
