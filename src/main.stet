@@ -9,7 +9,8 @@
 // - Moving small shares changes a side's total, or takes the largest trade past its limits. See the
 //   claims on `split.move_small_shares`.
 // - A company is left out of range and nobody is told, or is told a false reason, or it still has a
-//   price that would clear it. See `Outcome.settles` in src/plan_claims.stet.
+//   price that would clear it. See the claims on `conflicts.explain`, and `Outcome.settles` in
+//   src/plan_claims.stet.
 // - A lone outlier causes a conflict that another of its prices, or sharing among them all, would
 //   avoid. That's only tested, in src/plan_drawn.tests.
 // - Sharing that uses partners' room leaves one of them out of range. See the claims on
@@ -44,9 +45,9 @@ import server/private_rows
 import server/saved_state
 import server/saved_state_disk
 import ./access
-import ./accounts
 import ./analyses
 import ./benchmarks
+import ./membership
 import ./reference
 import ./roles { Role }
 import ./state { database }
@@ -64,7 +65,7 @@ claim never uses members.as_self
 claim never uses members.add_account except [access.add_member, members.add_admin_from_env]
 
 fn add_routes(edit router: http.Router<Text>) {
-  accounts.add_routes(edit router)
+  membership.add_routes(edit router)
   reference.add_routes(edit router)
   benchmarks.add_routes(edit router)
   analyses.add_routes(edit router)

@@ -1,5 +1,5 @@
 // Logging in and out, and the administrator's routes for members. Nobody joins by themselves, since
-// everything that's stored here is confidential to the firm.
+// everything that's stored here is confidential to the office.
 import error
 import format
 import json { Json }
