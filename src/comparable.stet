@@ -8,7 +8,7 @@ pub type Share = Percent where 0 <= it <= 100
 pub data YearAccounts { year: Year, revenue: Amount, costs: Amount }
 
 // History's message has to write this out too.
-pub const max_years = 30
+const max_years = 30
 
 pub type History = List<YearAccounts>
   where it.size <= max_years and has_distinct_years(it),
@@ -29,16 +29,17 @@ pub data Comparable {
 
 pub Comparable is Json
 
-// The firm that was sent, with the stored years that it doesn't name too. Returns none if that's
-// over `max_years`.
-pub fn Comparable.updated_by(self, sent: Comparable) -> Comparable? {
-  claim if result is some(firm) {
-    firm == Comparable { ..sent, accounts: firm.accounts }
-      and firm.accounts.map(it => it.year).is_sorted()
+pub data TooManyYears { limit: Int }
+
+// The firm that was sent, with the stored years that it doesn't name too.
+pub fn Comparable.updated_by(self, sent: Comparable) -> Comparable {
+  claim if succeeds {
+    result == Comparable { ..sent, accounts: result.accounts }
+      and result.accounts.map(it => it.year).is_sorted()
   }
 
   kept = @accounts.filter(stored => sent.accounts.all(it => it.year != stored.year))
   accounts = (kept + sent.accounts).sorted_by(it => it.year)
-  if accounts.size > max_years { return none }
+  if accounts.size > max_years { fail TooManyYears { limit: max_years } }
   Comparable { ..sent, accounts }
 }

@@ -2,7 +2,7 @@
 import format
 import json { Json }
 import server/store { Table }
-import ./comparable { Comparable, YearAccounts, max_years }
+import ./comparable { Comparable, YearAccounts }
 import ./refusals { misfit }
 import ./values { Code }
 
@@ -39,11 +39,9 @@ pub fn import_into(edit firms: Table<Text, Comparable>, items: [NewComparable]) 
     seen.add(item.id)
     sent = item.firm.value
     firm = match firms.get(item.id) {
-      some(stored) => stored.updated_by(sent) else fail misfit(
-        "items[{at}].accounts",
-        "would make over {max_years} years",
-        "too_many_years",
-      )
+      some(stored) => stored.updated_by(sent) catch e {
+        fail misfit("items[{at}].accounts", "would make over {e.limit} years", "too_many_years")
+      }
       none => sent
     }
 
