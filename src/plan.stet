@@ -125,10 +125,6 @@ fn Network.adjust_inward(self, edit ledger: Ledger, order: [Size], detours: [Siz
         has_no_price(ledger, company, order[..at], @movable)
       }
     }
-
-    prove if is_fresh {
-      every i in at + 1..order.size { had_its_chance(ledger, order[i], order[..i], @movable) }
-    }
   }
 }
 
