@@ -2,8 +2,18 @@
 import tasks
 import server/scenarios { Reply, TestClient, kill, start }
 import ./groups { acme, group_of, pro_rata }
-import ./office { hire, log_in, office_with_readme_range, with_server }
+import ./office { Office, hire, log_in, office_with_readme_range, with_server }
 import ./reference_data { distributor, import_comparables, store_range_2_to_4 }
+
+test "README.md's first report is as it shows" with scenarios {
+  with_server(() => {
+    Office { ann, analysis, .. } = office_with_readme_range()
+    shown = ann.client.get(analysis)
+    expect shown.json_at("report.adjustments")
+      == `[{"triggered_by":"shop","margin_when_tested":1.0000,"follows":[],"seller":"hub","buyer":"shop","price_before":800000.00,"change":-20000.00,"price_after":780000.00},{"triggered_by":"hub","margin_when_tested":0.5128,"follows":["shop"],"seller":"factory","buyer":"hub","price_before":700000.00,"change":-19400.00,"price_after":680600.00}]`
+    expect shown.json_at("report.conflicts") == "[]"
+  })
+}
 
 // The proofs end at the Report, so this checks every field that's sent. The figures are worked by
 // hand.
